@@ -1,0 +1,197 @@
+// Reads a JSON Schema.
+
+part of schemas
+
+pub type SchemaError =
+  | malformed(Location)    // The value here isn't one that JSON Schema allows.
+  | unsupported(Location)  // Skipping this keyword could let through a value that doesn't fit.
+
+pub SchemaError is Shown {
+  fn text(self) -> Text {
+    match self {
+      :malformed(location) => "the schema is malformed at {location}"
+      :unsupported(location) => "the schema's keyword at {location} isn't supported"
+    }
+  }
+}
+
+// Any keyword that's neither read nor listed here is an annotation, as JSON Schema says.
+const unsupported_keywords: List<Text> = [
+  "pattern", "multipleOf", "uniqueItems", "contains", "minProperties", "maxProperties",
+  "propertyNames", "dependentRequired", "not", "unevaluatedItems", "prefixItems",
+  "patternProperties", "unevaluatedProperties", "dependencies", "dependentSchemas", "if",
+  "$dynamicRef", "$recursiveRef", "$ref", "allOf", "anyOf", "oneOf",
+]
+
+table BoundKeyword  | keyword: Str       | side: Int | is_inclusive: Bool {
+  minimum           | "minimum"          | 1         | true
+  exclusive_minimum | "exclusiveMinimum" | 1         | false
+  maximum           | "maximum"          | -1        | true
+  exclusive_maximum | "exclusiveMaximum" | -1        | false
+}
+
+// Reads the text of a JSON Schema.
+pub fn Schema.parse(source: Str) -> Schema { Schema.of(json.parse(source).tree()) }
+
+// Reads a JSON Schema that has already been parsed.
+pub fn Schema.of(source: Tree) -> Schema fails SchemaError {
+  var reader = Reader {
+    shapes: [Shape { forms: Kind.all.map(kind => Form { rule: loosest_rule(kind) }) }],
+    sections: [Section { other_keys: anything }],
+  }
+
+  root = reader.shape_for(Location {})
+  while reader.unread.pop_front() is some((id, location)) {
+    node = location.value_in(source) else panic("only a value that's there is queued")
+    forms = reader.read_forms(node, location)
+    reader.shapes[Int(id)].forms = forms
+  }
+
+  Schema { shapes: reader.shapes, sections: reader.sections, root }
+}
+
+type Reader {
+  shapes: List<Shape>,
+  sections: List<Section>,
+  unread: Deque<(ShapeId, Location)> = Deque(),
+}
+
+// Returns an id at once, and leaves the reading for later.
+fn Reader.shape_for(edit self, take location: Location) -> ShapeId {
+  id = ShapeId(@shapes.size)
+  @shapes.push(Shape { forms: [] })
+  @unread.push_back((id, location))
+  id
+}
+
+fn Reader.read_forms(edit self, node: Tree, at: Location) -> List<Form> fails SchemaError {
+  if node is :bool(accepts) {
+    return if accepts { @shapes[Int(anything)].forms } else { [] }
+  }
+
+  :object(fields) = node else fail :malformed(at)
+  for keyword in fields.names {
+    if unsupported_keywords.has(keyword) { fail :unsupported(at.member(keyword)) }
+  }
+
+  constants = read_constants(node, at)
+  var forms = List<Form>()
+  for name in read_type_names(node, at) {
+    kind = Kind.from_name(if name == "integer" { "number" } else { name })
+      else fail :malformed(at.member("type"))
+
+    rule = @read_rule(node, at, kind, name == "integer")
+    if constants is some(values) {
+      allowed = values.filter(value => kind_of(value) == kind).map(canonical_text)
+      if not allowed.is_empty() { forms.push_unique(Form { rule, constants: Set.of(allowed) }) }
+    } else {
+      forms.push_unique(Form { rule })
+    }
+  }
+
+  forms
+}
+
+fn Reader.read_rule(edit self, node: Tree, at: Location, kind: Kind, is_whole: Bool) -> Rule
+    fails SchemaError {
+  match kind {
+    :null => :null
+    :boolean => :boolean
+    :number => :number(NumberRule { is_whole, bounds: read_bounds(node, at) })
+    :string => :string(read_sizes(node, at, "minLength", "maxLength"))
+    :array => :array(@read_items(node, at), read_sizes(node, at, "minItems", "maxItems"))
+    :object => :object(@read_section(node, at))
+  }
+}
+
+fn Reader.read_items(edit self, node: Tree, at: Location) -> ShapeId fails SchemaError {
+  items = node.get("items") else return anything
+  if items is :list(_) { fail :unsupported(at.member("items")) }
+  @shape_for(at.member("items"))
+}
+
+fn Reader.read_section(edit self, node: Tree, at: Location) -> SectionId fails SchemaError {
+  var section = Section { required: read_texts(node, at, "required") }
+  if node.get("properties") is some(properties) {
+    :object(fields) = properties else fail :malformed(at.member("properties"))
+    for name in fields.names {
+      section.properties[name] = @shape_for(at.member("properties").member(name))
+    }
+  }
+
+  others = node.get("additionalProperties")
+  section.other_keys = match others {
+    none => if node.get("properties") is none { anything } else { none }
+    some(:bool(is_open)) => if is_open { anything } else { none }
+    some(_) => @shape_for(at.member("additionalProperties"))
+  }
+
+  // A key that's required isn't unknown, even if `properties` leaves it out.
+  if others is not some(:bool(false)) {
+    for name in section.required {
+      if not section.properties.has(name) {
+        section.properties[name] = section.other_keys else anything
+      }
+    }
+  }
+
+  if section == @sections[Int(any_object)] { return any_object }
+  @sections.push(section)
+  SectionId(@sections.size - 1)
+}
+
+fn read_type_names(node: Tree, at: Location) -> List<Text> fails SchemaError {
+  match node.get("type") {
+    none => Kind.all.map(kind => kind.name)
+    some(:text(name)) => [name]
+    some(_) => {
+      names = read_texts(node, at, "type")
+      if Set.of(names).size < names.size { fail :malformed(at.member("type")) }
+      names
+    }
+  }
+}
+
+// Returns none if neither `enum` nor `const` limits the value.
+fn read_constants(node: Tree, at: Location) -> List<Tree>? fails SchemaError {
+  constant = node.get("const")
+  choices = node.get("enum") else return [try constant]
+  :list(values) = choices else fail :malformed(at.member("enum"))
+  only = constant else return values
+  values.filter(value => canonical_text(value) == canonical_text(only))
+}
+
+fn read_bounds(node: Tree, at: Location) -> List<Bound> fails SchemaError {
+  var bounds = List<Bound>()
+  for bound in BoundKeyword.all {
+    value = node.get(bound.keyword) else continue
+    :number(limit) = value else fail :malformed(at.member(bound.keyword))
+    bounds.push(Bound { limit, side: bound.side, is_inclusive: bound.is_inclusive })
+  }
+
+  bounds
+}
+
+fn read_sizes(node: Tree, at: Location, least: Str, most: Str) -> SizeRange fails SchemaError {
+  SizeRange { least: read_size(node, at, least) else 0, most: read_size(node, at, most) }
+}
+
+fn read_size(node: Tree, at: Location, keyword: Str) -> Int? fails SchemaError {
+  value = try node.get(keyword)
+  if value.as_int() is some(size) and size >= 0 {
+    size
+  } else {
+    fail :malformed(at.member(keyword))
+  }
+}
+
+fn read_texts(node: Tree, at: Location, keyword: Str) -> List<Text> fails SchemaError {
+  value = node.get(keyword) else return []
+  :list(items) = value else fail :malformed(at.member(keyword))
+  var texts = List<Text>()
+  for item in items {
+    texts.push(item.as_text() else fail :malformed(at.member(keyword)))
+  }
+
+  texts
+}

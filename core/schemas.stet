@@ -1,0 +1,132 @@
+// Holds a schema, and decides whether a value fits a part of it.
+
+part reading
+
+import json { Number, Tree }
+import ./locations { Location }
+
+// The parts refer to each other by id, so that a schema can be recursive.
+pub type Schema { shapes: List<Shape>, sections: List<Section>, root: ShapeId }
+
+internal type ShapeId = distinct Int
+internal type SectionId = distinct Int
+
+// Every schema starts with a shape that accepts any value, and a section that accepts any object.
+const anything = ShapeId(0)
+const any_object = SectionId(0)
+
+// What may be at one place in a document. A value has to fit one of the forms. At most one of them
+// is an object and one a list, so there's never a doubt about which describes a value's contents.
+type Shape { forms: List<Form> }
+
+// If there are `constants`, the value's canonical text also has to be one of those.
+type Form { rule: Rule, constants: Set<Text>? = none }
+
+type Rule =
+  | null
+  | boolean
+  | number(NumberRule)
+  | string(SizeRange)
+  | array(ShapeId, SizeRange)
+  | object(SectionId)
+
+type Kind = null | boolean | number | string | array | object
+
+type NumberRule { is_whole: Bool = false, bounds: List<Bound> = [] }
+
+// `side` is 1 if a number has to be above the limit, and -1 if below.
+type Bound { limit: Number, side: Int, is_inclusive: Bool }
+
+type SizeRange { least: Int = 0, most: Int? = none }
+
+// The keys that an object may have. With `other_keys` it's a map, which takes any other name too.
+internal data Section {
+  properties: Map<Text, ShapeId> = Map(),
+  required: List<Text> = [],
+  other_keys: ShapeId? = none,
+}
+
+// Returns none if the key is unknown here.
+internal fn Section.shape_of(self, name: Str) -> ShapeId? { @properties.get(name) else @other_keys }
+
+internal fn Schema.section(self, id: SectionId) -> read Section { @sections[Int(id)] }
+
+// Whether the schema accepts the document, and knows every key in it.
+pub fn Schema.accepts(self, document: Tree) -> Bool { @fits(document, @root) }
+
+internal fn Schema.fits(self, value: Tree, shape: ShapeId) -> Bool {
+  shape == anything or @shapes[Int(shape)].forms.any(form => {
+    @follows(value, form.rule)
+      and (form.constants.map(constants => constants.has(canonical_text(value))) else true)
+  })
+}
+
+fn Schema.follows(self, value: Tree, rule: Rule) -> Bool {
+  match rule {
+    :null => value is :null
+    :boolean => value is :bool(_)
+    :number(numbers) => value is :number(number) and numbers.allows(number)
+    :string(sizes) => value is :text(text) and sizes.has(text.char_count())
+    :array(shape, sizes) =>
+      value is :list(items) and sizes.has(items.size) and items.all(item => @fits(item, shape))
+    :object(id) => @fits_section(value, @section(id))
+  }
+}
+
+fn Schema.fits_section(self, value: Tree, section: Section) -> Bool {
+  :object(fields) = value else return false
+  for position, name in fields.names {
+    shape = section.shape_of(name) else return false
+    if not @fits(fields.values[position], shape) { return false }
+  }
+
+  section.required.all(name => value.get(name) is not none)
+}
+
+fn SizeRange.has(self, size: Int) -> Bool { @least <= size <= (@most else size) }
+
+// A number whose exponent is too long to compare isn't known to be in range, so it doesn't fit.
+fn NumberRule.allows(self, number: Number) -> Bool {
+  (not @is_whole or is_whole(number)) and @bounds.all(bound => {
+    side = number.compare(bound.limit)
+    side == bound.side or side == 0 and bound.is_inclusive
+  })
+}
+
+// Works on the digits, so 2.0 and 1e400 are whole, and 1.00000000000000000001 isn't.
+fn is_whole(number: Number) -> Bool {
+  source = number.source.lower_ascii()
+  (mantissa, exponent) = source.trim_prefix("-").cut('e')
+  (whole, fraction) = mantissa.cut('.')
+  digits = "{whole}{fraction else ""}"
+  last_nonzero = digits.bytes.find_last_where(digit => digit != '0') else return true
+  decimal_places = last_nonzero + 1 - whole.size
+
+  power = exponent else "0"
+  if power.to_int() is some(shift) { shift >= decimal_places } else { not power.starts_with("-") }
+}
+
+// Equal values have the same canonical text, whatever their key order and number notation.
+fn canonical_text(value: Tree) -> Text {
+  json.normalize(value.json()) catch _ { panic("a tree's own text is valid JSON") }
+}
+
+fn kind_of(value: Tree) -> Kind {
+  match value {
+    :null => :null
+    :bool(_) => :boolean
+    :number(_) => :number
+    :text(_) => :string
+    :list(_) => :array
+    :object(_) => :object
+  }
+}
+
+table loosest_rule(kind: Kind) -> Rule {
+  :null    => :null
+  :boolean => :boolean
+  :number  => :number(NumberRule {})
+  :string  => :string(SizeRange {})
+  :array   => :array(anything, SizeRange {})
+  :object  => :object(any_object)
+}

@@ -1,0 +1,79 @@
+import ./samples { tree }
+
+fn accepts(schema: Str, value: Str) -> Bool { Schema.parse(schema).accepts(tree(value)) }
+
+fn complaint(schema: Str) -> Text {
+  _ = Schema.parse(schema) catch e { return "{e}" }
+  "accepted"
+}
+
+test "a type accepts its own values and no others" {
+  names = ["null", "boolean", "number", "string", "array", "object"]
+  values = ["null", "true", "1.5", `"1"`, "[1]", `{"a":1}`]
+  name = each(0..6)
+  value = each(0..6)
+  expect accepts(`{"type":"` + names[name] + `"}`, values[value]) == (name == value)
+  expect accepts(`{}`, values[value]) and accepts("true", values[value])
+  expect not accepts("false", values[value])
+}
+
+test "an integer is any number without a fraction" {
+  for whole in ["0", "-3", "2.0", "1e400", "1.5E1", "100e-2", "0.0e-9", "1e99999999999999999999"] {
+    expect accepts(`{"type":"integer"}`, whole)
+  }
+
+  for other in ["0.5", "-1.25e1", "100e-3", "1.00000000000000000001", "1e-99999999999999999999"] {
+    expect not accepts(`{"type":"integer"}`, other)
+  }
+}
+
+test accepts {
+  `{"type":["string","null"]}`, "null"                         => true
+  `{"type":["string","null"]}`, "1"                            => false
+  `{"minimum":1,"maximum":3}`, "1"                             => true
+  `{"minimum":1,"maximum":3}`, "3.0"                           => true
+  `{"minimum":1,"maximum":3}`, "0.9"                           => false
+  `{"maximum":9007199254740992}`, "9007199254740993"           => false
+  `{"exclusiveMinimum":1}`, "1"                                => false
+  `{"exclusiveMaximum":3}`, "3"                                => false
+  `{"exclusiveMinimum":1,"exclusiveMaximum":3}`, "2"           => true
+  `{"minimum":1}`, `"only numbers have a minimum"`             => true
+  `{"minLength":2,"maxLength":2}`, `"éé"`                      => true
+  `{"minLength":2}`, `"é"`                                     => false
+  `{"maxLength":2}`, `"abc"`                                   => false
+  `{"enum":["a",1]}`, "1.0"                                    => true
+  `{"enum":["a",1]}`, `"b"`                                    => false
+  `{"enum":["a",1],"type":"string"}`, "1"                      => false
+  `{"enum":["a","b"],"const":"a"}`, `"b"`                      => false
+  `{"enum":["a","b"],"const":"a"}`, `"a"`                      => true
+  `{"const":{"a":1,"b":2}}`, `{"b":2,"a":1}`                   => true
+  `{"items":{"type":"number"}}`, "[1,2]"                       => true
+  `{"items":{"type":"number"}}`, "[1,null]"                    => false
+  `{"minItems":1}`, "[]"                                       => false
+  `{"maxItems":1}`, "[1,2]"                                    => false
+  `{"properties":{"a":{"type":"number"}}}`, `{"a":1}`          => true
+  `{"properties":{"a":{"type":"number"}}}`, `{"a":"1"}`        => false
+  `{"properties":{"a":{}}}`, `{"b":1}`                         => false
+  `{"properties":{"a":{}},"additionalProperties":true}`, `{"b":1}` => true
+  `{"additionalProperties":{"type":"null"}}`, `{"b":null}`     => true
+  `{"additionalProperties":{"type":"null"}}`, `{"b":1}`        => false
+  `{"properties":{"a":{}},"required":["a"]}`, `{}`             => false
+  `{"properties":{},"required":["a"]}`, `{"a":1}`              => true
+  `{"additionalProperties":false,"required":["a"]}`, `{"a":1}` => false
+  `{"title":"t","format":"uri","x-note":1}`, `"annotations are skipped"` => true
+}
+
+test complaint {
+  `1`                            => "the schema is malformed at the top level"
+  `{"type":"text"}`              => "the schema is malformed at type"
+  `{"type":["object","object"]}` => "the schema is malformed at type"
+  `{"required":[1]}`             => "the schema is malformed at required"
+  `{"properties":[]}`            => "the schema is malformed at properties"
+  `{"enum":1}`                   => "the schema is malformed at enum"
+  `{"items":{"minimum":"1"}}`    => "the schema is malformed at items.minimum"
+  `{"minItems":-1}`              => "the schema is malformed at minItems"
+  `{"items":[]}`                 => "the schema's keyword at items isn't supported"
+  `{"items":{"pattern":"a"}}`    => "the schema's keyword at items.pattern isn't supported"
+}
+
+expect Schema.parse("\{") fails json.Error { .. }
