@@ -5,22 +5,42 @@ part of schemas
 pub type SchemaError =
   | malformed(Location)    // The value here isn't one that JSON Schema allows.
   | unsupported(Location)  // Skipping this keyword could let through a value that doesn't fit.
+  | broken_reference(Location)
+  | endless_references(Location)
 
 pub SchemaError is Shown {
   fn text(self) -> Text {
     match self {
-      :malformed(location) => "the schema is malformed at {location}"
-      :unsupported(location) => "the schema's keyword at {location} isn't supported"
+      :malformed(at) => "the schema is malformed at {at}"
+      :unsupported(at) => "the schema's keyword at {at} isn't supported"
+      :broken_reference(at) => "the schema's reference at {at} leads nowhere"
+      :endless_references(at) =>
+        "the schema's references at {at} go in a circle, or over {max_indirection} deep"
     }
   }
 }
 
-// Any keyword that's neither read nor listed here is an annotation, as JSON Schema says.
-const unsupported_keywords: List<Text> = [
+// How many references and unions may lead one to the next with no object or list between them.
+// They're followed by recursion, so the stack sets a limit.
+const max_indirection = 200
+
+// These unsupported keywords only rule out some values. A keyword that's neither read nor in one of
+// these lists is an annotation, as JSON Schema says.
+const narrowing_keywords: List<Text> = [
   "pattern", "multipleOf", "uniqueItems", "contains", "minProperties", "maxProperties",
   "propertyNames", "dependentRequired", "not", "unevaluatedItems", "prefixItems",
+]
+
+// These can also declare keys. The last four are supported, but only when they stand alone.
+const declaring_keywords: List<Text> = [
   "patternProperties", "unevaluatedProperties", "dependencies", "dependentSchemas", "if",
   "$dynamicRef", "$recursiveRef", "$ref", "allOf", "anyOf", "oneOf",
+]
+
+const plain_keywords: List<Text> = [
+  "type", "enum", "const", "minimum", "exclusiveMinimum", "maximum", "exclusiveMaximum",
+  "minLength", "maxLength", "items", "minItems", "maxItems", "properties", "required",
+  "additionalProperties",
 ]
 
 table BoundKeyword  | keyword: Str       | side: Int | is_inclusive: Bool {
@@ -30,20 +50,32 @@ table BoundKeyword  | keyword: Str       | side: Int | is_inclusive: Bool {
   exclusive_maximum | "exclusiveMaximum" | -1        | false
 }
 
-// Reads the text of a JSON Schema.
+// Reads the text of a JSON Schema. It fails at a keyword that this package can't check.
 pub fn Schema.parse(source: Str) -> Schema { Schema.of(json.parse(source).tree()) }
 
-// Reads a JSON Schema that has already been parsed.
-pub fn Schema.of(source: Tree) -> Schema fails SchemaError {
+// Like `parse`, for a schema that's already a tree.
+pub fn Schema.of(source: Tree) -> Schema fails SchemaError { read_schema(source, is_lossy: false) }
+
+// Like `parse`, but skips what it can't check. A suggested value may then break a skipped rule, and
+// an object whose keys a skipped keyword might declare is taken to have no unknown ones.
+pub fn Schema.parse_lossy(source: Str) -> Schema { Schema.of_lossy(json.parse(source).tree()) }
+
+// Like `parse_lossy`, for a schema that's already a tree.
+pub fn Schema.of_lossy(source: Tree) -> Schema fails SchemaError {
+  read_schema(source, is_lossy: true)
+}
+
+fn read_schema(source: Tree, is_lossy: Bool) -> Schema fails SchemaError {
   var reader = Reader {
-    shapes: [Shape { forms: Kind.all.map(kind => Form { rule: loosest_rule(kind) }) }],
+    source,
+    is_lossy,
+    shapes: [Shape { forms: loosest_forms() }],
     sections: [Section { other_keys: anything }],
   }
 
   root = reader.shape_for(Location {})
   while reader.unread.pop_front() is some((id, location)) {
-    node = location.value_in(source) else panic("only a value that's there is queued")
-    forms = reader.read_forms(node, location)
+    forms = reader.forms_at(location) catch TooDeep(_) { fail :endless_references(location) }
     reader.shapes[Int(id)].forms = forms
   }
 
@@ -51,12 +83,20 @@ pub fn Schema.of(source: Tree) -> Schema fails SchemaError {
 }
 
 type Reader {
+  source: read Tree,
+  is_lossy: Bool,
   shapes: List<Shape>,
   sections: List<Section>,
   unread: Deque<(ShapeId, Location)> = Deque(),
+  finished: Map<Location, List<Form>> = Map(),
 }
 
-// Returns an id at once, and leaves the reading for later.
+// Fails, unless the caller has agreed to do without what can't be checked.
+fn Reader.skip_unsupported(self, keyword: Location) fails SchemaError {
+  if not @is_lossy { fail :unsupported(keyword) }
+}
+
+// Returns an id at once, and leaves the reading for later, so that a section can contain itself.
 fn Reader.shape_for(edit self, take location: Location) -> ShapeId {
   id = ShapeId(@shapes.size)
   @shapes.push(Shape { forms: [] })
@@ -64,16 +104,43 @@ fn Reader.shape_for(edit self, take location: Location) -> ShapeId {
   id
 }
 
-fn Reader.read_forms(edit self, node: Tree, at: Location) -> List<Form> fails SchemaError {
+fn Reader.forms_at(edit self, at: Location) -> List<Form> fails SchemaError | TooDeep {
+  max_depth max_indirection
+
+  if @finished.get(at) is some(forms) { return forms }
+  node = at.value_in(@source) else panic("a location is only read once it has been found")
+  forms = @read_forms(node, at)
+  @finished[at] = forms
+  forms
+}
+
+fn Reader.read_forms(edit self, node: Tree, at: Location) -> List<Form>
+    fails SchemaError | TooDeep {
   if node is :bool(accepts) {
-    return if accepts { @shapes[Int(anything)].forms } else { [] }
+    return if accepts { loosest_forms() } else { [] }
   }
 
   :object(fields) = node else fail :malformed(at)
-  for keyword in fields.names {
-    if unsupported_keywords.has(keyword) { fail :unsupported(at.member(keyword)) }
+
+  // A nested `$id` changes what the references inside it mean.
+  if at != Location {} and node.get("$id") is some(:text(id)) and not id.starts_with("#") {
+    @skip_unsupported(at.member("$id"))
   }
 
+  for keyword in fields.names {
+    if narrowing_keywords.has(keyword) { @skip_unsupported(at.member(keyword)) }
+  }
+
+  declaring = fields.names.filter(keyword => declaring_keywords.has(keyword))
+  if declaring is [keyword] and not fields.names.any(name => plain_keywords.has(name)) {
+    if @read_combination(node, at, keyword) is some(forms) { return forms }
+  }
+
+  for keyword in declaring { @skip_unsupported(at.member(keyword)) }
+  @read_plain_forms(node, at)
+}
+
+fn Reader.read_plain_forms(edit self, node: Tree, at: Location) -> List<Form> fails SchemaError {
   constants = read_constants(node, at)
   var forms = List<Form>()
   for name in read_type_names(node, at) {
@@ -106,7 +173,10 @@ fn Reader.read_rule(edit self, node: Tree, at: Location, kind: Kind, is_whole: B
 
 fn Reader.read_items(edit self, node: Tree, at: Location) -> ShapeId fails SchemaError {
   items = node.get("items") else return anything
-  if items is :list(_) { fail :unsupported(at.member("items")) }
+  if items is :list(_) { @skip_unsupported(at.member("items")) }
+
+  // Beside `prefixItems`, `items` only describes the later items.
+  if items is :list(_) or node.get("prefixItems") is not none { return anything }
   @shape_for(at.member("items"))
 }
 
@@ -124,6 +194,11 @@ fn Reader.read_section(edit self, node: Tree, at: Location) -> SectionId fails S
     none => if node.get("properties") is none { anything } else { none }
     some(:bool(is_open)) => if is_open { anything } else { none }
     some(_) => @shape_for(at.member("additionalProperties"))
+  }
+
+  // A keyword that was skipped may declare more keys, so none can be called unknown.
+  if declaring_keywords.any(keyword => node.get(keyword) is not none) {
+    section.other_keys = anything
   }
 
   // A key that's required isn't unknown, even if `properties` leaves it out.

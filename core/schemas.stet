@@ -1,6 +1,6 @@
 // Holds a schema, and decides whether a value fits a part of it.
 
-part reading
+part reading, combining
 
 import json { Number, Tree }
 import ./locations { Location }
@@ -121,6 +121,19 @@ fn kind_of(value: Tree) -> Kind {
     :object(_) => :object
   }
 }
+
+fn Form.kind(self) -> Kind {
+  match @rule {
+    :null => :null
+    :boolean => :boolean
+    :number(_) => :number
+    :string(_) => :string
+    :array(_, _) => :array
+    :object(_) => :object
+  }
+}
+
+fn loosest_forms() -> List<Form> { Kind.all.map(kind => Form { rule: loosest_rule(kind) }) }
 
 table loosest_rule(kind: Kind) -> Rule {
   :null    => :null

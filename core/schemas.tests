@@ -77,3 +77,50 @@ test complaint {
 }
 
 expect Schema.parse("\{") fails json.Error { .. }
+
+test "a reference can be escaped, can go through a list, and can be recursive" {
+  schema = `{"$defs":{"a/b c":[{"type":"number"}]},"properties":{`
+    + `"size":{"$ref":"#/$defs/a~1b%20c/0","description":"d"},"inner":{"allOf":[{"$ref":"#"}]}}}`
+
+  expect accepts(schema, `{"inner":{"inner":{"size":1}}}`)
+  expect not accepts(schema, `{"inner":{"inner":{"size":"1"}}}`)
+}
+
+test "a value can fit any branch of a union" {
+  keyword = each("anyOf", "oneOf")
+  schema = `{"` + keyword + `":[{"const":"a"},{"const":"b"},{"type":"object","properties":{}}]}`
+  expect accepts(schema, `"a"`) and accepts(schema, `"b"`) and accepts(schema, `{}`)
+  expect not accepts(schema, `"c"`) and not accepts(schema, `{"a":1}`)
+}
+
+test "a reference that can't be followed is refused" {
+  expect complaint(`{"$ref":"#/$defs/a"}`) == `the schema's reference at "$ref" leads nowhere`
+  expect complaint(`{"$ref":1}`) == `the schema is malformed at "$ref"`
+  expect complaint(`{"items":{"anyOf":[{"$ref":"#/items"}]}}`)
+    == "the schema's references at items go in a circle, or over 200 deep"
+}
+
+test "what can't be checked is refused, unless the caller chooses to skip it" {
+  // Each schema comes with a value that JSON Schema accepts, which skipping mustn't reject.
+  (schema, value) = each(
+    (`{"$ref":"other.json"}`, "1"),
+    (`{"items":{"$id":"other.json"}}`, "[1]"),
+    (`{"$defs":{"a":{"properties":{"a":{}}}},"$ref":"#/$defs/a","properties":{}}`, `{"a":1}`),
+    (`{"allOf":[{"properties":{"a":{}}},{"properties":{"b":{}}}]}`, `{"a":1,"b":2}`),
+    (`{"anyOf":[{"properties":{"a":{}}},{"properties":{"b":{}}}]}`, `{"b":1}`),
+    (`{"oneOf":[{"type":"integer"},{"type":"number"}]}`, "1.5"),
+    (`{"oneOf":[{"enum":[1,2]},{"enum":[2,3]}]}`, "3"),
+    (`{"patternProperties":{"^x-":{}},"additionalProperties":false}`, `{"x-a":1}`),
+    (`{"prefixItems":[{"type":"string"}],"items":{"type":"number"}}`, `["a",1]`),
+    (`{"items":[{"type":"string"}]}`, `["a",1]`),
+  )
+
+  expect Schema.parse(schema) fails SchemaError.unsupported(_)
+  expect Schema.parse_lossy(schema).accepts(tree(value))
+}
+
+test "skipping a keyword keeps the others" {
+  schema = Schema.parse_lossy(`{"properties":{"a":{"type":"string","pattern":"^x"}}}`)
+  expect schema.accepts(tree(`{"a":"y"}`))
+  expect not schema.accepts(tree(`{"a":1}`)) and not schema.accepts(tree(`{"b":"x"}`))
+}

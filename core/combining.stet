@@ -1,0 +1,60 @@
+// Reads the keywords of JSON Schema that stand for other schemas: references and unions.
+
+part of schemas
+
+// Returns none if the keyword isn't supported in this form.
+fn Reader.read_combination(edit self, node: Tree, at: Location, keyword: Str) -> List<Form>?
+    fails SchemaError | TooDeep {
+  here = at.member(keyword)
+  if keyword == "$ref" {
+    reference = node.get(keyword)?.as_text() else fail :malformed(here)
+    if reference != "#" and not reference.starts_with("#/") { return none }
+    return @forms_at(target_of(reference, @source) else fail :broken_reference(here))
+  }
+
+  if not ["allOf", "anyOf", "oneOf"].has(keyword) { return none }
+  branches = node.list_at(keyword) else fail :malformed(here)
+  if keyword == "allOf" and branches.size != 1 { return none }
+
+  var forms = List<Form>()
+  for index in 0..branches.size {
+    branch = @forms_at(Location { steps: here.steps + [:index(index)] })
+
+    // `oneOf` is only a plain union if no value can fit two of its branches.
+    if keyword == "oneOf" and branch.any(form => forms.any(other => may_overlap(form, other))) {
+      @skip_unsupported(here)
+    }
+
+    for form in branch { forms.push_unique(form) }
+  }
+
+  for kind in [Kind.array, :object] {
+    if forms.count(form => form.kind() == kind) > 1 {
+      @skip_unsupported(here)
+      forms.retain(form => form.kind() != kind)
+      forms.push(Form { rule: loosest_rule(kind) })
+    }
+  }
+
+  forms
+}
+
+fn may_overlap(a: Form, b: Form) -> Bool {
+  if a.constants is some(these) and b.constants is some(those) { return these.has_any(those) }
+  a.kind() == b.kind()
+}
+
+// Follows a reference such as "#/$defs/server", and returns none if there's nothing there.
+fn target_of(reference: Str, source: Tree) -> Location? {
+  pointer = try reference.trim_prefix("#").percent_decode()
+  var target = Location {}
+  for token in pointer.split('/').list()[1..] {
+    if target.value_in(source) is some(:list(_)) {
+      target.steps.push(:index(try Size.of(try token.to_int())))
+    } else {
+      target.steps.push(:key(token.replace("~1", "/").replace("~0", "~")))
+    }
+  }
+
+  if target.value_in(source) is none { none } else { target }
+}
