@@ -6,7 +6,7 @@ import json { Number, Tree }
 import ./locations { Location }
 
 // The parts refer to each other by id, so that a schema can be recursive.
-pub type Schema { shapes: List<Shape>, sections: List<Section>, root: ShapeId }
+pub type Schema { shapes: List<Shape>, sections: List<Section>, internal readonly root: ShapeId }
 
 internal type ShapeId = distinct Int
 internal type SectionId = distinct Int
@@ -50,6 +50,25 @@ internal data Section {
 internal fn Section.shape_of(self, name: Str) -> ShapeId? { @properties.get(name) else @other_keys }
 
 internal fn Schema.section(self, id: SectionId) -> read Section { @sections[Int(id)] }
+
+// Returns the section that describes an object of this shape, unless there's nothing in one to
+// check or to change: it isn't allowed, may hold anything, or has to equal a constant.
+internal fn Schema.section_in(self, shape: ShapeId) -> SectionId? {
+  for form in @shapes[Int(shape)].forms {
+    if form.rule is :object(id) and id != any_object and form.constants is none { return id }
+  }
+
+  none
+}
+
+// Does the same for the items of a list.
+internal fn Schema.items_in(self, shape: ShapeId) -> ShapeId? {
+  for form in @shapes[Int(shape)].forms {
+    if form.rule is :array(id, _) and id != anything and form.constants is none { return id }
+  }
+
+  none
+}
 
 // Whether the schema accepts the document, and knows every key in it.
 pub fn Schema.accepts(self, document: Tree) -> Bool { @fits(document, @root) }
