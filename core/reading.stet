@@ -51,14 +51,18 @@ table BoundKeyword  | keyword: Str       | side: Int | is_inclusive: Bool {
 }
 
 // Reads the text of a JSON Schema. It fails at a keyword that this package can't check.
-pub fn Schema.parse(source: Str) -> Schema { Schema.of(json.parse(source).tree()) }
+pub fn Schema.parse(source: Str) -> Schema fails SchemaError | json.Error {
+  Schema.of(json.parse(source).tree())
+}
 
 // Like `parse`, for a schema that's already a tree.
 pub fn Schema.of(source: Tree) -> Schema fails SchemaError { read_schema(source, is_lossy: false) }
 
 // Like `parse`, but skips what it can't check. A suggested value may then break a skipped rule, and
 // an object whose keys a skipped keyword might declare is taken to have no unknown ones.
-pub fn Schema.parse_lossy(source: Str) -> Schema { Schema.of_lossy(json.parse(source).tree()) }
+pub fn Schema.parse_lossy(source: Str) -> Schema fails SchemaError | json.Error {
+  Schema.of_lossy(json.parse(source).tree())
+}
 
 // Like `parse_lossy`, for a schema that's already a tree.
 pub fn Schema.of_lossy(source: Tree) -> Schema fails SchemaError {

@@ -51,6 +51,16 @@ internal fn Section.shape_of(self, name: Str) -> ShapeId? { @properties.get(name
 
 internal fn Schema.section(self, id: SectionId) -> read Section { @sections[Int(id)] }
 
+internal fn Schema.section_ids(self) -> List<SectionId> {
+  List.filled_by(@sections.size, index => SectionId(index))
+}
+
+// Whether the shape names no type or constant, so that fitting it says little about a value.
+internal fn Schema.is_untyped(self, shape: ShapeId) -> Bool {
+  forms = @shapes[Int(shape)].forms
+  Kind.all.all(kind => forms.any(form => form.kind() == kind and form.constants is none))
+}
+
 // Returns the section that describes an object of this shape, unless there's nothing in one to
 // check or to change: it isn't allowed, may hold anything, or has to equal a constant.
 internal fn Schema.section_in(self, shape: ShapeId) -> SectionId? {

@@ -1,0 +1,96 @@
+// Finds every destination that an unknown key could have been meant for.
+
+import json { Tree }
+import ./edits
+import ./locations { Location }
+import ./names { Name }
+import ./outlines { Outline }
+import ./places { Place }
+import ./schemas { Schema, SectionId, ShapeId }
+import ./scores { Score }
+
+internal data Candidate { destination: Location, score: Score }
+
+// What was found for one unknown key.
+internal data Finding { source: Location, candidates: List<Candidate> = [] }
+
+// Returns a finding for each unknown key, in the order written.
+internal fn find_all(schema: Schema, document: Tree, max_distance: Size) -> List<Finding> {
+  outline = Outline(schema, document)
+  var findings = outline.strays.map(stray => Finding { source: outline.stray_location(stray) })
+  var dictionary = Dictionary(schema)
+
+  keys = List.filled_by(outline.strays.size, key => key)
+  for owner, neighbors in keys.group_by(key => outline.strays[key].owner) {
+    var matches = Map<SectionId, List<Match>>()
+    for key in neighbors {
+      stray = outline.strays[key]
+      for entry in dictionary.look_up(stray.name) {
+        if not schema.fits(stray.value, entry.shape) { continue }
+        found = Match { key, name: entry.name, name_cost: entry.cost }
+        matches.get_or_insert(entry.section, []).push(found)
+      }
+    }
+
+    if matches.is_empty() { continue }
+    for place in places.near(outline, owner, Set.of(matches.keys()), max_distance) {
+      try_place(edit findings, document, place, matches[place.section])
+    }
+  }
+
+  findings
+}
+
+// A name that the finding at position `key` could have in some section.
+type Match { key: Size, name: Text, name_cost: Size }
+
+fn try_place(edit findings: [Finding], document: Tree, place: Place, matches: [Match]) {
+  viable = matches.filter(each => edits.blocker(document, place.location.member(each.name)) is none)
+
+  // Two keys that want the same name can't both go, and nor does one key count twice.
+  company =
+    min(Set.of(viable.map(each => each.key)).size, Set.of(viable.map(each => each.name)).size)
+  for each in viable {
+    findings[each.key].candidates.push(Candidate {
+      destination: place.location.member(each.name),
+      score: Score { name_cost: each.name_cost, distance: place.distance, company },
+    })
+  }
+}
+
+// All the schema's properties by name. It remembers its answers, since the records in a list tend
+// to repeat a mistake.
+type Dictionary { words: List<Word>, answers: Map<Text, List<Entry>> = Map() }
+type Word { name: Name, properties: List<Property> }
+type Property { section: SectionId, shape: ShapeId, is_untyped: Bool }
+type Entry { section: SectionId, name: Text, shape: ShapeId, cost: Size }
+
+fn Dictionary.new(schema: Schema) -> Dictionary {
+  var by_name = Map<Text, List<Property>>()
+  for section in schema.section_ids() {
+    for name, shape in schema.section(section).properties {
+      property = Property { section, shape, is_untyped: schema.is_untyped(shape) }
+      by_name.get_or_insert(name, []).push(property)
+    }
+  }
+
+  Dictionary { words: by_name.map((name, properties) => Word { name: Name(name), properties }) }
+}
+
+// Returns the properties that `written` could stand for.
+fn Dictionary.look_up(edit self, written: Str) -> List<Entry> {
+  if @answers.get(written) is some(entries) { return entries }
+
+  name = Name(written)
+  var entries = List<Entry>()
+  for word in @words {
+    likeness = name.likeness(word.name) else continue
+    for Property { section, shape, is_untyped } in word.properties {
+      cost = scores.property_cost(likeness, is_untyped)
+      entries.push(Entry { section, name: word.name.text, shape, cost })
+    }
+  }
+
+  @answers[written] = entries
+  entries
+}

@@ -1,0 +1,101 @@
+import ./core/samples { app_schema, tree }
+
+// Writes each suggestion as its rank and its moves.
+fn summary(given: Advice) -> Text {
+  given.suggestions
+    .map(suggestion => {
+      moves = suggestion.moves.map(move => "{move.source}>{move.destination}")
+      "{suggestion.rank} {moves.join(" ")}"
+    })
+    .join("; ")
+}
+
+fn advised(document: Str) -> Text { summary(advise(app_schema(), tree(document))) }
+
+fn advised_by(schema: Str, document: Str) -> Text {
+  summary(advise(Schema.parse(schema), tree(document)))
+}
+
+test "a document with no unknown keys gets no advice" {
+  given = advise(app_schema(), tree(`{"name":"a","server":{"port":"not a number"}}`))
+  expect given.unknown_keys.is_empty() and given.suggestions.is_empty()
+}
+
+test "a key that resembles nothing is still reported" {
+  given = advise(app_schema(), tree(`{"flavor":"mint"}`))
+  expect given.unknown_keys.map(key => "{key.location}") == ["flavor"]
+  expect given.suggestions.is_empty()
+}
+
+test "a misspelled key is renamed" {
+  expect advised(`{"debgu":true}`) == "1 debgu>debug"
+  expect advised(`{"sever":{"port":80}}`) == "1 sever>server"
+  expect advised(`{"workers":{"mail":{"Count":1}}}`) == "1 workers.mail.Count>workers.mail.count"
+}
+
+test "a key at the wrong level is moved up, down or across" {
+  expect advised(`{"server":{"debug":true}}`) == "1 server.debug>debug"
+  expect advised(`{"user":"a","database":{}}`) == "1 user>database.user"
+  expect advised(`{"server":{"usre":"a"},"database":{}}`) == "1 server.usre>database.user"
+  expect advised(`{"routes":[{"debug":true}]}`) == "1 routes[0].debug>debug"
+}
+
+test "a value that's present is never a destination" {
+  expect advised(`{"debug":false,"server":{"debug":true}}`) == ""
+  expect advised(`{"debug":null,"debgu":true}`) == ""
+}
+
+test "the value has to fit, all the way down" {
+  expect advised(`{"timeout":5,"server":{},"cache":{}}`) == "1 timeout>server.timeout"
+  expect advised(`{"timeout":"5s","server":{},"cache":{}}`) == "1 timeout>cache.timeout"
+  expect advised(`{"routes":[{"metod":"PUT"}]}`) == ""
+  expect advised(`{"sever":{"port":70000}}`) == ""
+  expect advised(`{"sever":{"prot":80}}`) == ""
+  expect advised(`{"tls":{"key":"k"},"server":{}}`) == ""
+}
+
+test "equally good destinations share a rank" {
+  expect advised(`{"host":"a","database":{},"cache":{}}`)
+    == "1 host>database.host; 1 host>cache.host"
+
+  expect advised(`{"path":"/","routes":[{},{"path":"/a"},{}]}`)
+    == "1 path>routes[0].path; 1 path>routes[2].path"
+}
+
+test "a key never moves from one item to another" {
+  expect advised(`{"routes":[{"count":1}],"workers":{"mail":{}}}`) == ""
+  expect advised(`{"routes":[{"path":"/","pth":"/a"},{}]}`) == ""
+}
+
+test "spelling is weighed against distance" {
+  schema =
+    `{"properties":{"size":{},"a":{"properties":{"size":{},"b":{"properties":{"sizes":{}}}}}}}`
+  expect advised_by(schema, `{"a":{"b":{"size":1}}}`)
+    == "1 a.b.size>a.size; 2 a.b.size>a.b.sizes; 3 a.b.size>size"
+}
+
+test "a destination that asks for the value's type beats one that takes anything" {
+  expect advised_by(`{"properties":{"cat":{},"cot":{"type":"number"}}}`, `{"cut":1}`)
+    == "1 cut>cot; 2 cut>cat"
+}
+
+test "a section that suits the neighbors too comes first" {
+  expect advised(`{"host":"a","user":"b","cache":{},"database":{}}`)
+    == "1 host>database.host; 1 user>database.user; 2 host>cache.host"
+}
+
+test "max_distance limits how far a key moves" {
+  document = tree(`{"server":{"tls":{"debug":true}}}`)
+  expect summary(advise(app_schema(), document, max_distance: 1)) == ""
+  expect summary(advise(app_schema(), document, max_distance: 2)) == "1 server.tls.debug>debug"
+}
+
+test "a suggestion can be applied, but not over a value that has appeared since" {
+  document = tree(`{"nmae":"a","server":{"debug":true}}`)
+  given = advise(app_schema(), document)
+  suggestion = given.suggestions_for(given.unknown_keys[1])[0]
+  expect suggestion.applied_to(document).json() == `{"nmae":"a","server":{},"debug":true}`
+  expect suggestion.applied_to(
+    tree(`{"server":{"debug":true},"debug":false}`)
+  ) fails EditError.blocked_by(_)
+}
