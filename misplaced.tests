@@ -99,3 +99,33 @@ test "a suggestion can be applied, but not over a value that has appeared since"
     tree(`{"server":{"debug":true},"debug":false}`)
   ) fails EditError.blocked_by(_)
 }
+
+test "a missing wrapper is created, however many levels it needs" {
+  document = tree(`{"maxSize":5}`)
+  [suggestion] = advise(app_schema(), document).suggestions else panic("there's one suggestion")
+  expect suggestion.new_section.map(section => "{section}") == "database"
+  expect suggestion.applied_to(document).json() == `{"database":{"pool":{"max_size":5}}}`
+  expect summary(advise(app_schema(), document, max_distance: 1)) == ""
+  expect advised(`{"server":{"cert":"c"}}`) == "1 server.cert>server.tls.cert"
+}
+
+test "a wrapper isn't put in place of another value" {
+  expect advised(`{"user":"a","database":` + each("null", `"url"`, "[]") + "}") == ""
+}
+
+test "a missing section is as good a destination as one that's there" {
+  expect advised(`{"host":"a","cache":{}}`) == "1 host>database.host; 1 host>cache.host"
+}
+
+test "a recursive schema is only entered by the shortest way" {
+  schema = Schema.parse(
+    `{"properties":{"filter":{"$ref":"#/$defs/f"}},`
+      + `"$defs":{"f":{"properties":{"field":{},"not":{"$ref":"#/$defs/f"}}}}}`
+  )
+
+  expect summary(advise(schema, tree(`{"field":1}`), max_distance: 1_000_000))
+    == "1 field>filter.field"
+
+  expect summary(advise(schema, tree(`{"field":1,"filter":{"field":2}}`)))
+    == "1 field>filter.not.field"
+}

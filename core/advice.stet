@@ -15,7 +15,8 @@ pub data UnknownKey { location: Location, choices: List<Size> = [] }
 
 // A rank of 1 means that no destination explains the key better, 2 that it's next best, and so on.
 // Suggestions that move the same key, or fill the same place, are alternatives.
-pub data Suggestion { rank: Int, moves: List<Move> }
+// `new_section` is the missing section that the moves create, or the outermost if there are more.
+pub data Suggestion { rank: Int, moves: List<Move>, new_section: Location? }
 
 // Returns the suggestions that move one of this advice's keys, best first.
 pub fn Advice.suggestions_for(self, key: UnknownKey) -> List<Suggestion> {
@@ -34,8 +35,9 @@ pub fn advise(schema: Schema, document: Tree, max_distance: Size) -> Advice {
   var ranked = List<(Size, Suggestion)>()
   for key, finding in findings {
     for position, rank in scores.ranks(finding.candidates.map(candidate => candidate.score)) {
-      move = Move { source: finding.source, destination: finding.candidates[position].destination }
-      ranked.push((key, Suggestion { rank, moves: [move] }))
+      candidate = finding.candidates[position]
+      move = Move { source: finding.source, destination: candidate.destination }
+      ranked.push((key, Suggestion { rank, moves: [move], new_section: candidate.new_section }))
     }
   }
 

@@ -1,28 +1,91 @@
-// Finds the sections of a document that a key could move to.
+// Finds the sections that a key could move to, whether or not the document has them yet.
 
-import ./locations { Location }
+import ./locations { Location, Step }
 import ./outlines { NodeId, Outline }
-import ./schemas { SectionId }
+import ./schemas { Schema, SectionId }
 
 // `distance` counts the steps up and then down the tree that lead here from the key's own section.
-internal data Place { location: Location, section: SectionId, distance: Size }
+// `new_section` is the outermost of the sections on the way that the document lacks.
+internal data Place {
+  location: Location,
+  section: SectionId,
+  distance: Size,
+  new_section: Location? = none,
+}
 
-// Returns the places within `max_distance` of `start` that have one of the `wanted` sections.
-internal fn near(
-  outline: Outline,
-  start: NodeId,
-  wanted: Set<SectionId>,
+internal type Finder {
+  schema: read Schema,
+  outline: read Outline,
   max_distance: Size,
-) -> List<Place> {
+  wrappers: Map<SectionId, List<Wrapper>> = Map(),
+}
+
+// A section that the schema allows under `name`, and the ways into it and the sections within it.
+type Wrapper { name: Text, routes: List<Route> }
+type Route { steps: List<Step>, section: SectionId }
+
+internal fn Finder.new(schema: Schema, outline: Outline, max_distance: Size) -> Finder {
+  Finder { schema, outline, max_distance }
+}
+
+// Returns the places within reach of `start` that have one of the `wanted` sections.
+internal fn Finder.near(edit self, start: NodeId, wanted: Set<SectionId>) -> List<Place> {
   var places = List<Place>()
-  for (id, distance) in nodes_near(outline, start, max_distance) {
-    section = outline.nodes[id].section else continue
+  for (id, distance) in nodes_near(@outline, start, @max_distance) {
+    node = @outline.nodes[id]
+    section = node.section else continue
     if wanted.has(section) {
-      places.push(Place { location: outline.location(id), section, distance })
+      places.push(Place { location: @outline.location(id), section, distance })
+    }
+
+    if not @wrappers.has(section) {
+      @wrappers[section] = wrappers_in(@schema, section, @max_distance)
+    }
+
+    for wrapper in @wrappers[section] {
+      if node.value.get(wrapper.name) is some(:object(_)) { continue }
+      for route in wrapper.routes {
+        if distance + route.steps.size > @max_distance { break }
+        if not wanted.has(route.section) { continue }
+
+        base = @outline.location(id)
+        places.push(Place {
+          location: Location { steps: base.steps + route.steps },
+          section: route.section,
+          distance: distance + route.steps.size,
+          new_section: base.member(wrapper.name),
+        })
+      }
     }
   }
 
   places
+}
+
+fn wrappers_in(schema: Schema, section: SectionId, max_steps: Size) -> List<Wrapper> {
+  schema.subsections(section).map(((name, inner)) => {
+    first = Route { steps: [:key(name)], section: inner }
+    Wrapper { name, routes: shortest_routes(schema, first, max_steps) }
+  })
+}
+
+// Returns `first` and the routes that continue it, shortest first. A longer route to a section
+// that has been reached could only rank lower, and a recursive schema has endlessly many.
+fn shortest_routes(schema: Schema, first: Route, max_steps: Size) -> List<Route> {
+  var routes: List<Route> = [first], depths = Map.of_pairs([(first.section, first.steps.size)])
+  var position = 0
+  while routes.get(position) is some(route) and route.steps.size < max_steps {
+    steps = route.steps
+    for (name, inner) in schema.subsections(route.section) {
+      if depths.get_or_insert(inner, steps.size + 1) > steps.size {
+        routes.push(Route { steps: steps + [:key(name)], section: inner })
+      }
+    }
+
+    position += 1
+  }
+
+  routes
 }
 
 // The search is at `node`, and mustn't go back to `came_from`.

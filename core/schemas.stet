@@ -71,7 +71,12 @@ internal fn Schema.section_in(self, shape: ShapeId) -> SectionId? {
   none
 }
 
-// Does the same for the items of a list.
+// Returns the properties of a section that can be sections themselves.
+internal fn Schema.subsections(self, id: SectionId) -> List<(Text, SectionId)> {
+  @section(id).properties.filter_map((name, shape) => (copy name, try @section_in(shape)))
+}
+
+// Like `section_in`, for the items of a list.
 internal fn Schema.items_in(self, shape: ShapeId) -> ShapeId? {
   for form in @shapes[Int(shape)].forms {
     if form.rule is :array(id, _) and id != anything and form.constants is none { return id }

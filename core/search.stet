@@ -5,11 +5,11 @@ import ./edits
 import ./locations { Location }
 import ./names { Name }
 import ./outlines { Outline }
-import ./places { Place }
+import ./places { Finder, Place }
 import ./schemas { Schema, SectionId, ShapeId }
 import ./scores { Score }
 
-internal data Candidate { destination: Location, score: Score }
+internal data Candidate { destination: Location, new_section: Location?, score: Score }
 
 // What was found for one unknown key.
 internal data Finding { source: Location, candidates: List<Candidate> = [] }
@@ -18,7 +18,7 @@ internal data Finding { source: Location, candidates: List<Candidate> = [] }
 internal fn find_all(schema: Schema, document: Tree, max_distance: Size) -> List<Finding> {
   outline = Outline(schema, document)
   var findings = outline.strays.map(stray => Finding { source: outline.stray_location(stray) })
-  var dictionary = Dictionary(schema)
+  var dictionary = Dictionary(schema), finder = Finder(schema, outline, max_distance)
 
   keys = List.filled_by(outline.strays.size, key => key)
   for owner, neighbors in keys.group_by(key => outline.strays[key].owner) {
@@ -33,7 +33,7 @@ internal fn find_all(schema: Schema, document: Tree, max_distance: Size) -> List
     }
 
     if matches.is_empty() { continue }
-    for place in places.near(outline, owner, Set.of(matches.keys()), max_distance) {
+    for place in finder.near(owner, Set.of(matches.keys())) {
       try_place(edit findings, document, place, matches[place.section])
     }
   }
@@ -53,6 +53,7 @@ fn try_place(edit findings: [Finding], document: Tree, place: Place, matches: [M
   for each in viable {
     findings[each.key].candidates.push(Candidate {
       destination: place.location.member(each.name),
+      new_section: place.new_section,
       score: Score { name_cost: each.name_cost, distance: place.distance, company },
     })
   }
