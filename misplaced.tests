@@ -114,7 +114,7 @@ test "a wrapper isn't put in place of another value" {
 }
 
 test "a missing section is as good a destination as one that's there" {
-  expect advised(`{"host":"a","cache":{}}`) == "1 host>database.host; 1 host>cache.host"
+  expect advised(`{"host":"a","cache":{}}`) == "1 host>cache.host; 1 host>database.host"
 }
 
 test "a recursive schema is only entered by the shortest way" {
@@ -128,4 +128,51 @@ test "a recursive schema is only entered by the shortest way" {
 
   expect summary(advise(schema, tree(`{"field":1,"filter":{"field":2}}`)))
     == "1 field>filter.not.field"
+}
+
+test "keys that belong under one missing section share a suggestion" {
+  document = tree(`{"host":"h","name":"n","usr":"u","max_size":5}`)
+  given = advise(app_schema(), document)
+  expect summary(given)
+    == "1 host>database.host usr>database.user max_size>database.pool.max_size; 2 host>cache.host"
+
+  expect given.unknown_keys.map(key => key.choices) == [[0, 1], [0], [0]]
+  expect given.suggestions[0].applied_to(document).json()
+    == `{"name":"n","database":{"host":"h","user":"u","pool":{"max_size":5}}}`
+}
+
+test "they share it even if they aren't neighbors" {
+  expect advised(`{"user":"u","server":{"max_size":5}}`)
+    == "1 user>database.user server.max_size>database.pool.max_size"
+}
+
+test "two missing sections that fit equally well are both shown" {
+  expect advised(`{"host":"h","port":1}`)
+    == "1 host>database.host port>database.port; 1 host>cache.host port>cache.port; "
+      + "2 port>server.port"
+}
+
+test "a key with a better explanation isn't dragged along" {
+  expect advised(`{"server":{"prot":1,"user":"u"}}`)
+    == "1 server.prot>server.port; 1 server.user>database.user; "
+      + "2 server.prot>database.port; 3 server.prot>cache.port"
+}
+
+test "keys with a tie inside the missing section stay together" {
+  schema = `{"properties":{"db":{"properties":{"name":{},`
+    + `"main":{"$ref":"#/$defs/a"},"spare":{"$ref":"#/$defs/a"}}}},`
+    + `"$defs":{"a":{"properties":{"host":{},"port":{}}}}}`
+
+  expect advised_by(schema, `{"name":1,"host":2,"port":3}`)
+    == "1 name>db.name host>db.main.host port>db.main.port; "
+      + "1 name>db.name host>db.spare.host port>db.spare.port"
+}
+
+test "keys that want the same place are alternatives" {
+  expect advised(`{"user":"a","User":"b","max_size":5}`)
+    == "1 user>database.user max_size>database.pool.max_size; "
+      + "1 User>database.user max_size>database.pool.max_size"
+
+  expect advised(`{"pool":{"max_size":1},"max_size":5}`)
+    == "1 pool>database.pool; 1 max_size>database.pool.max_size"
 }

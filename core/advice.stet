@@ -5,7 +5,8 @@ import ./edits { EditError, Move }
 import ./locations { Location }
 import ./schemas { Schema }
 import ./scores
-import ./search
+import ./search { Finding }
+import ./sharing { Proposal }
 
 // The keys are in the order written. The suggestions are in order of rank, and then of their keys.
 pub data Advice { unknown_keys: List<UnknownKey>, suggestions: List<Suggestion> }
@@ -32,26 +33,45 @@ pub fn Suggestion.applied_to(self, take document: Tree) -> Tree fails EditError 
 
 pub fn advise(schema: Schema, document: Tree, max_distance: Size) -> Advice {
   findings = search.find_all(schema, document, max_distance)
-  var ranked = List<(Size, Suggestion)>()
+  var unknown_keys = findings.map(finding => UnknownKey { location: finding.source })
+  var suggestions = List<Suggestion>()
+  for draft in ranked_drafts(findings) {
+    for proposal in draft.proposals { unknown_keys[proposal.key].choices.push(suggestions.size) }
+    moves = draft.proposals.map(proposal => proposal.move)
+    suggestions.push(Suggestion { rank: draft.rank, moves, new_section: draft.new_section })
+  }
+
+  Advice { unknown_keys, suggestions }
+}
+
+// A suggestion that still knows which key each move is for.
+type Draft { rank: Int, proposals: List<Proposal>, new_section: Location? }
+
+// The keys that a missing section explains best share it wherever they were written. As a lesser
+// choice it's only shared by neighbors, who have the same `owner`, since nothing else ties them.
+type Group { new_section: Location, rank: Int, owner: Location? }
+
+fn ranked_drafts(findings: [Finding]) -> List<Draft> {
+  var drafts = List<Draft>(), groups = Map<Group, List<Proposal>>()
   for key, finding in findings {
     for position, rank in scores.ranks(finding.candidates.map(candidate => candidate.score)) {
       candidate = finding.candidates[position]
       move = Move { source: finding.source, destination: candidate.destination }
-      ranked.push((key, Suggestion { rank, moves: [move], new_section: candidate.new_section }))
+      if candidate.new_section is some(new_section) {
+        owner = if rank > 1 { finding.source.parent() } else { none }
+        groups.get_or_insert(Group { new_section, rank, owner }, []).push(Proposal { key, move })
+      } else {
+        drafts.push(Draft { rank, proposals: [Proposal { key, move }], new_section: none })
+      }
     }
   }
 
-  ranked.sort_by(((_, suggestion)) => suggestion.rank)
-
-  var advice = Advice {
-    unknown_keys: findings.map(finding => UnknownKey { location: finding.source }),
-    suggestions: [],
+  for group, members in groups {
+    for proposals in sharing.bundles(members) {
+      drafts.push(Draft { rank: group.rank, proposals, new_section: group.new_section })
+    }
   }
 
-  for (key, suggestion) in take ranked {
-    advice.unknown_keys[key].choices.push(advice.suggestions.size)
-    advice.suggestions.push(suggestion)
-  }
-
-  advice
+  drafts.sort_by(draft => (draft.rank, draft.proposals[0].key, -draft.proposals.size))
+  drafts
 }

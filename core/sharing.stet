@@ -1,0 +1,80 @@
+// Bundles the moves into one missing section, so that its keys share a suggestion.
+
+import ./edits { Move }
+import ./locations { Location }
+
+// A move for the unknown key at position `key`.
+internal data Proposal { key: Size, move: Move }
+
+// Returns bundles of proposals that can be made together, each in the order of its keys.
+//
+// That's a single bundle, unless a key has two destinations or two keys want the same one. Listing
+// every combination of those could take exponential time, so instead each proposal that isn't in a
+// bundle yet starts one, which then takes all the others that it can.
+internal fn bundles(proposals: [Proposal]) -> List<List<Proposal>> {
+  by_owner = proposals.group_by(proposal => proposal.move.source.parent())
+  by_section = proposals.group_by(proposal => proposal.move.destination.parent())
+  rivals =
+    by_section.values().flat_map(group => group.group_by(each => each.move.destination).values())
+
+  var finished = List<List<Proposal>>(), shown = Set<Move>()
+  for first in proposals {
+    if shown.has(first.move) { continue }
+
+    // Keys that were written together are kept together, and in the same section if possible.
+    var bundle = Bundle {}
+    _ = bundle.offer(first)
+    neighbors = by_owner[first.move.source.parent()]
+    section = first.move.destination.parent()
+    for neighbor in neighbors {
+      if neighbor.move.destination.parent() == section { _ = bundle.offer(neighbor) }
+    }
+
+    for neighbor in neighbors { _ = bundle.offer(neighbor) }
+    for group in rivals { bundle.take_one_of(group) }
+
+    for proposal in bundle.proposals { shown.add(proposal.move) }
+    finished.push(bundle.proposals.sorted_by(proposal => proposal.key))
+  }
+
+  finished
+}
+
+// `filled` has the destinations, and `entered` the sections on the way to them.
+type Bundle {
+  proposals: List<Proposal> = [],
+  keys: Set<Size> = Set(),
+  filled: Set<Location> = Set(),
+  entered: Set<Location> = Set(),
+}
+
+// Takes the first of some proposals for one destination whose key hasn't been moved yet.
+fn Bundle.take_one_of(edit self, rivals: [Proposal]) {
+  if not @has_room_at(rivals[0].move.destination) { return }
+  for rival in rivals {
+    if @offer(rival) { return }
+  }
+}
+
+// Adds the proposal, unless it clashes with one that's there.
+fn Bundle.offer(edit self, proposal: Proposal) -> Bool {
+  destination = proposal.move.destination
+  if @keys.has(proposal.key) or not @has_room_at(destination) { return false }
+
+  @proposals.push(proposal)
+  @keys.add(proposal.key)
+  @filled.add(destination)
+  @entered.extend(sections_around(destination))
+  true
+}
+
+// Two values can't go to the same place, or one inside the other.
+fn Bundle.has_room_at(self, destination: Location) -> Bool {
+  not @filled.has(destination)
+    and not @entered.has(destination)
+    and not sections_around(destination).any(section => @filled.has(section))
+}
+
+fn sections_around(location: Location) -> List<Location> {
+  List.filled_by(location.steps.size, count => location.prefix(count))
+}
