@@ -176,3 +176,15 @@ test "keys that want the same place are alternatives" {
   expect advised(`{"pool":{"max_size":1},"max_size":5}`)
     == "1 pool>database.pool; 1 max_size>database.pool.max_size"
 }
+
+test "a record is recognized as an entry of a map by the keys inside it" {
+  expect advised(`{"mail":{"command":"send"},"web":{"count":2}}`)
+    == "1 mail>workers.mail web>workers.web"
+
+  expect advised(`{"workers":{"mail":{"web":{"count":2}}}}`) == "1 workers.mail.web>workers.web"
+  expect advised(`{"mail":{"count":1},"workers":{"mail":{}}}`) == ""
+}
+
+test "a map doesn't attract keys that merely fit it" {
+  expect advised(`{"team":"blue","mail":{},"labels":{},"extra":{}}`) == ""
+}

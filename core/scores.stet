@@ -8,6 +8,9 @@ const step_cost = 2
 // A destination that takes any value is weaker evidence than one that asks for this type.
 const untyped_cost = 1
 
+// A map takes an entry of any name, so the name is no evidence. That counts as much as a typo.
+internal const entry_cost = 3
+
 table spelling_cost(likeness: Likeness) -> Size {
   :same      => 0
   :restyled  => 1

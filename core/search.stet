@@ -4,7 +4,7 @@ import json { Tree }
 import ./edits
 import ./locations { Location }
 import ./names { Name }
-import ./outlines { Outline }
+import ./outlines { Outline, Stray }
 import ./places { Finder, Place }
 import ./schemas { Schema, SectionId, ShapeId }
 import ./scores { Score }
@@ -20,6 +20,7 @@ internal fn find_all(schema: Schema, document: Tree, max_distance: Size) -> List
   var findings = outline.strays.map(stray => Finding { source: outline.stray_location(stray) })
   var dictionary = Dictionary(schema), finder = Finder(schema, outline, max_distance)
 
+  maps = schema.section_ids().filter(section => is_map_of_records(schema, section))
   keys = List.filled_by(outline.strays.size, key => key)
   for owner, neighbors in keys.group_by(key => outline.strays[key].owner) {
     var matches = Map<SectionId, List<Match>>()
@@ -30,6 +31,13 @@ internal fn find_all(schema: Schema, document: Tree, max_distance: Size) -> List
         found = Match { key, name: entry.name, name_cost: entry.cost }
         matches.get_or_insert(entry.section, []).push(found)
       }
+
+      for section in maps {
+        if is_entry_of(schema, section, stray) {
+          found = Match { key, name: stray.name, name_cost: scores.entry_cost }
+          matches.get_or_insert(section, []).push(found)
+        }
+      }
     }
 
     if matches.is_empty() { continue }
@@ -39,6 +47,23 @@ internal fn find_all(schema: Schema, document: Tree, max_distance: Size) -> List
   }
 
   findings
+}
+
+// Almost any key would fit a map of plain values, so only one whose values have known keys counts.
+fn is_map_of_records(schema: Schema, section: SectionId) -> Bool {
+  schema.section(section).other_keys is some(shape)
+    and schema.section_in(shape) is some(record)
+    and schema.section(record).other_keys is none
+}
+
+// Whether the key could be an entry of the map, going by the keys inside its value.
+fn is_entry_of(schema: Schema, map: SectionId, stray: Stray) -> Bool {
+  section = schema.section(map)
+  stray.value is :object(fields)
+    and not fields.names.is_empty()
+    and not section.properties.has(stray.name)
+    and section.other_keys is some(shape)
+    and schema.fits(stray.value, shape)
 }
 
 // A name that the finding at position `key` could have in some section.
