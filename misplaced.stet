@@ -8,6 +8,7 @@ import ./core/advice
 import ./core/edits
 import ./core/locations
 import ./core/schemas
+import ./core/search
 
 pub type Schema = schemas.Schema
 pub type SchemaError = schemas.SchemaError
@@ -15,6 +16,8 @@ pub type SchemaError = schemas.SchemaError
 pub type Advice = advice.Advice
 pub type UnknownKey = advice.UnknownKey
 pub type Suggestion = advice.Suggestion
+pub type Obstacle = search.Obstacle
+pub type Reason = search.Reason
 
 pub type Move = edits.Move
 pub type EditError = edits.EditError

@@ -188,3 +188,17 @@ test "a record is recognized as an entry of a map by the keys inside it" {
 test "a map doesn't attract keys that merely fit it" {
   expect advised(`{"team":"blue","mail":{},"labels":{},"extra":{}}`) == ""
 }
+
+fn obstacles(document: Str) -> Text {
+  key = advise(app_schema(), tree(document)).unknown_keys[0]
+  key.obstacles.map(obstacle => "{obstacle.destination} {obstacle.reason}").join("; ")
+}
+
+test "the likeliest place is named when it has to be ruled out" {
+  expect obstacles(`{"debug":false,"debgu":true}`) == "debug blocked_by(debug)"
+  expect obstacles(`{"user":"a","database":null}`) == "database.user blocked_by(database)"
+  expect obstacles(`{"sever":{"prot":80}}`) == "server does_not_fit"
+  expect obstacles(`{"server":{"port":1,"prot":2}}`) == "server.port blocked_by(server.port)"
+}
+
+expect obstacles(`{"server":{"prot":1},"cache":{"port":2}}`) == ""

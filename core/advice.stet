@@ -5,14 +5,15 @@ import ./edits { EditError, Move }
 import ./locations { Location }
 import ./schemas { Schema }
 import ./scores
-import ./search { Finding }
+import ./search { Finding, Obstacle }
 import ./sharing { Proposal }
 
 // The keys are in the order written. The suggestions are in order of rank, and then of their keys.
 pub data Advice { unknown_keys: List<UnknownKey>, suggestions: List<Suggestion> }
 
 // `choices` has the positions in `Advice.suggestions` of those that move this key, best first.
-pub data UnknownKey { location: Location, choices: List<Size> = [] }
+// `obstacles` has any of the key's likeliest places that had to be ruled out.
+pub data UnknownKey { location: Location, choices: List<Size>, obstacles: List<Obstacle> }
 
 // A rank of 1 means that no destination explains the key better, 2 that it's next best, and so on.
 // Suggestions that move the same key, or fill the same place, are alternatives.
@@ -33,7 +34,10 @@ pub fn Suggestion.applied_to(self, take document: Tree) -> Tree fails EditError 
 
 pub fn advise(schema: Schema, document: Tree, max_distance: Size) -> Advice {
   findings = search.find_all(schema, document, max_distance)
-  var unknown_keys = findings.map(finding => UnknownKey { location: finding.source })
+  var unknown_keys = findings.map(finding => {
+    UnknownKey { location: finding.source, choices: [], obstacles: finding.obstacles }
+  })
+
   var suggestions = List<Suggestion>()
   for draft in ranked_drafts(findings) {
     for proposal in draft.proposals { unknown_keys[proposal.key].choices.push(suggestions.size) }

@@ -11,8 +11,21 @@ import ./scores { Score }
 
 internal data Candidate { destination: Location, new_section: Location?, score: Score }
 
-// What was found for one unknown key.
-internal data Finding { source: Location, candidates: List<Candidate> = [] }
+// A place that a key's name points to, but that can't be suggested.
+pub data Obstacle { destination: Location, reason: Reason }
+
+pub type Reason =
+  | blocked_by(Location)  // The value here, at the destination or on the way, would be overwritten.
+  | does_not_fit
+
+// What was found for one unknown key. `cheapest` is the lowest cost of any place that has been
+// tried, counting the key alone, and `obstacles` has the places of that cost that were ruled out.
+internal data Finding {
+  source: Location,
+  candidates: List<Candidate> = [],
+  obstacles: List<Obstacle> = [],
+  cheapest: Int? = none,
+}
 
 // Returns a finding for each unknown key, in the order written.
 internal fn find_all(schema: Schema, document: Tree, max_distance: Size) -> List<Finding> {
@@ -27,14 +40,14 @@ internal fn find_all(schema: Schema, document: Tree, max_distance: Size) -> List
     for key in neighbors {
       stray = outline.strays[key]
       for entry in dictionary.look_up(stray.name) {
-        if not schema.fits(stray.value, entry.shape) { continue }
-        found = Match { key, name: entry.name, name_cost: entry.cost }
+        fits = schema.fits(stray.value, entry.shape)
+        found = Match { key, name: entry.name, name_cost: entry.cost, fits }
         matches.get_or_insert(entry.section, []).push(found)
       }
 
       for section in maps {
         if is_entry_of(schema, section, stray) {
-          found = Match { key, name: stray.name, name_cost: scores.entry_cost }
+          found = Match { key, name: stray.name, name_cost: scores.entry_cost, fits: true }
           matches.get_or_insert(section, []).push(found)
         }
       }
@@ -67,10 +80,16 @@ fn is_entry_of(schema: Schema, map: SectionId, stray: Stray) -> Bool {
 }
 
 // A name that the finding at position `key` could have in some section.
-type Match { key: Size, name: Text, name_cost: Size }
+type Match { key: Size, name: Text, name_cost: Size, fits: Bool }
 
+// Tries a group of neighbors at one place.
 fn try_place(edit findings: [Finding], document: Tree, place: Place, matches: [Match]) {
-  viable = matches.filter(each => edits.blocker(document, place.location.member(each.name)) is none)
+  var viable = List<Match>()
+  for each in matches {
+    obstacle = obstacle_at(document, place.location.member(each.name), each.fits)
+    if obstacle is none { viable.push(each) }
+    findings[each.key].note(scores.cost_alone(each.name_cost, place.distance), obstacle)
+  }
 
   // Two keys that want the same name can't both go, and nor does one key count twice.
   company =
@@ -82,6 +101,23 @@ fn try_place(edit findings: [Finding], document: Tree, place: Place, matches: [M
       score: Score { name_cost: each.name_cost, distance: place.distance, company },
     })
   }
+}
+
+// Every candidate has to get past this.
+fn obstacle_at(document: Tree, take destination: Location, fits: Bool) -> Obstacle? {
+  if edits.blocker(document, destination) is some(blocker) {
+    return Obstacle { destination, reason: :blocked_by(blocker) }
+  }
+
+  if fits { none } else { Obstacle { destination, reason: :does_not_fit } }
+}
+
+// An obstacle is only worth mentioning if it's at one of the key's likeliest places.
+fn Finding.note(edit self, cost: Int, obstacle: Obstacle?) {
+  if @cheapest is some(cheapest) and cost > cheapest { return }
+  if @cheapest != cost { @obstacles.clear() }
+  @cheapest = cost
+  if obstacle is some(found) { @obstacles.push(found) }
 }
 
 // All the schema's properties by name. It remembers its answers, since the records in a list tend
