@@ -202,3 +202,23 @@ test "the likeliest place is named when it has to be ruled out" {
 }
 
 expect obstacles(`{"server":{"prot":1},"cache":{"port":2}}`) == ""
+
+test "advice reads as a report" {
+  document =
+    tree(`{"host":"h","user":"u","Name":1,"debug":true,"debgu":true,"cert":"c","server":null}`)
+  expect "{advise(app_schema(), document)}" == """
+    unknown key host
+      1. add the section database, and move host to database.host, user to database.user
+      2. add the section cache, and move host to cache.host
+    unknown key user
+      1. move it into database, as suggested for host
+    unknown key Name
+      it looks like name, but its value doesn't fit there
+    unknown key debgu
+      it looks like debug, but that already has a value
+    unknown key cert
+      it looks like server.tls.cert, but server has a value that isn't a section
+    """
+}
+
+expect "{advise(app_schema(), tree(`{}`))}" == ""

@@ -1,5 +1,7 @@
 // Turns what the search found into ranked suggestions.
 
+part reports
+
 import json { Tree }
 import ./edits { EditError, Move }
 import ./locations { Location }
