@@ -222,3 +222,17 @@ test "advice reads as a report" {
 }
 
 expect "{advise(app_schema(), tree(`{}`))}" == ""
+
+fn clear(document: Str) -> Text {
+  advise(app_schema(), tree(document)).clear_suggestions().map(each => "{each}").join("; ")
+}
+
+test "a suggestion is clear only if there's no choice to make" {
+  expect clear(`{"nmae":"n","server":{"debug":true,"prot":1}}`)
+    == "rename nmae to name; move server.debug to debug; rename server.prot to server.port"
+
+  expect clear(`{"host":"a tie"}`) == ""
+  expect clear(`{"nmae":"rivals","naem":"rivals"}`) == ""
+  expect clear(`{"databse":{"host":"one inside the other"},"user":"u"}`) == ""
+  expect clear(`{"server":{"timeout":1,"timeuot":"blocked nearer by"}}`) == ""
+}

@@ -27,6 +27,32 @@ pub fn Advice.suggestions_for(self, key: UnknownKey) -> List<Suggestion> {
   key.choices.map(position => @suggestions[position])
 }
 
+// Returns the suggestions that need no choice to be made, which can all be applied, in any order.
+// Each is the only best one for its keys, none of which had a place as likely ruled out, and no
+// other key's best suggestion wants its destinations.
+pub fn Advice.clear_suggestions(self) -> List<Suggestion> {
+  best = @suggestions.filter(suggestion => suggestion.rank == 1)
+  var uses = Map<Location, Int>(), entered = Set<Location>()
+  for key in @unknown_keys {
+    if not key.obstacles.is_empty() { uses.increment(key.location) }
+  }
+
+  for suggestion in best {
+    for move in suggestion.moves {
+      uses.increment(move.source)
+      uses.increment(move.destination)
+      entered.extend(move.destination.ancestors())
+    }
+  }
+
+  best.filter(suggestion => suggestion.moves.all(move => {
+    uses[move.source] == 1
+      and uses[move.destination] == 1
+      and not entered.has(move.destination)
+      and not move.destination.ancestors().any(section => uses.has(section))
+  }))
+}
+
 // Returns the document with all of the moves made. If it has changed since the advice was given,
 // this may fail, but it never overwrites a value.
 pub fn Suggestion.applied_to(self, take document: Tree) -> Tree fails EditError {

@@ -64,7 +64,7 @@ fn Bundle.offer(edit self, proposal: Proposal) -> Bool {
   @proposals.push(proposal)
   @keys.add(proposal.key)
   @filled.add(destination)
-  @entered.extend(sections_around(destination))
+  @entered.extend(destination.ancestors())
   true
 }
 
@@ -72,9 +72,5 @@ fn Bundle.offer(edit self, proposal: Proposal) -> Bool {
 fn Bundle.has_room_at(self, destination: Location) -> Bool {
   not @filled.has(destination)
     and not @entered.has(destination)
-    and not sections_around(destination).any(section => @filled.has(section))
-}
-
-fn sections_around(location: Location) -> List<Location> {
-  List.filled_by(location.steps.size, count => location.prefix(count))
+    and not destination.ancestors().any(section => @filled.has(section))
 }
