@@ -74,6 +74,11 @@ test "spelling is weighed against distance" {
     == "1 a.b.size>a.size; 2 a.b.size>a.b.sizes; 3 a.b.size>size"
 }
 
+test "one typo beats two" {
+  expect advised_by(`{"properties":{"max_size":{},"min_size":{}}}`, `{"min_sixe":1,"mn_size":1}`)
+    == "1 min_sixe>min_size; 1 mn_size>min_size; 2 mn_size>max_size"
+}
+
 test "a destination that asks for the value's type beats one that takes anything" {
   expect advised_by(`{"properties":{"cat":{},"cot":{"type":"number"}}}`, `{"cut":1}`)
     == "1 cut>cot; 2 cut>cat"

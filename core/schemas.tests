@@ -28,6 +28,9 @@ test "an integer is any number without a fraction" {
 }
 
 test accepts {
+  `{"enum":[null,true,[1]]}`, "[1]"                            => true
+  `{"enum":[null,true,[1]]}`, "false"                          => false
+  `{"additionalProperties":{"type":"null"},"required":["a"]}`, `{"a":1}` => false
   `{"type":["string","null"]}`, "null"                         => true
   `{"type":["string","null"]}`, "1"                            => false
   `{"minimum":1,"maximum":3}`, "1"                             => true
@@ -64,6 +67,9 @@ test accepts {
 }
 
 test complaint {
+  `{"required":"a"}`             => "the schema is malformed at required"
+  `{"anyOf":{}}`                 => "the schema is malformed at anyOf"
+  `{"if":{}}`                    => "the schema's keyword at if isn't supported"
   `1`                            => "the schema is malformed at the top level"
   `{"type":"text"}`              => "the schema is malformed at type"
   `{"type":["object","object"]}` => "the schema is malformed at type"
