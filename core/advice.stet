@@ -5,6 +5,7 @@ part reports
 import json { Tree }
 import ./edits { EditError, Move }
 import ./locations { Location }
+import ./overlaps { Tally }
 import ./schemas { Schema }
 import ./scores
 import ./search { Finding, Obstacle }
@@ -32,24 +33,20 @@ pub fn Advice.suggestions_for(self, key: UnknownKey) -> List<Suggestion> {
 // other key's best suggestion wants its destinations.
 pub fn Advice.clear_suggestions(self) -> List<Suggestion> {
   best = @suggestions.filter(suggestion => suggestion.rank == 1)
-  var uses = Map<Location, Int>(), entered = Set<Location>()
+  var uses = Tally.new()
   for key in @unknown_keys {
-    if not key.obstacles.is_empty() { uses.increment(key.location) }
+    if not key.obstacles.is_empty() { uses.add(key.location) }
   }
 
   for suggestion in best {
     for move in suggestion.moves {
-      uses.increment(move.source)
-      uses.increment(move.destination)
-      entered.extend(move.destination.ancestors())
+      uses.add(move.source)
+      uses.add(move.destination)
     }
   }
 
   best.filter(suggestion => suggestion.moves.all(move => {
-    uses[move.source] == 1
-      and uses[move.destination] == 1
-      and not entered.has(move.destination)
-      and not move.destination.ancestors().any(section => uses.has(section))
+    uses.overlapping(move.source) == 1 and uses.overlapping(move.destination) == 1
   }))
 }
 

@@ -18,7 +18,7 @@ fn Reader.read_combination(edit self, node: Tree, at: Location, keyword: Str) ->
 
   var forms = List<Form>()
   for index in 0..branches.size {
-    branch = @forms_at(Location { steps: here.steps + [:index(index)] })
+    branch = @forms_at(Location { steps: copy here.steps + [:index(index)] })
 
     // `oneOf` is only a plain union if no value can fit two of its branches.
     if keyword == "oneOf" and branch.any(form => forms.any(other => may_overlap(form, other))) {

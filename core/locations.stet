@@ -49,11 +49,6 @@ pub fn Location.member(self, name: Str) -> Location { Location { steps: @steps +
 // Returns the location of the object or list that holds this value. The top level is its own.
 pub fn Location.parent(self) -> Location { @prefix(max(@steps.size - 1, 0)) }
 
-// Returns the locations of all the objects and lists that this value is inside, outermost first.
-pub fn Location.ancestors(self) -> List<Location> {
-  List.filled_by(@steps.size, count => @prefix(count))
-}
-
 // Returns the location that the first `count` steps lead to.
 pub fn Location.prefix(self, count: Size) -> Location {
   Location { steps: @steps.first_items(count) }

@@ -2,6 +2,7 @@
 
 import ./edits { Move }
 import ./locations { Location }
+import ./overlaps { Tally }
 
 // A move for the unknown key at position `key`.
 internal data Proposal { key: Size, move: Move }
@@ -40,13 +41,7 @@ internal fn bundles(proposals: [Proposal]) -> List<List<Proposal>> {
   finished
 }
 
-// `filled` has the destinations, and `entered` the sections on the way to them.
-type Bundle {
-  proposals: List<Proposal> = [],
-  keys: Set<Size> = Set(),
-  filled: Set<Location> = Set(),
-  entered: Set<Location> = Set(),
-}
+type Bundle { proposals: List<Proposal> = [], keys: Set<Size> = Set(), filled: Tally = Tally.new() }
 
 // Takes the first of some proposals for one destination whose key hasn't been moved yet.
 fn Bundle.take_one_of(edit self, rivals: [Proposal]) {
@@ -64,13 +59,8 @@ fn Bundle.offer(edit self, proposal: Proposal) -> Bool {
   @proposals.push(proposal)
   @keys.add(proposal.key)
   @filled.add(destination)
-  @entered.extend(destination.ancestors())
   true
 }
 
 // Two values can't go to the same place, or one inside the other.
-fn Bundle.has_room_at(self, destination: Location) -> Bool {
-  not @filled.has(destination)
-    and not @entered.has(destination)
-    and not destination.ancestors().any(section => @filled.has(section))
-}
+fn Bundle.has_room_at(self, destination: Location) -> Bool { @filled.overlapping(destination) == 0 }

@@ -72,8 +72,10 @@ test "a suggestion loses no value, and leaves fewer unknown keys and no new ones
       for move in suggestion.moves {
         expect move.destination.value_in(document) is none
         expect move.destination.value_in(mended) == move.source.value_in(document)
+        sections =
+          List.filled_by(move.destination.steps.size, size => move.destination.prefix(size))
         expect suggestion.new_section
-          == move.destination.ancestors().first_where(each => each.value_in(document) is none)
+          == sections.first_where(each => each.value_in(document) is none)
       }
     }
   }

@@ -1,0 +1,67 @@
+// Runs the package on large, deep and awkward input, where quadratic work would never finish.
+
+import json { Tree }
+import misplaced { Schema }
+
+const count = 100_000
+
+const schema_source = `
+  {"properties":{
+    "debug":{"type":"boolean"},
+    "logging":{"properties":{"level":{},"file":{}}},
+    "routes":{"items":{"properties":{"path":{"type":"string"}}}},
+    "workers":{"additionalProperties":{"properties":{"command":{}}}},
+    "inner":{"$ref":"#"}
+  }}
+  `
+
+data WrongCount { title: Text, found: Int }
+
+// Gives advice and applies what's clear, and fails unless there are `expected` best suggestions.
+fn try_case(title: Str, schema: Schema, source: Str, expected: Int) {
+  var document = json.parse_with(source, json.Options { max_depth: 10_000 }).tree()
+  start = Clock.monotonic()
+  advice = misplaced.advise(schema, document)
+  report_size = "{advice}".size
+  advised = Clock.monotonic()
+  for suggestion in advice.clear_suggestions() { document = suggestion.applied_to(document) }
+  Console.print(
+    "{title}: {report_size} bytes of advice in {advised - start}, "
+      + "applied in {Clock.monotonic() - advised}"
+  )
+
+  found = advice.suggestions.count(suggestion => suggestion.rank == 1)
+  if found != expected { fail WrongCount { title, found } }
+}
+
+fn repeated(times: Size, part: fn(Int) -> Text) -> Text { List.filled_by(times, part).join(",") }
+
+fn routes(item: Str) -> Text { `"routes":[` + repeated(count, _ => item) + "]" }
+
+fn object(members: Str) -> Text { "\{{members}}" }
+
+// Every section can hold every other, so the routes between them are beyond counting.
+fn tangled_schema(size: Size) -> Text {
+  links = repeated(size, n => "\"link{n}\":" + object("\"$ref\":\"#/$defs/{n}\""))
+  sections = repeated(size, n => {
+    "\"{n}\":" + object(`"properties":` + object("{links},\"{n}-{n}-{n}-{n}\":true"))
+  })
+
+  object(`"$ref":"#/$defs/0","$defs":` + object(sections))
+}
+
+fn main() {
+  schema = Schema.parse(schema_source)
+  try_case("a typo in each item", schema, object(routes(`{"pth":"/"}`)), count)
+  try_case("a tie among all items", schema, object(`"path":"/",` + routes(`{}`)), count)
+  try_case("rivals for a section", schema, object(routes(`{"level":1,"file":2}`)), count)
+  try_case("unrelated keys", schema, object(repeated(count, n => "\"key{n}\":1")), 0)
+
+  workers = repeated(count / 10, n => "\"worker {n} of many\":" + `{"command":1}`)
+  try_case("entries of a missing map", schema, object(workers), 1)
+
+  nest = `{"inner":`.repeat(9_990)
+  try_case("a deep key", schema, nest + `{"debgu":true}` + "}".repeat(9_990), 1)
+  try_case("a deep value", schema, `{"iner":` + nest + `{}` + "}".repeat(9_991), 1)
+  try_case("a tangled schema", Schema.parse(tangled_schema(100)), `{"57-57-57-57":1}`, 1)
+}
