@@ -22,36 +22,93 @@ pub EditError is Shown {
 
 // Returns the document with the move made.
 pub fn Move.applied_to(self, take document: Tree) -> Tree fails EditError {
-  if @destination.steps.size >= @source.steps.size
-      and @destination.steps[..@source.steps.size] == @source.steps {
-    fail :blocked_by(@source)
+  spec source = @source.steps
+  spec destination = @destination.steps
+
+  // A key can always be moved to a vacant place outside itself, and never anywhere else.
+  claim succeeds
+    == (is_member(old document, source)
+      and is_vacant(old document, destination)
+      and not leads_to(source, destination))
+
+  // Nothing was at the destination, and now the value is there instead of at the source.
+  claim if succeeds { value_at(old document, destination) is none }
+  claim if succeeds {
+    value_at(result, destination) == value_at(old document, source)
   }
 
+  claim if succeeds { value_at(result, source) is none }
+
+  // Every other value stays where it was, and only changes if the move is from or into it.
+  claim if succeeds {
+    every other: List<Step> {
+      if value_at(old document, other) is some(value) and not leads_to(source, other) {
+        value_at(result, other) is some(kept)
+          and (kept == value or leads_to(other, source) or leads_to(other, destination))
+      }
+    }
+  }
+
+  if starts_with(@destination.steps, @source.steps) { fail :blocked_by(@source) }
   if blocker(document, @destination) is some(location) { fail :blocked_by(location) }
 
-  value = take_out(edit document, @source.steps) else fail :nothing_to_move(@source)
-  put_in(edit document, @destination.steps, value)
+  proof passes_through(document, destination, source)  // So the source isn't in the destination.
+
+  var value = take_out(edit document, @source.steps) else fail :nothing_to_move(@source)
+  put_in(edit document, @destination.steps, edit value)
   document
 }
+
+fn starts_with(steps: [Step], start: [Step]) -> Bool { steps.first_items(start.size) == start }
 
 // Returns where the value is that keeps a new one from being added at `destination`, or none if
 // that place is vacant. Only objects are ever added to or created, so a list that lacks an item on
 // the way is a blocker too.
 internal fn blocker(document: Tree, destination: Location) -> Location? {
+  claim (result is none) == is_vacant(document, destination.steps)
+
   destination.prefix(try blocker_depth(document, destination.steps))
 }
 
+// allow(deep-input): it goes one level down a document for each step.
 fn blocker_depth(tree: Tree, steps: [Step]) -> Size? {
+  claim terminates
+  claim (result is none) == is_vacant(tree, steps)
+  claim if result is none { value_at(tree, steps) is none }
+
   [step, ..] = steps else return 0
   if child(tree, step) is some(inner) { return 1 + try blocker_depth(inner, steps[1..]) }
   if tree is :object(_) and steps.all(each => each is :key(_)) { none } else { 0 }
 }
 
+// allow(deep-input): it goes one level down a document for each step.
 fn take_out(edit tree: Tree, steps: [Step]) -> Tree? {
+  claim terminates
+  claim (result is not none) == is_member(old tree, steps)
+  claim if result is not none {
+    result == value_at(old tree, steps) and value_at(tree, steps) is none
+  }
+
+  claim if result is not none {
+    every other: List<Step> {
+      leads_to(steps, other) or is_kept(old tree, tree, other, steps)
+    }
+  }
+
+  claim if result is not none {
+    every other: List<Step> {
+      if not leads_to(steps, other) and is_vacant(old tree, other) { is_vacant(tree, other) }
+    }
+  }
+
   match steps {
     [] => none
     [:key(name)] => tree.remove(name)
-    [:key(name), ..] => try tree.edit_at([name], inner => take_out(edit inner, steps[1..]))
+    [:key(name), ..] => {
+      // `edit_at` would take a key of digits for an index.
+      if tree is not :object(_) { return none }
+      try tree.edit_at([name], inner => take_out(edit inner, steps[1..]))
+    }
     [:index(index), ..] => {
       :list(items) = edit tree else return none
       edit item = try items.get(index)
@@ -60,23 +117,103 @@ fn take_out(edit tree: Tree, steps: [Step]) -> Tree? {
   }
 }
 
-fn put_in(edit tree: Tree, steps: [Step], take value: Tree) {
+// Leaves a null in `value`. It's passed with `edit` since a closure can't take it without a copy.
+// allow(deep-input): it goes one level down a document for each step.
+fn put_in(edit tree: Tree, steps: [Step], edit value: Tree) {
+  claim terminates
+  claim if is_vacant(old tree, steps) { value_at(tree, steps) == some(old value) }
+  claim if is_vacant(old tree, steps) {
+    every other: List<Step> { is_kept(old tree, tree, other, steps) }
+  }
+
+  claim if is_vacant(old tree, steps) {
+    every other: List<Step> {
+      if not leads_to(other, steps) and not leads_to(steps, other) {
+        value_at(tree, other) == value_at(old tree, other)
+      }
+    }
+  }
+
   match steps[0] {
     :key(name) => if tree.get(name) is none {
-      _ = tree.put(name, wrapped(value, steps[1..]))
+      _ = tree.put(name, wrapped(replace(edit value, :null), steps[1..]))
     } else {
-      _ = tree.edit_at([name], inner => put_in(edit inner, steps[1..], value))
+      _ = tree.edit_at([name], inner => put_in(edit inner, steps[1..], edit value))
     }
     :index(index) => {
       :list(items) = edit tree else panic("the destination is vacant")
-      put_in(edit items[index], steps[1..], value)
+      put_in(edit items[index], steps[1..], edit value)
     }
   }
 }
 
 // Returns new objects, one inside the other, with `value` at the end of `steps`.
+// allow(deep-input): it goes one level down a document for each step.
 fn wrapped(take value: Tree, steps: [Step]) -> Tree {
+  claim terminates
+  claim value_at(result, steps) == some(old value)
+  claim every other: List<Step> {
+    leads_to(other, steps) or leads_to(steps, other) or value_at(result, other) is none
+  }
+
   [step, ..] = steps else return value
   :key(name) = step else panic("a vacant destination only lacks objects")
   json.from_members([(name, wrapped(value, steps[1..]))])
+}
+
+// The claims above are written in terms of these definitions, which are never compiled.
+
+// Whether `steps` ends at or inside the value that `start` ends at.
+spec fn leads_to(start: [Step], steps: [Step]) -> Bool {
+  start.size <= steps.size and steps[..start.size] == start
+}
+
+spec fn value_under(tree: Tree, step: Step) -> Tree? {
+  match step {
+    :key(name) => tree.member_named(name)
+    :index(index) => if tree is :list(items) and index < items.size {
+      some(items[index])
+    } else {
+      none
+    }
+  }
+}
+
+spec fn value_at(tree: Tree, steps: [Step]) -> Tree? {
+  decreases steps.size
+
+  if steps.size == 0 { return some(tree) }
+  inner = value_under(tree, steps[0]) else return none
+  value_at(inner, steps[1..])
+}
+
+// Whether the steps lead to an object that lacks the next key, with only keys after that.
+spec fn is_vacant(tree: Tree, steps: [Step]) -> Bool {
+  decreases steps.size
+
+  if steps.size == 0 { return false }
+  if value_under(tree, steps[0]) is some(inner) { return is_vacant(inner, steps[1..]) }
+  tree is :object(_) and every step in steps { step is :key(_) }
+}
+
+// Whether the steps lead to a member of an object.
+spec fn is_member(tree: Tree, steps: [Step]) -> Bool {
+  steps.last() is some(:key(_)) and value_at(tree, steps) is not none
+}
+
+// Whether any value at `steps` is still there, and is the same unless `changed` is inside it.
+spec fn is_kept(before: Tree, after: Tree, steps: [Step], changed: [Step]) -> Bool {
+  value = value_at(before, steps) else return true
+  value_at(after, steps) is some(kept) and (kept == value or leads_to(steps, changed))
+}
+
+proof fn passes_through(tree: Tree, start: [Step], steps: [Step]) {
+  decreases start.size
+  claim if leads_to(start, steps) and value_at(tree, steps) is not none {
+    value_at(tree, start) is not none
+  }
+
+  if start.size > 0 and steps.size > 0 and value_under(tree, start[0]) is some(inner) {
+    passes_through(inner, start[1..], steps[1..])
+  }
 }

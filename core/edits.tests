@@ -35,3 +35,8 @@ test "a failure says where the trouble is" {
 }
 
 expect moved(`{"a":{}}`, "a", "a/b") fails EditError.blocked_by(_)
+
+test "a key made of digits isn't an index" {
+  move = Move { source: Location {}.member("0").member("a"), destination: at("0/b") }
+  expect move.applied_to(tree(`[{"a":1}]`)) fails EditError.nothing_to_move(_)
+}

@@ -28,6 +28,7 @@ internal fn Name.likeness(self, other: Name) -> Likeness? {
 
 // Whether at most `typos` slips turn one word into the other. A slip adds, drops or changes a
 // letter, or swaps two that are side by side. With so few, trying each beats filling in a table.
+// allow(deep-input): each call uses up a typo, and there are at most two.
 fn is_within(a: [Char], b: [Char], typos: Size) -> Bool {
   decreases typos
 

@@ -37,6 +37,11 @@ fn Score.cost_for_all(self) -> Int { @name_cost * @company + @distance * step_co
 
 // Returns the rank of each score. The best have rank 1, the next best 2, and so on.
 internal fn ranks(scores: [Score]) -> List<Int> {
+  claim result.size == scores.size
+  claim every i in 0..scores.size, j in 0..scores.size {
+    if is_tie(scores[i], scores[j]) { result[i] == result[j] }
+  }
+
   var distinct = List<Score>()
   for score in scores {
     if not distinct.any(other => not other.beats(score) and not score.beats(other)) {
@@ -45,4 +50,9 @@ internal fn ranks(scores: [Score]) -> List<Int> {
   }
 
   scores.map(score => 1 + distinct.count(other => other.beats(score)))
+}
+
+spec fn is_tie(a: Score, b: Score) -> Bool {
+  (a.name_cost * a.company + a.distance * step_cost) * b.company
+    == (b.name_cost * b.company + b.distance * step_cost) * a.company
 }
