@@ -37,22 +37,61 @@ fn Score.cost_for_all(self) -> Int { @name_cost * @company + @distance * step_co
 
 // Returns the rank of each score. The best have rank 1, the next best 2, and so on.
 internal fn ranks(scores: [Score]) -> List<Int> {
+  // A better score always ranks ahead, and nothing else does, so ties share a rank.
   claim result.size == scores.size
   claim every i in 0..scores.size, j in 0..scores.size {
-    if is_tie(scores[i], scores[j]) { result[i] == result[j] }
+    (result[i] < result[j]) == costs_less(scores[i], scores[j])
   }
 
   var distinct = List<Score>()
-  for score in scores {
+  for position, score in scores {
+    invariant every earlier in scores[..position] { has_tie(distinct, earlier) }
+
     if not distinct.any(other => not other.beats(score) and not score.beats(other)) {
       distinct.push(score)
     }
   }
 
+  prove every a in scores, b in scores {
+    (distinct.count(other => costs_less(other, a)) < distinct.count(other => costs_less(other, b)))
+      == costs_less(a, b)
+  } by {
+    counts_follow_costs(distinct, a, b)
+  }
+
   scores.map(score => 1 + distinct.count(other => other.beats(score)))
 }
 
-spec fn is_tie(a: Score, b: Score) -> Bool {
-  (a.name_cost * a.company + a.distance * step_cost) * b.company
-    == (b.name_cost * b.company + b.distance * step_cost) * a.company
+// Whether `name_cost + 2 * distance / company` is lower for `a`, worked out without dividing.
+spec fn costs_less(a: Score, b: Score) -> Bool {
+  (a.name_cost * a.company + 2 * a.distance) * b.company
+    < (b.name_cost * b.company + 2 * b.distance) * a.company
+}
+
+spec fn has_tie(scores: [Score], score: Score) -> Bool {
+  any other in scores {
+    not costs_less(other, score) and not costs_less(score, other)
+  }
+}
+
+proof fn costs_are_ordered(a: Score, b: Score, c: Score) {
+  claim if costs_less(a, c) { costs_less(a, b) or costs_less(b, c) }
+}
+
+proof fn counts_follow_costs(scores: [Score], a: Score, b: Score) {
+  spec ahead_of_a = scores.count(other => costs_less(other, a))
+  spec ahead_of_b = scores.count(other => costs_less(other, b))
+
+  decreases scores.size
+
+  claim if not costs_less(b, a) { ahead_of_a <= ahead_of_b }
+  claim if not costs_less(a, b) { ahead_of_b <= ahead_of_a }
+  claim if costs_less(a, b) and has_tie(scores, a) { ahead_of_a < ahead_of_b }
+
+  if scores.last() is some(last) {
+    counts_follow_costs(scores[..scores.size - 1], a, b)
+    costs_are_ordered(last, b, a)
+    costs_are_ordered(last, a, b)
+    costs_are_ordered(a, last, b)
+  }
 }
