@@ -91,7 +91,5 @@ proof fn counts_follow_costs(scores: [Score], a: Score, b: Score) {
   if scores.last() is some(last) {
     counts_follow_costs(scores[..scores.size - 1], a, b)
     costs_are_ordered(last, b, a)
-    costs_are_ordered(last, a, b)
-    costs_are_ordered(a, last, b)
   }
 }
