@@ -17,3 +17,20 @@
 4. Keys that belong under the same missing section get one shared suggestion.
 5. Equally good destinations are all shown, with the same rank.
 6. Every unknown key is reported, and no other key is ever moved.
+
+## Other rules
+- A known key whose value has the wrong type isn't reported, and nor is any key inside it or inside
+  an unknown key. In a map every name is known.
+- A key's value moves whole. It's never merged into a section that's there, or split up.
+- A key belongs under a missing section if that's one of its best destinations. Lesser choices are
+  only shared by neighbors for which they have the same rank.
+- If keys want the same place in a missing section, or a key has a tie within it, there are several
+  shared suggestions. Each destination is in at least one, but not every combination is listed.
+- A new section may still lack keys that the schema requires of it. A moved value may not.
+- Lists and their items are never created, and a key that leaves an item of a list or a map never
+  enters another item.
+- Within a missing section, a definition that can be reached in several ways is only suggested by
+  the shortest ones.
+- A moved or renamed key goes last in its object. A section that a move leaves empty stays.
+- A schema is refused if over 200 references or unions lead one to the next, with no object or list
+  between them.
