@@ -1,0 +1,45 @@
+// Compares what the package says fits with a plain validator, on made-up schemas and values.
+
+import misplaced { Schema, SchemaError }
+import ./inventor { Inventor }
+import ./validator
+
+test "a value fits just when the validator says so" (seed: u32) {
+  var maker = Inventor(seed)
+  for _ in 0..5 {
+    source = maker.schema()
+    schema = Schema.of(source)
+    for attempt in 0..20 {
+      value = maker.value(source, source, 1 + attempt % 3)
+      expect schema.accepts(value) == validator.fits(source, source, value)
+    }
+  }
+}
+
+// In a whole document, one part that doesn't fit would hide a wrong answer about another.
+test "so does a single value, at and around each limit" (seed: u32) {
+  var maker = Inventor(seed)
+  for _ in 0..50 {
+    source = maker.plain_rules()
+    schema = Schema.of(source)
+    for _ in 0..10 {
+      value = maker.value(source, source, 1)
+      expect schema.accepts(value) == validator.fits(source, source, value)
+    }
+  }
+}
+
+test "a union is either refused or checked exactly" (seed: u32) {
+  var maker = Inventor(seed)
+  for _ in 0..20 {
+    source = maker.wild_union()
+    lossy = Schema.of_lossy(source)
+    strict = some(Schema.of(source)) catch SchemaError.unsupported(_) { none }
+    for _ in 0..10 {
+      value = maker.value(source, source, 1)
+      fits = validator.fits(source, source, value)
+      if strict is some(schema) { expect schema.accepts(value) == fits }
+      if fits { expect lossy.accepts(value) }
+    }
+  }
+}

@@ -1,0 +1,260 @@
+// Makes up schemas, with every keyword that the package reads, and values that nearly fit them.
+// They draw on a few similar names and values, so that ties, clashes and borderline cases are
+// common.
+
+import json { Tree }
+import random { Rng }
+import ./validator
+
+const names: List<Text> = ["port", "prot", "Port", "host", "db", "net"]
+
+// Several of these are one value, written in different ways.
+const numbers: List<Text> = ["-1", "0", "-0.0", "1", "1.0", "1.5", "15e-1", "2", "0.2E1", "1e2"]
+const strings: List<Text> = [`""`, `"a"`, `"é"`, `"1"`, `"aé"`, `"abc"`]
+
+const others: List<Text> = [
+  "null",
+  "true",
+  "false",
+  "[]",
+  "[1]",
+  "[1.0]",
+  `{}`,
+  `{"db":1,"net":2}`,
+  `{"net":2.0,"db":1}`,
+]
+
+const references: List<Text> = ["#", "#/$defs/part", "#/$defs/part"]
+
+// `properties` has the rules of each property that has been made up so far.
+pub type Inventor { rng: Rng, properties: List<Tree> = [] }
+
+pub fn Inventor.new(seed: u32) -> Inventor { Inventor { rng: random.new(seed) } }
+
+// Returns a schema that the package supports.
+pub fn Inventor.schema(edit self) -> Tree {
+  @properties.clear()
+  var root = @section(3)
+  _ = root.put("$defs", json.from_members([("part", @section(2)), ("plain", @plain_rules())]))
+  root
+}
+
+// Returns a union of any two schemas, which the package may have to refuse.
+pub fn Inventor.wild_union(edit self) -> Tree {
+  var branches = List<Tree>()
+  for _ in 0..2 {
+    branches.push(if @one_in(4) { @section(1) } else { @plain_rules() })
+  }
+
+  json.from_members([(@pick(["allOf", "anyOf", "oneOf"]), :list(branches))])
+}
+
+fn Inventor.rules(edit self, depth: Int) -> Tree {
+  if depth <= 0 { return @plain_rules() }
+
+  match @rng.below(20) {
+    0..=6 => @plain_rules()
+    7 => reference("#/$defs/plain")
+    8 | 9 => reference(@pick(references))
+    10 | 11 => @list_of(@record(depth))
+    12 | 13 => @map_of(if @one_in(4) { @rules(depth - 1) } else { @record(depth) })
+    14 => @union(depth)
+    else => @section(depth)
+  }
+}
+
+fn Inventor.record(edit self, depth: Int) -> Tree {
+  if @one_in(6) { reference(@pick(references)) } else { @section(depth) }
+}
+
+fn Inventor.section(edit self, depth: Int) -> Tree {
+  var properties = json.from_members([])
+  for name in names {
+    if @rng.below(5) >= 2 { continue }
+    inner = @rules(depth - 1)
+    @properties.push(inner)
+    _ = properties.put(name, inner)
+  }
+
+  var rules = @object_rules()
+  _ = rules.put("properties", properties)
+  if @one_in(5) {
+    extra: Tree = match @rng.below(4) {
+      0 => :bool(false)
+      1 => :bool(true)
+      2 if depth > 1 => @section(depth - 1)
+      else => @rules(depth - 1)
+    }
+
+    _ = rules.put("additionalProperties", extra)
+  }
+
+  rules
+}
+
+fn Inventor.map_of(edit self, take entry: Tree) -> Tree {
+  var rules = @object_rules()
+  _ = rules.put("additionalProperties", entry)
+  rules
+}
+
+fn Inventor.object_rules(edit self) -> Tree {
+  var rules = @typed("object")
+  if @one_in(5) {
+    required = Set.of([@pick(names), @pick(names)][..1 + @rng.below(2)])
+    _ = rules.put("required", :list(required.map(name => json.from_text(name))))
+  }
+
+  rules
+}
+
+fn Inventor.list_of(edit self, take item: Tree) -> Tree {
+  var rules = @limited("array", ["minItems", "maxItems"], ["0", "1", "2"])
+  _ = rules.put("items", item)
+  rules
+}
+
+// The branches differ in type, so the package has to support it.
+fn Inventor.union(edit self, depth: Int) -> Tree {
+  keyword = @pick(["allOf", "anyOf", "oneOf"])
+  var branches: List<Tree> = [with_type(@section(depth), "object")]
+  if keyword != "allOf" {
+    branches.push(with_type(@number_rules(), "number"))
+    if @one_in(2) {
+      branches.push(with_type(@list_of(@record(depth - 1)), "array"))
+    }
+
+    if @one_in(2) {
+      branches.append([parsed(`{"const":"a"}`), parsed(`{"enum":["é",null]}`)])
+    }
+  }
+
+  @rng.shuffle(edit branches)
+  json.from_members([(keyword, :list(branches))])
+}
+
+// Returns rules that name no keys.
+pub fn Inventor.plain_rules(edit self) -> Tree {
+  var rules = match @rng.below(12) {
+    0..=5 => @number_rules()
+    6 | 7 => @limited("string", ["minLength", "maxLength"], ["0", "1", "2"])
+    8 => @typed("boolean")
+    9 => if @one_in(2) { @list_of(@number_rules()) } else { json.from_members([]) }
+    else => return :bool(not @one_in(6))
+  }
+
+  if @one_in(8) {
+    choices = List.filled_by(@rng.below(5), _ => @value(rules, rules, 1))
+    _ = rules.put("enum", :list(choices))
+  }
+
+  if @one_in(12) { _ = rules.put("const", @value(rules, rules, 1)) }
+  rules
+}
+
+fn Inventor.number_rules(edit self) -> Tree {
+  keywords: List<Text> = ["minimum", "maximum", "exclusiveMinimum", "exclusiveMaximum"]
+  @limited(@pick(["number", "integer"]), keywords, numbers)
+}
+
+fn Inventor.limited(edit self, type_name: Str, keywords: [Text], limits: [Text]) -> Tree {
+  var rules = @typed(type_name)
+  while @one_in(3) { _ = rules.put(@pick(keywords), parsed(@pick(limits))) }
+  rules
+}
+
+// Now and then it allows null too, or leaves the type unsaid.
+fn Inventor.typed(edit self, name: Str) -> Tree {
+  match @rng.below(8) {
+    0 => json.from_members([])
+    1 => json.from_members([("type", parsed("[\"null\",\"{name}\"]"))])
+    else => with_type(json.from_members([]), name)
+  }
+}
+
+// Mostly follows the rules, but leaves keys out, adds unknown ones and gets some types wrong.
+pub fn Inventor.value(edit self, root: Tree, rules: Tree, depth: Int) -> Tree {
+  if validator.branches(root, rules) is some(branches) {
+    return @value(root, branches[@rng.below(branches.size)], depth)
+  }
+
+  if @one_in(12) {
+    return if @one_in(2) { :null } else { @any_value() }
+  }
+
+  if rules.get("const") is some(only) and @one_in(2) { return only }
+  if rules.list_at("enum") is some(choices) and @one_in(2) and not choices.is_empty() {
+    return choices[@rng.below(choices.size)]
+  }
+
+  type_names = rules.get("type")?.json() else ""
+  if type_names.contains("number") or type_names.contains("integer") { return @number() }
+  if type_names.contains("string") { return @string() }
+  if depth <= 0 { return @any_value() }
+  if rules.get("items") is some(item) {
+    return :list(List.filled_by(@rng.below(3), _ => @value(root, item, depth - 1)))
+  }
+
+  if (rules.get("properties") else rules.get("additionalProperties")) is none {
+    return @any_value()
+  }
+
+  @object(root, rules, depth)
+}
+
+fn Inventor.object(edit self, root: Tree, rules: Tree, depth: Int) -> Tree {
+  var object = json.from_members([]), order = copy names
+  @rng.shuffle(edit order)
+  has_strays = not @one_in(3)
+  for name in order {
+    if @one_in(2) { continue }
+    if validator.member_rules(rules, name) is some(inner) {
+      _ = object.put(name, @value(root, inner, depth - 1))
+    } else if has_strays {
+      _ = object.put(name, @stray(root, min(depth - 1, 1)))
+    }
+  }
+
+  object
+}
+
+fn Inventor.stray(edit self, root: Tree, depth: Int) -> Tree {
+  match @rng.below(6) {
+    0 => json.from_members([(@pick(names), @number())])
+    1 => @string()
+    2 | 3 if not @properties.is_empty() => {
+      rules = copy @properties[@rng.below(@properties.size)]
+      @value(root, rules, depth)
+    }
+    else => @number()
+  }
+}
+
+fn Inventor.number(edit self) -> Tree {
+  if @one_in(4) { json.from_int(@rng.below(1000)) } else { parsed(@pick(numbers)) }
+}
+
+fn Inventor.string(edit self) -> Tree {
+  if @one_in(4) { json.from_text("text {@rng.below(1000)}") } else { parsed(@pick(strings)) }
+}
+
+fn Inventor.any_value(edit self) -> Tree {
+  match @rng.below(4) {
+    0 => @number()
+    1 => @string()
+    else => parsed(@pick(others))
+  }
+}
+
+fn Inventor.one_in(edit self, count: Int) -> Bool { @rng.below(count) == 0 }
+
+fn Inventor.pick(edit self, choices: [Text]) -> Text { choices[@rng.below(choices.size)] }
+
+fn with_type(take rules: Tree, name: Str) -> Tree {
+  _ = rules.put("type", json.from_text(name))
+  rules
+}
+
+fn reference(target: Str) -> Tree { json.from_members([("$ref", json.from_text(target))]) }
+
+fn parsed(source: Str) -> Tree { Tree.read_json(source) else panic("a sample is valid JSON") }
