@@ -27,7 +27,7 @@ const others: List<Text> = [
 const references: List<Text> = ["#", "#/$defs/part", "#/$defs/part"]
 
 // `properties` has the rules of each property that has been made up so far.
-pub type Inventor { rng: Rng, properties: List<Tree> = [] }
+pub type Inventor { rng: Rng, properties: List<Tree> = [], object_count: Int = 0 }
 
 pub fn Inventor.new(seed: u32) -> Inventor { Inventor { rng: random.new(seed) } }
 
@@ -52,7 +52,7 @@ pub fn Inventor.wild_union(edit self) -> Tree {
 fn Inventor.rules(edit self, depth: Int) -> Tree {
   if depth <= 0 { return @plain_rules() }
 
-  match @rng.below(20) {
+  match @rng.below(24) {
     0..=6 => @plain_rules()
     7 => reference("#/$defs/plain")
     8 | 9 => reference(@pick(references))
@@ -98,8 +98,11 @@ fn Inventor.map_of(edit self, take entry: Tree) -> Tree {
   rules
 }
 
+// Each gets its own title, by which the model tells one definition from another.
 fn Inventor.object_rules(edit self) -> Tree {
   var rules = @typed("object")
+  @object_count += 1
+  _ = rules.put("title", json.from_text("object {@object_count}"))
   if @one_in(5) {
     required = Set.of([@pick(names), @pick(names)][..1 + @rng.below(2)])
     _ = rules.put("required", :list(required.map(name => json.from_text(name))))
@@ -205,11 +208,17 @@ pub fn Inventor.value(edit self, root: Tree, rules: Tree, depth: Int) -> Tree {
 fn Inventor.object(edit self, root: Tree, rules: Tree, depth: Int) -> Tree {
   var object = json.from_members([]), order = copy names
   @rng.shuffle(edit order)
-  has_strays = not @one_in(3)
+  has_strays = depth > 2 or not @one_in(3)
   for name in order {
     if @one_in(2) { continue }
     if validator.member_rules(rules, name) is some(inner) {
-      _ = object.put(name, @value(root, inner, depth - 1))
+      member = @value(root, inner, depth - 1)
+      if has_strays and member is :object(fields) and @one_in(3) {
+        // The wrapper was forgotten.
+        for position, key in fields.names { _ = object.put(key, fields.values[position]) }
+      } else {
+        _ = object.put(name, member)
+      }
     } else if has_strays {
       _ = object.put(name, @stray(root, min(depth - 1, 1)))
     }
@@ -222,7 +231,7 @@ fn Inventor.stray(edit self, root: Tree, depth: Int) -> Tree {
   match @rng.below(6) {
     0 => json.from_members([(@pick(names), @number())])
     1 => @string()
-    2 | 3 if not @properties.is_empty() => {
+    2 if not @properties.is_empty() => {
       rules = copy @properties[@rng.below(@properties.size)]
       @value(root, rules, depth)
     }

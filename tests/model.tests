@@ -3,75 +3,17 @@
 
 import json { Tree }
 import misplaced { Step }
-import ./worlds { Plan, names }
-
-pub fn fits(value: Tree, plan: Plan) -> Bool {
-  match plan {
-    :anything => true
-    :number => value is :number(_)
-    :string => value is :text(_)
-    :list(item) => value is :list(items) and items.all(each => fits(each, item))
-    :section(_) | :map(_) => value is :object(fields) and fields.names.all(name => {
-      plan.member(name) is some(inner) and value.get(name) is some(member) and fits(member, inner)
-    })
-  }
-}
-
-// A section or a map that has room for keys. `value` is an empty object if it's missing, and
-// `item_depths` says which of the steps lead into an item of a list or a map.
-pub data Spot { steps: List<Step>, item_depths: List<Int>, plan: Plan, value: Tree }
-
-pub fn spots(plan: Plan, document: Tree) -> List<Spot> {
-  spots_from(Spot { steps: [], item_depths: [], plan, value: document })
-}
-
-fn spots_from(spot: Spot) -> List<Spot> {
-  var found = List<Spot>()
-  item_depths = spot.item_depths + [spot.steps.size]
-  if spot.plan is :list(plan) and spot.value is :list(items) {
-    for index, value in items {
-      found.append(spots_from(Spot {
-        steps: spot.steps + [:index(index)],
-        item_depths,
-        plan,
-        value,
-      }))
-    }
-  }
-
-  if spot.plan is not :section(_) | :map(_) or spot.value is not :object(_) { return found }
-  found.push(spot)
-  for name in names {
-    plan = spot.plan.member(name) else continue
-    steps = spot.steps + [:key(name)]
-    if spot.plan is :section(_) {
-      value: Tree = if spot.value.get(name) is some(present) {
-        present
-      } else {
-        json.from_members([])
-      }
-
-      found.append(spots_from(Spot { ..spot, steps, plan, value }))
-    } else if spot.value.get(name) is some(value) {
-      found.append(spots_from(Spot { steps, item_depths, plan, value }))
-    }
-  }
-
-  found
-}
-
-pub fn unknown_names(spot: Spot) -> List<Text> {
-  names.filter(name => spot.value.get(name) is not none and spot.plan.member(name) is none)
-}
+import ./spots { Spot }
+import ./validator
 
 pub data Ranked { source: List<Step>, destination: List<Step>, rank: Int }
 
 data Scored { source: List<Step>, destination: List<Step>, cost: Int }
 
-pub fn ranked_moves(plan: Plan, document: Tree, max_distance: Int) -> Set<Ranked> {
-  all_spots = spots(plan, document)
-  scored = all_spots.flat_map(here => {
-    all_spots.flat_map(there => scored_moves(here, there, max_distance))
+pub fn ranked_moves(root: Tree, document: Tree, max_distance: Int) -> Set<Ranked> {
+  all_spots = spots.all(root, document, max_distance)
+  scored = all_spots.filter(spot => not spot.unknown_names().is_empty()).flat_map(here => {
+    all_spots.flat_map(there => scored_moves(root, here, there, max_distance))
   })
 
   var ranked = Set<Ranked>()
@@ -85,23 +27,20 @@ pub fn ranked_moves(plan: Plan, document: Tree, max_distance: Int) -> Set<Ranked
   ranked
 }
 
-fn scored_moves(here: Spot, there: Spot, max_distance: Int) -> List<Scored> {
+fn scored_moves(root: Tree, here: Spot, there: Spot, max_distance: Int) -> List<Scored> {
   var shared = 0
   while here.steps.get(shared) is some(step) and there.steps.get(shared) == step { shared += 1 }
   distance = here.steps.size + there.steps.size - 2 * shared
-  changes_item = [here, there].all(spot => spot.item_depths.any(depth => depth >= shared))
-  if distance > max_distance or changes_item { return [] }
+  changes_item = here.is_in_item_below(shared) and there.is_in_item_below(shared)
+  if distance > max_distance or changes_item or there.is_blocked { return [] }
 
   var options = List<(Text, Text, Int)>()
-  for written in unknown_names(here) {
+  for written in here.unknown_names() {
     value = here.value.get(written) else panic("an unknown key has a value")
-    for name in names {
-      plan = there.plan.member(name) else continue
-      if there.value.get(name) is not none or not fits(value, plan) { continue }
-      if there.plan is :map(_) {
-        if name == written and value.json() != `{}` { options.push((written, name, 3)) }
-      } else if spelling_cost(written, name) is some(cost) {
-        options.push((written, name, cost + if plan is :anything { 1 } else { 0 }))
+    for (name, cost) in names_for(root, there.rules, written, value) {
+      rules = validator.member_rules(there.rules, name) else panic("the name is known")
+      if there.value.get(name) is none and validator.fits(root, rules, value) {
+        options.push((written, name, cost))
       }
     }
   }
@@ -113,6 +52,33 @@ fn scored_moves(here: Spot, there: Spot, max_distance: Int) -> List<Scored> {
     destination: there.steps + [:key(name)],
     cost: 60 * cost + 60 * 2 * distance / company,
   })
+}
+
+// Returns the names that a key could have in a section, each with its cost in README.md's table.
+fn names_for(root: Tree, section: Tree, written: Str, value: Tree) -> List<(Text, Int)> {
+  declared = validator.declared_names(section)
+  var found = List<(Text, Int)>()
+  for name in declared {
+    rules = validator.member_rules(section, name) else continue
+    cost = spelling_cost(written, name) else continue
+    takes_any_type = ["null", "boolean", "number", "string", "array", "object"].all(kind => {
+      spots.rules_for_kind(root, rules, kind) is not none
+    })
+
+    found.push((name, cost + if takes_any_type { 1 } else { 0 }))
+  }
+
+  // It can be a new entry of a map, if the map's records have known keys and it has some of them.
+  if not declared.has(written)
+      and validator.member_rules(section, written) is some(rules)
+      and spots.rules_for_kind(root, rules, "object") is some(record)
+      and validator.member_rules(record, "a name that no schema lists") is none
+      and not validator.names_in(value).is_empty()
+      and validator.fits(root, rules, value) {
+    found.push((written, 3))
+  }
+
+  found
 }
 
 fn spelling_cost(a: Str, b: Str) -> Int? {

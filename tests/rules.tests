@@ -1,31 +1,14 @@
 // Checks the rules in NOTES.md on made-up schemas and documents.
 
 import json { Tree }
-import misplaced { Advice, Location, Move, Schema }
+import misplaced { Location, Move }
 import random
 import ./model { Ranked }
-import ./worlds { Plan }
+import ./spots
+import ./worlds { World, worlds_for }
 
-data World { plan: Plan, document: Tree, max_distance: Size, advice: Advice }
-
-// One world seldom has the rarer cases, so each seed makes many.
-fn worlds_for(seed: u32) -> List<World> {
-  var rng = random.new(seed)
-  List.filled_by(30, _ => random_world(edit rng))
-}
-
-fn random_world(edit rng: random.Rng) -> World {
-  plan = worlds.random_section(edit rng, 3)
-  document = worlds.random_value(edit rng, plan)
-  max_distance = 1 + rng.below(5)
-  schema = Schema.parse(plan.json_schema()) catch e { panic("a plan is a valid schema: {e}") }
-  World { plan, document, max_distance, advice: misplaced.advise(schema, document, max_distance) }
-}
-
-fn unknown_keys(plan: Plan, document: Tree) -> Set<Location> {
-  Set.of(model.spots(plan, document).flat_map(spot => {
-    model.unknown_names(spot).map(name => Location { steps: spot.steps + [:key(name)] })
-  }))
+fn unknown_keys(root: Tree, document: Tree) -> Set<Location> {
+  Set.of(spots.unknown_keys(root, document).map(steps => Location { steps }))
 }
 
 // Returns the text of every value that isn't an object or a list, wherever it is.
@@ -38,8 +21,8 @@ fn leaves(tree: Tree) -> List<Text> {
 }
 
 test "every unknown key is reported, with just the model's destinations and ranks" (seed: u32) {
-  for World { plan, document, max_distance, advice } in worlds_for(seed) {
-    expected_keys = unknown_keys(plan, document)
+  for World { root, document, max_distance, advice } in worlds_for(seed) {
+    expected_keys = unknown_keys(root, document)
     expect Set.of(advice.unknown_keys.map(key => key.location)) == expected_keys
     expect advice.unknown_keys.size == expected_keys.size
 
@@ -51,7 +34,7 @@ test "every unknown key is reported, with just the model's destinations and rank
       }
     }))
 
-    expect Set.of(shown) == model.ranked_moves(plan, document, max_distance)
+    expect Set.of(shown) == model.ranked_moves(root, document, max_distance)
     expect advice.suggestions.map(suggestion => suggestion.rank).is_sorted()
     for key in advice.unknown_keys {
       expect advice.suggestions_for(key)
@@ -61,12 +44,12 @@ test "every unknown key is reported, with just the model's destinations and rank
 }
 
 test "a suggestion loses no value, and leaves fewer unknown keys and no new ones" (seed: u32) {
-  for World { plan, document, advice, .. } in worlds_for(seed) {
-    before = unknown_keys(plan, document)
+  for World { root, document, advice, .. } in worlds_for(seed) {
+    before = unknown_keys(root, document)
     for suggestion in advice.suggestions {
       mended = suggestion.applied_to(document)
       expect leaves(mended) == leaves(document)
-      expect unknown_keys(plan, mended)
+      expect unknown_keys(root, mended)
         == before.difference(Set.of(suggestion.moves.map(move => move.source)))
 
       for move in suggestion.moves {
