@@ -95,6 +95,12 @@ test "max_distance limits how far a key moves" {
   expect summary(advise(app_schema(), document, max_distance: 2)) == "1 server.tls.debug>debug"
 }
 
+test "with a max_distance of 0, a key can only be renamed" {
+  document = tree(`{"nmae":"n","user":"u","server":{"debug":true,"prot":1}}`)
+  expect summary(advise(app_schema(), document, max_distance: 0))
+    == "1 nmae>name; 1 server.prot>server.port"
+}
+
 test "a suggestion can be applied, but not over a value that has appeared since" {
   document = tree(`{"nmae":"a","server":{"debug":true}}`)
   given = advise(app_schema(), document)

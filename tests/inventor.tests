@@ -6,7 +6,15 @@ import json { Tree }
 import random { Rng }
 import ./validator
 
-const names: List<Text> = ["port", "prot", "Port", "host", "db", "net"]
+// A schema and its values take their names from one of these. They have names that differ in case,
+// in separators and by up to three typos, at the lengths where one more typo is allowed.
+const vocabularies: List<List<Text>> = [
+  ["port", "prot", "Port", "host", "db", "net"],
+  ["max_size", "maxSize", "max-sise", "min size", "MIN.SIZE", "db"],
+  ["server", "sever", "sevre", "svere", "s_e_r_v_e", "net"],
+  ["id", "ip", "ids", "i_d", "0", ""],
+  ["größe", "GRÖSSE", "große", "timeout_ms", "tmieot_ms", "tmeot_m"],
+]
 
 // Several of these are one value, written in different ways.
 const numbers: List<Text> = ["-1", "0", "-0.0", "1", "1.0", "1.5", "15e-1", "2", "0.2E1", "1e2"]
@@ -27,12 +35,20 @@ const others: List<Text> = [
 const references: List<Text> = ["#", "#/$defs/part", "#/$defs/part"]
 
 // `properties` has the rules of each property that has been made up so far.
-pub type Inventor { rng: Rng, properties: List<Tree> = [], object_count: Int = 0 }
+pub type Inventor {
+  rng: Rng,
+  names: List<Text>,
+  properties: List<Tree> = [],
+  object_count: Int = 0,
+}
 
-pub fn Inventor.new(seed: u32) -> Inventor { Inventor { rng: random.new(seed) } }
+pub fn Inventor.new(seed: u32) -> Inventor {
+  Inventor { rng: random.new(seed), names: vocabularies[0] }
+}
 
 // Returns a schema that the package supports.
 pub fn Inventor.schema(edit self) -> Tree {
+  @names = vocabularies[@rng.below(vocabularies.size)]
   @properties.clear()
   var root = @section(3)
   _ = root.put("$defs", json.from_members([("part", @section(2)), ("plain", @plain_rules())]))
@@ -69,7 +85,7 @@ fn Inventor.record(edit self, depth: Int) -> Tree {
 
 fn Inventor.section(edit self, depth: Int) -> Tree {
   var properties = json.from_members([])
-  for name in names {
+  for name in copy @names {
     if @rng.below(5) >= 2 { continue }
     inner = @rules(depth - 1)
     @properties.push(inner)
@@ -104,7 +120,7 @@ fn Inventor.object_rules(edit self) -> Tree {
   @object_count += 1
   _ = rules.put("title", json.from_text("object {@object_count}"))
   if @one_in(5) {
-    required = Set.of([@pick(names), @pick(names)][..1 + @rng.below(2)])
+    required = Set.of([@name(), @name()][..1 + @rng.below(2)])
     _ = rules.put("required", :list(required.map(name => json.from_text(name))))
   }
 
@@ -206,7 +222,7 @@ pub fn Inventor.value(edit self, root: Tree, rules: Tree, depth: Int) -> Tree {
 }
 
 fn Inventor.object(edit self, root: Tree, rules: Tree, depth: Int) -> Tree {
-  var object = json.from_members([]), order = copy names
+  var object = json.from_members([]), order = copy @names
   @rng.shuffle(edit order)
   has_strays = depth > 2 or not @one_in(3)
   for name in order {
@@ -229,7 +245,7 @@ fn Inventor.object(edit self, root: Tree, rules: Tree, depth: Int) -> Tree {
 
 fn Inventor.stray(edit self, root: Tree, depth: Int) -> Tree {
   match @rng.below(6) {
-    0 => json.from_members([(@pick(names), @number())])
+    0 => json.from_members([(@name(), @number())])
     1 => @string()
     2 if not @properties.is_empty() => {
       rules = copy @properties[@rng.below(@properties.size)]
@@ -238,6 +254,8 @@ fn Inventor.stray(edit self, root: Tree, depth: Int) -> Tree {
     else => @number()
   }
 }
+
+fn Inventor.name(edit self) -> Text { @names[@rng.below(@names.size)] }
 
 fn Inventor.number(edit self) -> Tree {
   if @one_in(4) { json.from_int(@rng.below(1000)) } else { parsed(@pick(numbers)) }

@@ -3,6 +3,8 @@
 
 import json { Tree }
 import misplaced { Step }
+import unicode
+import /core/samples { slow_distance }
 import ./spots { Spot }
 import ./validator
 
@@ -83,6 +85,13 @@ fn names_for(root: Tree, section: Tree, written: Str, value: Tree) -> List<(Text
 
 fn spelling_cost(a: Str, b: Str) -> Int? {
   if a == b { return 0 }
-  if a.lower_ascii() == b.lower_ascii() { return 1 }
-  if [a, b].all(name => ["port", "prot", "Port"].has(name)) { 3 } else { none }
+
+  (these, those) = (letters(a), letters(b))
+  typos = slow_distance(these, those)
+  if typos > 2 or 3 * typos > max(these.size, those.size) { return none }
+  if typos == 0 { 1 } else { 3 * typos }
+}
+
+fn letters(name: Str) -> List<Char> {
+  unicode.lower(name).char_list().filter(c => unicode.is_letter(c) or c.is_digit())
 }

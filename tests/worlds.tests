@@ -13,7 +13,7 @@ pub fn worlds_for(seed: u32) -> List<World> {
   List.filled_by(30, index => {
     root = maker.schema()
     document = maker.value(root, root, 4)
-    max_distance = 1 + index % 5
+    max_distance = index % 6
     schema = Schema.of(root) catch e { panic("a made-up schema is supported: {e}") }
     World { root, document, max_distance, advice: misplaced.advise(schema, document, max_distance) }
   })
