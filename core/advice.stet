@@ -3,8 +3,10 @@
 part reports
 
 import json { Tree }
-import ./edits { EditError, Move }
-import ./locations { Location }
+import ./edits {
+  EditError, Move, are_independent, avoids, is_old_or_added, is_possible, leads_to, value_at,
+}
+import ./locations { Location, Step }
 import ./overlaps { Tally }
 import ./schemas { Schema }
 import ./scores
@@ -53,8 +55,96 @@ pub fn Advice.clear_suggestions(self) -> List<Suggestion> {
 // Returns the document with all of the moves made. If it has changed since the advice was given,
 // this may fail, but it never overwrites a value.
 pub fn Suggestion.applied_to(self, take document: Tree) -> Tree fails EditError {
-  for move in @moves { document = move.applied_to(document) }
+  spec before = old document
+
+  // Every value that isn't moved stays where it was, and only changes if a move is from or into it.
+  claim if succeeds {
+    every other: List<Step> {
+      if value_at(before, other) is not none
+          and every move in @moves { not leads_to(move.source.steps, other) } {
+        value_at(result, other) is not none
+      }
+    }
+  }
+
+  claim if succeeds {
+    every other: List<Step> { is_unchanged(before, result, other, @moves) }
+  }
+
+  // Nothing appears except at the destinations and on the way there.
+  claim if succeeds {
+    every other: List<Step> {
+      if value_at(before, other) is none
+          and every move in @moves { edits.are_apart(other, move.destination.steps) } {
+        value_at(result, other) is none
+      }
+    }
+  }
+
+  // Moves that could each be made alone can be made together, and then each value is at its
+  // destination, which was empty, instead of at its source.
+  claim if are_independent(@moves) and every move in @moves { is_possible(move, before) } {
+    succeeds
+  }
+
+  claim if are_independent(@moves) and succeeds {
+    every move in @moves { is_made(move, before, result) }
+  }
+
+  for done, move in @moves {
+    invariant every other: List<Step> {
+      if value_at(before, other) is not none
+          and every made in @moves[..done] { not leads_to(made.source.steps, other) } {
+        value_at(document, other) is not none
+      }
+    }
+
+    invariant every other: List<Step> { is_unchanged(before, document, other, @moves[..done]) }
+    invariant every other: List<Step> {
+      if value_at(before, other) is none
+          and every made in @moves[..done] { edits.are_apart(other, made.destination.steps) } {
+        value_at(document, other) is none
+      }
+    }
+
+    invariant if are_independent(@moves) {
+      every i in done..@moves.size {
+        value_at(document, @moves[i].source.steps) == value_at(before, @moves[i].source.steps)
+          and value_at(document, @moves[i].destination.steps)
+            == value_at(before, @moves[i].destination.steps)
+      }
+    }
+
+    invariant if are_independent(@moves) {
+      every i in done..@moves.size {
+        if is_possible(@moves[i], before) { is_possible(@moves[i], document) }
+      }
+    }
+
+    invariant if are_independent(@moves) {
+      every i in 0..done { is_made(@moves[i], before, document) }
+    }
+
+    document = move.applied_to(document)
+  }
+
   document
+}
+
+// Whether any value at `steps` is the same, unless a move takes it, or is from or into it.
+spec fn is_unchanged(before: Tree, after: Tree, steps: [Step], moves: [Move]) -> Bool {
+  value_at(before, steps) is none
+    or value_at(after, steps) == value_at(before, steps)
+    or any move in moves {
+      not edits.are_apart(steps, move.source.steps) or leads_to(steps, move.destination.steps)
+    }
+}
+
+spec fn is_made(move: Move, before: Tree, after: Tree) -> Bool {
+  value_at(before, move.destination.steps) is none
+    and value_at(before, move.source.steps) is not none
+    and value_at(after, move.destination.steps) == value_at(before, move.source.steps)
+    and value_at(after, move.source.steps) is none
 }
 
 pub fn advise(schema: Schema, document: Tree, max_distance: Size) -> Advice {

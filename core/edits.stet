@@ -49,6 +49,30 @@ pub fn Move.applied_to(self, take document: Tree) -> Tree fails EditError {
     }
   }
 
+  // Nothing appears or changes anywhere else, and what's new on the way is a section.
+  claim if succeeds {
+    every other: List<Step> {
+      if are_apart(other, source) and are_apart(other, destination) {
+        value_at(result, other) == value_at(old document, other)
+      }
+    }
+  }
+
+  claim if succeeds {
+    every other: List<Step> { is_old_or_added(old document, result, other, destination) }
+  }
+
+  // So it leaves room for other moves.
+  claim if succeeds {
+    every other: List<Step> {
+      if is_vacant(old document, other)
+          and not leads_to(source, other)
+          and are_apart(other, destination) {
+        is_vacant(result, other)
+      }
+    }
+  }
+
   if starts_with(@destination.steps, @source.steps) { fail :blocked_by(@source) }
   if blocker(document, @destination) is some(location) { fail :blocked_by(location) }
 
@@ -101,6 +125,14 @@ fn take_out(edit tree: Tree, steps: [Step]) -> Tree? {
     }
   }
 
+  claim if result is not none {
+    every other: List<Step> {
+      if are_apart(other, steps) or value_at(old tree, other) is none {
+        value_at(tree, other) == value_at(old tree, other)
+      }
+    }
+  }
+
   match steps {
     [] => none
     [:key(name)] => tree.remove(name)
@@ -128,9 +160,17 @@ fn put_in(edit tree: Tree, steps: [Step], edit value: Tree) {
 
   claim if is_vacant(old tree, steps) {
     every other: List<Step> {
-      if not leads_to(other, steps) and not leads_to(steps, other) {
-        value_at(tree, other) == value_at(old tree, other)
-      }
+      if are_apart(other, steps) { value_at(tree, other) == value_at(old tree, other) }
+    }
+  }
+
+  claim if is_vacant(old tree, steps) {
+    every other: List<Step> { is_old_or_added(old tree, tree, other, steps) }
+  }
+
+  claim if is_vacant(old tree, steps) {
+    every other: List<Step> {
+      if are_apart(other, steps) and is_vacant(old tree, other) { is_vacant(tree, other) }
     }
   }
 
@@ -156,6 +196,18 @@ fn wrapped(take value: Tree, steps: [Step]) -> Tree {
     leads_to(other, steps) or leads_to(steps, other) or value_at(result, other) is none
   }
 
+  claim every other: List<Step> {
+    if leads_to(other, steps) and other.size < steps.size {
+      value_at(result, other) is some(:object(_))
+    }
+  }
+
+  claim every other: List<Step> {
+    if are_apart(other, steps) and every step in other { step is :key(_) } {
+      is_vacant(result, other)
+    }
+  }
+
   [step, ..] = steps else return value
   :key(name) = step else panic("a vacant destination only lacks objects")
   json.from_members([(name, wrapped(value, steps[1..]))])
@@ -164,11 +216,16 @@ fn wrapped(take value: Tree, steps: [Step]) -> Tree {
 // The claims above are written in terms of these definitions, which are never compiled.
 
 // Whether `steps` ends at or inside the value that `start` ends at.
-spec fn leads_to(start: [Step], steps: [Step]) -> Bool {
+internal spec fn leads_to(start: [Step], steps: [Step]) -> Bool {
   start.size <= steps.size and steps[..start.size] == start
 }
 
-spec fn value_under(tree: Tree, step: Step) -> Tree? {
+// Whether neither place is at or inside the other.
+internal spec fn are_apart(a: [Step], b: [Step]) -> Bool {
+  not leads_to(a, b) and not leads_to(b, a)
+}
+
+internal spec fn value_under(tree: Tree, step: Step) -> Tree? {
   match step {
     :key(name) => tree.member_named(name)
     :index(index) => if tree is :list(items) and index < items.size {
@@ -179,7 +236,7 @@ spec fn value_under(tree: Tree, step: Step) -> Tree? {
   }
 }
 
-spec fn value_at(tree: Tree, steps: [Step]) -> Tree? {
+internal spec fn value_at(tree: Tree, steps: [Step]) -> Tree? {
   decreases steps.size
 
   if steps.size == 0 { return some(tree) }
@@ -188,7 +245,7 @@ spec fn value_at(tree: Tree, steps: [Step]) -> Tree? {
 }
 
 // Whether the steps lead to an object that lacks the next key, with only keys after that.
-spec fn is_vacant(tree: Tree, steps: [Step]) -> Bool {
+internal spec fn is_vacant(tree: Tree, steps: [Step]) -> Bool {
   decreases steps.size
 
   if steps.size == 0 { return false }
@@ -197,17 +254,45 @@ spec fn is_vacant(tree: Tree, steps: [Step]) -> Bool {
 }
 
 // Whether the steps lead to a member of an object.
-spec fn is_member(tree: Tree, steps: [Step]) -> Bool {
+internal spec fn is_member(tree: Tree, steps: [Step]) -> Bool {
   steps.last() is some(:key(_)) and value_at(tree, steps) is not none
 }
 
 // Whether any value at `steps` is still there, and is the same unless `changed` is inside it.
-spec fn is_kept(before: Tree, after: Tree, steps: [Step], changed: [Step]) -> Bool {
+internal spec fn is_kept(before: Tree, after: Tree, steps: [Step], changed: [Step]) -> Bool {
   value = value_at(before, steps) else return true
   value_at(after, steps) is some(kept) and (kept == value or leads_to(steps, changed))
 }
 
-proof fn passes_through(tree: Tree, start: [Step], steps: [Step]) {
+// Whether any new value at `steps` is at or inside `added`, or is a section on the way there.
+internal spec fn is_old_or_added(before: Tree, after: Tree, steps: [Step], added: [Step]) -> Bool {
+  value = value_at(after, steps) else return true
+  value_at(before, steps) is not none
+    or leads_to(added, steps)
+    or leads_to(steps, added) and value is :object(_)
+}
+
+// Whether `Move.applied_to` would succeed.
+internal spec fn is_possible(move: Move, document: Tree) -> Bool {
+  is_member(document, move.source.steps)
+    and is_vacant(document, move.destination.steps)
+    and not leads_to(move.source.steps, move.destination.steps)
+}
+
+// Whether the move is neither from nor to a place that's at, inside or around `steps`.
+internal spec fn avoids(move: Move, steps: [Step]) -> Bool {
+  are_apart(steps, move.source.steps) and are_apart(steps, move.destination.steps)
+}
+
+// Whether no move touches another's source or destination.
+internal spec fn are_independent(moves: [Move]) -> Bool {
+  every i in 0..moves.size, j in 0..moves.size {
+    i == j
+      or avoids(moves[i], moves[j].source.steps) and avoids(moves[i], moves[j].destination.steps)
+  }
+}
+
+internal proof fn passes_through(tree: Tree, start: [Step], steps: [Step]) {
   decreases start.size
   claim if leads_to(start, steps) and value_at(tree, steps) is not none {
     value_at(tree, start) is not none

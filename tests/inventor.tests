@@ -14,6 +14,7 @@ const vocabularies: List<List<Text>> = [
   ["server", "sever", "sevre", "svere", "s_e_r_v_e", "net"],
   ["id", "ip", "ids", "i_d", "0", ""],
   ["größe", "GRÖSSE", "große", "timeout_ms", "tmieot_ms", "tmeot_m"],
+  ["host", "db", "net", "user", "level", "file"],  // These leave less doubt, so more is clear.
 ]
 
 // Several of these are one value, written in different ways.
@@ -47,11 +48,18 @@ pub fn Inventor.new(seed: u32) -> Inventor {
 }
 
 // Returns a schema that the package supports.
-pub fn Inventor.schema(edit self) -> Tree {
+pub fn Inventor.schema(edit self, is_small: Bool = false) -> Tree {
   @names = vocabularies[@rng.below(vocabularies.size)]
   @properties.clear()
-  var root = @section(3)
+  var root = if is_small { @one_wrapper() } else { @section(3) }
   _ = root.put("$defs", json.from_members([("part", @section(2)), ("plain", @plain_rules())]))
+  root
+}
+
+// In a large schema, keys that share a section almost always have a tie or an obstacle too.
+fn Inventor.one_wrapper(edit self) -> Tree {
+  var root = @object_rules()
+  _ = root.put("properties", json.from_members([(@name(), @section(1))]))
   root
 }
 

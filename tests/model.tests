@@ -2,58 +2,121 @@
 // the package's.
 
 import json { Tree }
-import misplaced { Step }
+import misplaced { Location, Move, Obstacle, Reason }
 import unicode
 import /core/samples { slow_distance }
 import ./spots { Spot }
 import ./validator
 
-pub data Ranked { source: List<Step>, destination: List<Step>, rank: Int }
+// What the advice should be. `obstacles` pairs each one with its key.
+pub data Model { moves: List<Ranked>, obstacles: List<(Location, Obstacle)> }
 
-data Scored { source: List<Step>, destination: List<Step>, cost: Int }
+pub data Ranked { move: Move, rank: Int, new_section: Location? }
 
-pub fn ranked_moves(root: Tree, document: Tree, max_distance: Int) -> Set<Ranked> {
-  all_spots = spots.all(root, document, max_distance)
-  scored = all_spots.filter(spot => not spot.unknown_names().is_empty()).flat_map(here => {
-    all_spots.flat_map(there => scored_moves(root, here, there, max_distance))
-  })
-
-  var ranked = Set<Ranked>()
-  for source, moves in scored.group_by(move => move.source) {
-    for move in moves {
-      better = Set.of(moves.map(other => other.cost).filter(cost => cost < move.cost))
-      ranked.add(Ranked { source, destination: move.destination, rank: better.size + 1 })
-    }
-  }
-
-  ranked
+// A key that was tried at a place. It's ruled out if there's an `objection`.
+data Trial {
+  move: Move,
+  new_section: Location?,
+  objection: Reason?,
+  name_cost: Int,
+  distance: Int,
+  company: Int = 1,
 }
 
-fn scored_moves(root: Tree, here: Spot, there: Spot, max_distance: Int) -> List<Scored> {
-  var shared = 0
-  while here.steps.get(shared) is some(step) and there.steps.get(shared) == step { shared += 1 }
-  distance = here.steps.size + there.steps.size - 2 * shared
-  changes_item = here.is_in_item_below(shared) and there.is_in_item_below(shared)
-  if distance > max_distance or changes_item or there.is_blocked { return [] }
+// Costs are in sixtieths, so that they can be shared by up to six keys.
+fn Trial.cost(self, company: Int) -> Int { 60 * @name_cost + 60 * 2 * @distance / company }
 
-  var options = List<(Text, Text, Int)>()
-  for written in here.unknown_names() {
-    value = here.value.get(written) else panic("an unknown key has a value")
-    for (name, cost) in names_for(root, there.rules, written, value) {
-      rules = validator.member_rules(there.rules, name) else panic("the name is known")
-      if there.value.get(name) is none and validator.fits(root, rules, value) {
-        options.push((written, name, cost))
+pub fn Model.new(root: Tree, document: Tree, max_distance: Int) -> Model {
+  all_spots = spots.all(root, document, max_distance)
+  all_trials = all_spots.filter(spot => not spot.unknown_names().is_empty()).flat_map(here => {
+    all_spots.flat_map(there => trials_between(root, here, there, max_distance))
+  })
+
+  var model = Model { moves: [], obstacles: [] }
+  for source, trials in all_trials.group_by(trial => trial.move.source) {
+    costs = trials.filter(trial => trial.objection is none).map(trial => trial.cost(trial.company))
+    for trial in trials {
+      if trial.objection is some(reason) {
+        if trials.all(other => other.cost(1) >= trial.cost(1)) {
+          model.obstacles.push((source, Obstacle { destination: trial.move.destination, reason }))
+        }
+      } else {
+        rank = 1 + Set.of(costs.filter(cost => cost < trial.cost(trial.company))).size
+        model.moves.push(Ranked { move: trial.move, rank, new_section: trial.new_section })
       }
     }
   }
 
-  // Costs are in sixtieths, so that they can be shared by up to six keys.
-  company = min(Set.of(options.map(each => each.0)).size, Set.of(options.map(each => each.1)).size)
-  options.map(((written, name, cost)) => Scored {
-    source: here.steps + [:key(written)],
-    destination: there.steps + [:key(name)],
-    cost: 60 * cost + 60 * 2 * distance / company,
+  model
+}
+
+// Whether two moves belong in one suggestion, so long as they don't clash.
+pub fn Ranked.goes_with(self, other: Ranked) -> Bool {
+  if @new_section is none { return self == other }
+
+  are_neighbors = owner(@move.source) == owner(other.move.source)
+  @new_section == other.new_section and @rank == other.rank and (@rank == 1 or are_neighbors)
+}
+
+fn owner(key: Location) -> Location { Location { steps: key.steps[..key.steps.size - 1] } }
+
+pub fn clashes(a: Move, b: Move) -> Bool {
+  depth = min(a.destination.steps.size, b.destination.steps.size)
+  a.source == b.source or a.destination.steps[..depth] == b.destination.steps[..depth]
+}
+
+// Returns the best moves that leave no doubt, and share no section with one that does.
+pub fn Model.clear_moves(self) -> List<Ranked> {
+  best = @moves.filter(each => each.rank == 1)
+  doubtful = best.filter(each => {
+    @obstacles.any(((key, _)) => key == each.move.source)
+      or best.any(other => other != each and clashes(other.move, each.move))
   })
+
+  best.filter(each => not doubtful.any(other => other.goes_with(each)))
+}
+
+fn trials_between(root: Tree, here: Spot, there: Spot, max_distance: Int) -> List<Trial> {
+  var shared = 0
+  while here.steps.get(shared) is some(step) and there.steps.get(shared) == step { shared += 1 }
+
+  // A key isn't inside a missing object, even if it's in a list at the same location.
+  if there.new_section is some(steps) { shared = min(shared, steps.size - 1) }
+  distance = here.steps.size + there.steps.size - 2 * shared
+  changes_item = here.is_in_item_below(shared) and there.is_in_item_below(shared)
+  if distance > max_distance or changes_item { return [] }
+
+  new_section = there.new_section.map(steps => Location { steps })
+  var trials = List<Trial>()
+  for written in here.unknown_names() {
+    value = here.value.get(written) else panic("an unknown key has a value")
+    for (name, name_cost) in names_for(root, there.rules, written, value) {
+      source = Location { steps: here.steps + [:key(written)] }
+      move = Move { source, destination: Location { steps: there.steps + [:key(name)] } }
+      objection = objection_to(root, there, name, value)
+      trials.push(Trial { move, new_section, objection, name_cost, distance })
+    }
+  }
+
+  viable = trials.filter(trial => trial.objection is none).map(trial => trial.move)
+  company = min(
+    Set.of(viable.map(move => move.source)).size,
+    Set.of(viable.map(move => move.destination)).size,
+  )
+  trials.map(trial => Trial { ..trial, company })
+}
+
+fn objection_to(root: Tree, there: Spot, name: Str, value: Tree) -> Reason? {
+  if there.is_blocked and there.new_section is some(steps) {
+    return :blocked_by(Location { steps })
+  }
+
+  if there.value.get(name) is not none {
+    return :blocked_by(Location { steps: there.steps + [:key(name)] })
+  }
+
+  rules = validator.member_rules(there.rules, name) else panic("the name is known")
+  if validator.fits(root, rules, value) { none } else { :does_not_fit }
 }
 
 // Returns the names that a key could have in a section, each with its cost in README.md's table.

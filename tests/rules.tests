@@ -1,9 +1,9 @@
 // Checks the rules in NOTES.md on made-up schemas and documents.
 
 import json { Tree }
-import misplaced { Location, Move }
+import misplaced { Location, Suggestion }
 import random
-import ./model { Ranked }
+import ./model { Model, Ranked, clashes }
 import ./spots
 import ./worlds { World, worlds_for }
 
@@ -20,21 +20,25 @@ fn leaves(tree: Tree) -> List<Text> {
   }
 }
 
+fn ranked_moves(suggestion: Suggestion) -> List<Ranked> {
+  Suggestion { rank, moves, new_section } = suggestion
+  moves.map(move => Ranked { move, rank, new_section })
+}
+
+fn expect_same_items<T: Key + Copy>(actual: [T], expected: [T]) {
+  expect Set.of(actual) == Set.of(expected)
+  expect actual.size == expected.size
+}
+
 test "every unknown key is reported, with just the model's destinations and ranks" (seed: u32) {
   for World { root, document, max_distance, advice } in worlds_for(seed) {
-    expected_keys = unknown_keys(root, document)
-    expect Set.of(advice.unknown_keys.map(key => key.location)) == expected_keys
-    expect advice.unknown_keys.size == expected_keys.size
+    expect_same_items(
+      advice.unknown_keys.map(key => key.location),
+      unknown_keys(root, document).keys(),
+    )
+    expect Set.of(advice.suggestions.flat_map(ranked_moves))
+      == Set.of(Model(root, document, max_distance).moves)
 
-    shown = advice.suggestions.flat_map(suggestion => suggestion.moves.map(move => {
-      Ranked {
-        source: move.source.steps,
-        destination: move.destination.steps,
-        rank: suggestion.rank,
-      }
-    }))
-
-    expect Set.of(shown) == model.ranked_moves(root, document, max_distance)
     expect advice.suggestions.map(suggestion => suggestion.rank).is_sorted()
     for key in advice.unknown_keys {
       expect advice.suggestions_for(key)
@@ -64,9 +68,19 @@ test "a suggestion loses no value, and leaves fewer unknown keys and no new ones
   }
 }
 
-fn clashes(a: Move, b: Move) -> Bool {
-  depth = min(a.destination.steps.size, b.destination.steps.size)
-  a.source == b.source or a.destination.steps[..depth] == b.destination.steps[..depth]
+test "a suggestion has every move that goes with its own, apart from those that clash" (seed: u32) {
+  for World { root, document, max_distance, advice } in worlds_for(seed) {
+    expected = Model(root, document, max_distance)
+    expect Set.of(advice.suggestions).size == advice.suggestions.size
+    for suggestion in advice.suggestions {
+      shown = ranked_moves(suggestion)
+      expect shown.all(each => each.goes_with(shown[0]))
+      for each in expected.moves.filter(other => other.goes_with(shown[0])) {
+        has_rival = shown.any(other => other != each and clashes(other.move, each.move))
+        expect shown.has(each) == not has_rival
+      }
+    }
+  }
 }
 
 test "best suggestions for one missing section differ only in moves that clash" (seed: u32) {
@@ -82,12 +96,26 @@ test "best suggestions for one missing section differ only in moves that clash" 
   }
 }
 
+test "the obstacles and the clear suggestions are just the model's" (seed: u32) {
+  for World { root, document, max_distance, advice } in worlds_for(seed) {
+    expected = Model(root, document, max_distance)
+    obstacles = advice.unknown_keys.flat_map(key => key.obstacles.map(each => (key.location, each)))
+    expect_same_items(obstacles, expected.obstacles)
+    expect_same_items(advice.clear_suggestions().flat_map(ranked_moves), expected.clear_moves())
+  }
+}
+
 test "the clear suggestions can all be applied, in any order" (seed: u32) {
-  for World { document, advice, .. } in worlds_for(seed) {
+  for World { root, document, advice, .. } in worlds_for(seed) {
     var clear = advice.clear_suggestions(), mended = copy document, rng = random.new(seed)
     rng.shuffle(edit clear)
     for suggestion in clear { mended = suggestion.applied_to(mended) }
     expect leaves(mended) == leaves(document)
+
+    moves = clear.flat_map(suggestion => suggestion.moves)
+    expect moves.all(move => move.destination.value_in(mended) == move.source.value_in(document))
+    expect unknown_keys(root, mended)
+      == unknown_keys(root, document).difference(Set.of(moves.map(move => move.source)))
   }
 }
 
@@ -99,4 +127,16 @@ test "the made-up documents have shared suggestions, ties, lesser choices and ob
   expect all.count(advice => advice.unknown_keys.any(key => {
     advice.suggestions_for(key).count(each => each.rank == 1) > 1
   })) >= 5
+}
+
+test "they also have each kind of obstacle, and best suggestions that are and aren't clear" {
+  all = List.filled_by(50, seed => u32(seed)).flat_map(worlds_for).map(world => world.advice)
+  obstacles = all.flat_map(advice => advice.unknown_keys.flat_map(key => key.obstacles))
+  expect obstacles.count(each => each.reason is :does_not_fit) >= 5
+  expect obstacles.count(each => each.reason is :blocked_by(at) and at == each.destination) >= 5
+  expect obstacles.count(each => each.reason is :blocked_by(at) and at != each.destination) >= 5
+
+  clear = all.flat_map(advice => advice.clear_suggestions())
+  expect clear.count(each => each.moves.size > 1) >= 5
+  expect all.sum(advice => advice.suggestions.count(each => each.rank == 1)) >= clear.size + 5
 }

@@ -10,8 +10,8 @@ pub data World { root: Tree, document: Tree, max_distance: Size, advice: Advice 
 // One world seldom has the rarer cases, so each seed makes many.
 pub fn worlds_for(seed: u32) -> List<World> {
   var maker = Inventor(seed)
-  List.filled_by(30, index => {
-    root = maker.schema()
+  List.filled_by(42, index => {
+    root = maker.schema(is_small: index >= 30)
     document = maker.value(root, root, 4)
     max_distance = index % 6
     schema = Schema.of(root) catch e { panic("a made-up schema is supported: {e}") }
