@@ -302,3 +302,15 @@ internal proof fn passes_through(tree: Tree, start: [Step], steps: [Step]) {
     passes_through(inner, start[1..], steps[1..])
   }
 }
+
+internal proof fn one_step_further(tree: Tree, steps: [Step], step: Step) {
+  decreases steps.size
+  claim if value_at(tree, steps) is some(outer) {
+    value_at(tree, steps + [step]) == value_under(outer, step)
+  }
+
+  if steps.size > 0 and value_under(tree, steps[0]) is some(inner) {
+    prove (steps + [step])[1..] == steps[1..] + [step]
+    one_step_further(inner, steps[1..], step)
+  }
+}

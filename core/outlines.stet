@@ -1,6 +1,7 @@
 // Lays a document over its schema, which finds the unknown keys and the places they could move to.
 
 import json { Tree }
+import ./edits { value_at }
 import ./locations { Location, Step }
 import ./schemas { Schema, SectionId, ShapeId }
 
@@ -11,6 +12,7 @@ internal type NodeId = index of Outline.nodes
 
 internal data Node {
   link: Link?,
+  steps: ProofOnly<List<Step>>,
   value: read Tree,
   section: SectionId?,         // This is none for a list.
   members: List<NodeId> = [],  // The children that the schema names.
@@ -29,25 +31,40 @@ type Pending = known(Link?, read Tree, ShapeId) | unknown(Stray)
 internal fn Outline.new(schema: Schema, document: Tree) -> Outline {
   from document
 
+  claim result.describes(schema, document)
+
   var outline = Outline {}
   var pending: List<Pending> = [:known(none, document, schema.root)]
   while pending.pop() is some(next) {
+    invariant outline.describes(schema, document)
+    invariant every each in pending { outline.is_right(each, schema, document) }
+
     match next {
       :unknown(stray) => outline.strays.push(stray)
       :known(link, value, shape) => {
+        spec steps = outline.steps_to(link)
         if value is :list(items) and schema.items_in(shape) is some(item_shape) {
-          parent = outline.add(Node { link, value, section: none })
+          parent = outline.add(Node { link, steps: proof_only(steps), value, section: none })
           for index, item in reverse items {
+            invariant every each in pending { outline.is_right(each, schema, document) }
+
+            proof edits.one_step_further(document, steps, :index(index))
+            prove (steps + [:index(index)])[..steps.size] == steps
             pending.push(
               :known(Link { parent, step: :index(index), is_item: true }, item, item_shape)
             )
           }
         } else if value is :object(fields) and schema.section_in(shape) is some(id) {
-          parent = outline.add(Node { link, value, section: id })
+          parent = outline.add(Node { link, steps: proof_only(steps), value, section: id })
           section = schema.section(id)
           for position in reverse 0..fields.names.size {
+            invariant every each in pending { outline.is_right(each, schema, document) }
+
             name = fields.names[position]
             member = fields.values[position]
+            proof edits.one_step_further(document, steps, :key(name))
+            prove value.member_named(name) == some(member)
+            prove (steps + [:key(name)])[..steps.size] == steps
             if section.shape_of(name) is some(member_shape) {
               is_item = not section.properties.has(name)
               pending.push(:known(Link { parent, step: :key(name), is_item }, member, member_shape))
@@ -64,6 +81,10 @@ internal fn Outline.new(schema: Schema, document: Tree) -> Outline {
 }
 
 fn Outline.add(edit self, take node: Node) -> NodeId {
+  claim Int(result) == old @nodes.size and @nodes.size == old @nodes.size + 1
+  claim is_same_node(@nodes[Int(result)], old node) and identical(@strays, old @strays)
+  claim every i in 0..old @nodes.size { is_same_node(@nodes[i], (old @nodes)[i]) }
+
   link = node.link
   @nodes.push(node)
   id = NodeId.at(@nodes, @nodes.size - 1)
@@ -75,8 +96,14 @@ fn Outline.add(edit self, take node: Node) -> NodeId {
 }
 
 internal fn Outline.location(self, node: NodeId) -> Location {
+  claim Int(node) < @nodes.size
+  claim if @is_linked() { result.steps == @steps_of(node) }
+
   var steps = List<Step>(), current = node
   while @nodes[current].link is some(link) {
+    invariant current == node or Int(node) < @nodes.size
+    invariant if @is_linked() { @steps_of(current) + steps.reversed() == @steps_of(node) }
+
     steps.push(link.step)
     current = link.parent
   }
@@ -86,5 +113,56 @@ internal fn Outline.location(self, node: NodeId) -> Location {
 }
 
 internal fn Outline.stray_location(self, stray: Stray) -> Location {
+  claim if @is_linked() { result.steps == @steps_of(stray.owner) + [:key(stray.name)] }
+
   @location(stray.owner).member(stray.name)
+}
+
+// Whether each node and stray is in the document where it says, and is what the schema makes it.
+internal spec fn Outline.describes(self, schema: Schema, document: Tree) -> Bool {
+  @is_linked()
+    and (every node in @nodes {
+      node.section is none or schema.section_at(node.steps) == node.section
+    })
+    and every stray in @strays { @is_stray(stray, schema, document) }
+}
+
+internal spec fn Outline.is_stray(self, stray: Stray, schema: Schema, document: Tree) -> Bool {
+  steps = @steps_of(stray.owner) + [:key(stray.name)]
+  Int(stray.owner) < @nodes.size
+    and schema.is_unknown(steps)
+    and value_at(document, steps) == some(stray.value)
+}
+
+// Whether the links give each node the steps that it has in proofs.
+internal spec fn Outline.is_linked(self) -> Bool {
+  every node in @nodes {
+    @has_parent(node.link) and node.steps == @steps_to(node.link)
+  }
+}
+
+internal spec fn Outline.steps_of(self, id: NodeId) -> List<Step> {
+  if @nodes.get(Int(id)) is some(node) { node.steps } else { [] }
+}
+
+spec fn Outline.steps_to(self, link: Link?) -> List<Step> {
+  if link is some(Link { parent, step, .. }) { @steps_of(parent) + [step] } else { [] }
+}
+
+spec fn Outline.has_parent(self, link: Link?) -> Bool {
+  if link is some(Link { parent, .. }) { Int(parent) < @nodes.size } else { true }
+}
+
+spec fn Outline.is_right(self, pending: Pending, schema: Schema, document: Tree) -> Bool {
+  match pending {
+    :unknown(stray) => @is_stray(stray, schema, document)
+    :known(link, value, shape) => @has_parent(link)
+      and value_at(document, @steps_to(link)) == some(value)
+      and schema.shape_at(@steps_to(link)) == some(shape)
+  }
+}
+
+// Whether the two differ at most in their children.
+spec fn is_same_node(a: Node, b: Node) -> Bool {
+  a.link == b.link and a.steps == b.steps and a.section == b.section
 }

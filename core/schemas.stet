@@ -3,7 +3,7 @@
 part reading, combining
 
 import json { Number, Tree }
-import ./locations { Location }
+import ./locations { Location, Step }
 
 // The parts refer to each other by id, so that a schema can be recursive.
 pub type Schema { shapes: List<Shape>, sections: List<Section>, internal readonly root: ShapeId }
@@ -83,6 +83,34 @@ internal fn Schema.items_in(self, shape: ShapeId) -> ShapeId? {
   }
 
   none
+}
+
+// The shape that the schema gives the value that `steps` lead to, if it knows each key on the way.
+internal spec fn Schema.shape_at(self, steps: [Step]) -> ShapeId? {
+  decreases steps.size
+
+  last = steps.last() else return some(@root)
+  outer = @shape_at(steps[..steps.size - 1]) else return none
+  :key(name) = last else return @items_in(outer)
+  section = @section_in(outer) else return none
+  @member_shape(section, name)
+}
+
+internal spec fn Schema.section_at(self, steps: [Step]) -> SectionId? {
+  shape = @shape_at(steps) else return none
+  @section_in(shape)
+}
+
+internal spec fn Schema.member_shape(self, id: SectionId, name: Str) -> ShapeId? {
+  section = @sections.get(Int(id)) else return none
+  if section.properties.get(name) is some(shape) { some(shape) } else { section.other_keys }
+}
+
+// Whether the steps lead to one of the schema's sections, and then to a key that it doesn't have.
+internal spec fn Schema.is_unknown(self, steps: [Step]) -> Bool {
+  steps.last() is some(:key(name))
+    and @section_at(steps[..steps.size - 1]) is some(section)
+    and @member_shape(section, name) is none
 }
 
 // Whether the schema accepts the document, and knows every key in it.
