@@ -9,6 +9,8 @@ internal type Likeness = same | restyled | one_typo | two_typos
 internal type Name { pub readonly text: Text, letters: List<Char> }
 
 internal fn Name.new(text: Str) -> Name {
+  claim result.text == text
+
   letters = unicode.fold_simple(text).char_list().filter(c => c is not '_' | '-' | ' ' | '.')
   Name { text, letters }
 }

@@ -14,11 +14,12 @@ internal data Place {
 }
 
 internal type Finder {
-  schema: read Schema,
-  outline: read Outline,
+  pub readonly schema: read Schema,
+  pub readonly outline: read Outline,
   max_distance: Size,
   wrappers: Map<SectionId, List<Wrapper>> = Map(),
 }
+  claim every section, found in @wrappers { start_in(@schema, section, found) }
 
 // A section that the schema allows under `name`, and the ways into it and the sections within it.
 type Wrapper { name: Text, routes: List<Route> }
@@ -30,8 +31,19 @@ internal fn Finder.new(schema: Schema, outline: Outline, max_distance: Size) -> 
 
 // Returns the places within reach of `start` that have one of the `wanted` sections.
 internal fn Finder.near(edit self, start: NodeId, wanted: Set<SectionId>) -> List<Place> {
+  proved require every node in @outline.nodes {
+    node.section is none or @schema.section_at(node.steps) == node.section
+  }
+
+  proved require @outline.is_linked()
+  claim are_in(@schema, result)
+  claim identical(@schema, old @schema) and identical(@outline, old @outline)
+
   var places = List<Place>()
   for (id, distance) in nodes_near(@outline, start, @max_distance) {
+    invariant are_in(@schema, places)
+    invariant every section, found in @wrappers { start_in(@schema, section, found) }
+
     node = @outline.nodes[id]
     section = node.section else continue
     if wanted.has(section) {
@@ -43,12 +55,17 @@ internal fn Finder.near(edit self, start: NodeId, wanted: Set<SectionId>) -> Lis
     }
 
     for wrapper in @wrappers[section] {
+      invariant are_in(@schema, places)
+
       if node.value.get(wrapper.name) is some(:object(_)) { continue }
       for route in wrapper.routes {
+        invariant are_in(@schema, places)
+
         if distance + route.steps.size > @max_distance { break }
         if not wanted.has(route.section) { continue }
 
         base = @outline.location(id)
+        proof route_continues(@schema, base.steps, section, route.steps)
         places.push(Place {
           location: Location { steps: base.steps + route.steps },
           section: route.section,
@@ -63,20 +80,42 @@ internal fn Finder.near(edit self, start: NodeId, wanted: Set<SectionId>) -> Lis
 }
 
 fn wrappers_in(schema: Schema, section: SectionId, max_steps: Size) -> List<Wrapper> {
+  claim start_in(schema, section, result)
+
+  start: ProofOnly<SectionId> = proof_only(section)
   schema.subsections(section).map(((name, inner)) => {
     first = Route { steps: [:key(name)], section: inner }
-    Wrapper { name, routes: shortest_routes(schema, first, max_steps) }
+    Wrapper { name, routes: shortest_routes(schema, start, first, max_steps) }
   })
 }
 
 // Returns `first` and the routes that continue it, shortest first. A longer route to a section
 // that has been reached could only rank lower, and a recursive schema has endlessly many.
-fn shortest_routes(schema: Schema, first: Route, max_steps: Size) -> List<Route> {
+fn shortest_routes(
+  schema: Schema,
+  start: ProofOnly<SectionId>,
+  first: Route,
+  max_steps: Size,
+) -> List<Route> {
+  proved require section_after(schema, start, first.steps) == some(first.section)
+  claim every route in result {
+    section_after(schema, start, route.steps) == some(route.section)
+  }
+
   var routes: List<Route> = [first], depths = Map.of_pairs([(first.section, first.steps.size)])
   var position = 0
   while routes.get(position) is some(route) and route.steps.size < max_steps {
+    invariant every each in routes {
+      section_after(schema, start, each.steps) == some(each.section)
+    }
+
     steps = route.steps
     for (name, inner) in schema.subsections(route.section) {
+      invariant every each in routes {
+        section_after(schema, start, each.steps) == some(each.section)
+      }
+
+      prove (steps + [:key(name)])[..steps.size] == steps
       if depths.get_or_insert(inner, steps.size + 1) > steps.size {
         routes.push(Route { steps: steps + [:key(name)], section: inner })
       }
@@ -117,4 +156,42 @@ fn nodes_near(outline: Outline, start: NodeId, max_distance: Size) -> List<(Node
   }
 
   found
+}
+
+// Whether the schema has each place's section at its location.
+internal spec fn are_in(schema: Schema, places: [Place]) -> Bool {
+  every place in places {
+    schema.section_at(place.location.steps) == some(place.section)
+  }
+}
+
+// Whether each route leads from `start` to its section.
+spec fn start_in(schema: Schema, start: SectionId, wrappers: [Wrapper]) -> Bool {
+  every wrapper in wrappers {
+    every route in wrapper.routes {
+      section_after(schema, start, route.steps) == some(route.section)
+    }
+  }
+}
+
+spec fn section_after(schema: Schema, start: SectionId, steps: [Step]) -> SectionId? {
+  decreases steps.size
+
+  last = steps.last() else return some(start)
+  :key(name) = last else return none
+  outer = section_after(schema, start, steps[..steps.size - 1]) else return none
+  schema.subsection(outer, name)
+}
+
+proof fn route_continues(schema: Schema, base: [Step], start: SectionId, steps: [Step]) {
+  require schema.section_at(base) == some(start)
+  decreases steps.size
+  claim if section_after(schema, start, steps) is some(end) {
+    schema.section_at(base + steps) == some(end)
+  }
+
+  if steps.size > 0 {
+    prove (base + steps)[..base.size + steps.size - 1] == base + steps[..steps.size - 1]
+    route_continues(schema, base, start, steps[..steps.size - 1])
+  }
 }

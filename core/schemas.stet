@@ -1,6 +1,6 @@
 // Holds a schema, and decides whether a value fits a part of it.
 
-part reading, combining
+part reading, combining, meanings
 
 import json { Number, Tree }
 import ./locations { Location, Step }
@@ -64,7 +64,11 @@ internal fn Schema.is_untyped(self, shape: ShapeId) -> Bool {
 // Returns the section that describes an object of this shape, unless there's nothing in one to
 // check or to change: it isn't allowed, may hold anything, or has to equal a constant.
 internal fn Schema.section_in(self, shape: ShapeId) -> SectionId? {
-  for form in @shapes[Int(shape)].forms {
+  claim result == @section_of(shape)
+
+  for position, form in @shapes[Int(shape)].forms {
+    invariant @section_of(shape) == first_section(@shapes[Int(shape)].forms[position..])
+
     if form.rule is :object(id) and id != any_object and form.constants is none { return id }
   }
 
@@ -73,44 +77,22 @@ internal fn Schema.section_in(self, shape: ShapeId) -> SectionId? {
 
 // Returns the properties of a section that can be sections themselves.
 internal fn Schema.subsections(self, id: SectionId) -> List<(Text, SectionId)> {
+  claim every each in result { @subsection(id, each.0) == some(each.1) }
+
   @section(id).properties.filter_map((name, shape) => (copy name, try @section_in(shape)))
 }
 
 // Like `section_in`, for the items of a list.
 internal fn Schema.items_in(self, shape: ShapeId) -> ShapeId? {
-  for form in @shapes[Int(shape)].forms {
+  claim result == @items_of(shape)
+
+  for position, form in @shapes[Int(shape)].forms {
+    invariant @items_of(shape) == first_items(@shapes[Int(shape)].forms[position..])
+
     if form.rule is :array(id, _) and id != anything and form.constants is none { return id }
   }
 
   none
-}
-
-// The shape that the schema gives the value that `steps` lead to, if it knows each key on the way.
-internal spec fn Schema.shape_at(self, steps: [Step]) -> ShapeId? {
-  decreases steps.size
-
-  last = steps.last() else return some(@root)
-  outer = @shape_at(steps[..steps.size - 1]) else return none
-  :key(name) = last else return @items_in(outer)
-  section = @section_in(outer) else return none
-  @member_shape(section, name)
-}
-
-internal spec fn Schema.section_at(self, steps: [Step]) -> SectionId? {
-  shape = @shape_at(steps) else return none
-  @section_in(shape)
-}
-
-internal spec fn Schema.member_shape(self, id: SectionId, name: Str) -> ShapeId? {
-  section = @sections.get(Int(id)) else return none
-  if section.properties.get(name) is some(shape) { some(shape) } else { section.other_keys }
-}
-
-// Whether the steps lead to one of the schema's sections, and then to a key that it doesn't have.
-internal spec fn Schema.is_unknown(self, steps: [Step]) -> Bool {
-  steps.last() is some(:key(name))
-    and @section_at(steps[..steps.size - 1]) is some(section)
-    and @member_shape(section, name) is none
 }
 
 // Whether the schema accepts the document, and knows every key in it.

@@ -1,8 +1,8 @@
 // Finds every destination that an unknown key could have been meant for.
 
 import json { Tree }
-import ./edits
-import ./locations { Location }
+import ./edits { is_vacant, value_at }
+import ./locations { Location, Step }
 import ./names { Name }
 import ./outlines { Outline, Stray }
 import ./places { Finder, Place }
@@ -29,6 +29,8 @@ internal data Finding {
 
 // Returns a finding for each unknown key, in the order written.
 internal fn find_all(schema: Schema, document: Tree, max_distance: Size) -> List<Finding> {
+  claim every finding in result { is_sound(schema, document, finding) }
+
   outline = Outline(schema, document)
   var findings = outline.strays.map(stray => Finding { source: outline.stray_location(stray) })
   var dictionary = Dictionary(schema), finder = Finder(schema, outline, max_distance)
@@ -36,16 +38,27 @@ internal fn find_all(schema: Schema, document: Tree, max_distance: Size) -> List
   maps = schema.section_ids().filter(section => is_map_of_records(schema, section))
   keys = List.filled_by(outline.strays.size, key => key)
   for owner, neighbors in keys.group_by(key => outline.strays[key].owner) {
+    invariant are_right(schema, document, outline, findings)
+    invariant dictionary.is_of(schema)
+    invariant identical(finder.schema, schema) and identical(finder.outline, outline)
+
     var matches = Map<SectionId, List<Match>>()
     for key in neighbors {
+      invariant dictionary.is_of(schema)
+      invariant every section, list in matches { are_true(schema, outline.strays, section, list) }
+
       stray = outline.strays[key]
-      for entry in dictionary.look_up(stray.name) {
+      for entry in dictionary.look_up(stray.name, proof_only(schema)) {
+        invariant every section, list in matches { are_true(schema, outline.strays, section, list) }
+
         fits = schema.fits(stray.value, entry.shape)
         found = Match { key, name: entry.name, name_cost: entry.cost, fits }
         matches.get_or_insert(entry.section, []).push(found)
       }
 
       for section in maps {
+        invariant every id, list in matches { are_true(schema, outline.strays, id, list) }
+
         if is_entry_of(schema, section, stray) {
           found = Match { key, name: stray.name, name_cost: scores.entry_cost, fits: true }
           matches.get_or_insert(section, []).push(found)
@@ -55,7 +68,16 @@ internal fn find_all(schema: Schema, document: Tree, max_distance: Size) -> List
 
     if matches.is_empty() { continue }
     for place in finder.near(owner, Set.of(matches.keys())) {
-      try_place(edit findings, document, place, matches[place.section])
+      invariant are_right(schema, document, outline, findings)
+
+      try_place(
+        edit findings,
+        document,
+        place,
+        matches[place.section],
+        proof_only(schema),
+        proof_only(outline),
+      )
     }
   }
 
@@ -71,6 +93,8 @@ fn is_map_of_records(schema: Schema, section: SectionId) -> Bool {
 
 // Whether the key could be an entry of the map, going by the keys inside its value.
 fn is_entry_of(schema: Schema, map: SectionId, stray: Stray) -> Bool {
+  claim if result { schema.takes(map, stray.name, stray.value) }
+
   section = schema.section(map)
   stray.value is :object(fields)
     and not fields.names.is_empty()
@@ -83,9 +107,29 @@ fn is_entry_of(schema: Schema, map: SectionId, stray: Stray) -> Bool {
 type Match { key: Size, name: Text, name_cost: Size, fits: Bool }
 
 // Tries a group of neighbors at one place.
-fn try_place(edit findings: [Finding], document: Tree, place: Place, matches: [Match]) {
+fn try_place(
+  edit findings: [Finding],
+  document: Tree,
+  place: Place,
+  matches: [Match],
+  schema: ProofOnly<Schema>,
+  outline: ProofOnly<Outline>,
+) {
+  proved require outline.describes(schema, document)
+  proved require are_right(schema, document, outline, findings)
+  proved require schema.section_at(place.location.steps) == some(place.section)
+  proved require are_true(schema, outline.strays, place.section, matches)
+  claim are_right(schema, document, outline, findings)
+
   var viable = List<Match>()
   for each in matches {
+    invariant are_right(schema, document, outline, findings)
+    invariant every kept in viable {
+      kept.key < outline.strays.size
+        and schema.takes(place.section, kept.name, outline.strays[kept.key].value)
+        and is_vacant(document, place.location.steps + [:key(kept.name)])
+    }
+
     obstacle = obstacle_at(document, place.location.member(each.name), each.fits)
     if obstacle is none { viable.push(each) }
     findings[each.key].note(scores.cost_alone(each.name_cost, place.distance), obstacle)
@@ -95,6 +139,16 @@ fn try_place(edit findings: [Finding], document: Tree, place: Place, matches: [M
   company =
     min(Set.of(viable.map(each => each.key)).size, Set.of(viable.map(each => each.name)).size)
   for each in viable {
+    invariant are_right(schema, document, outline, findings)
+
+    prove (place.location.steps + [:key(each.name)])[..place.location.steps.size]
+      == place.location.steps
+    prove can_go(
+      schema,
+      document,
+      findings[each.key].source.steps,
+      place.location.steps + [:key(each.name)],
+    )
     findings[each.key].candidates.push(Candidate {
       destination: place.location.member(each.name),
       new_section: place.new_section,
@@ -105,6 +159,8 @@ fn try_place(edit findings: [Finding], document: Tree, place: Place, matches: [M
 
 // Every candidate has to get past this.
 fn obstacle_at(document: Tree, take destination: Location, fits: Bool) -> Obstacle? {
+  claim (result is none) == (fits and is_vacant(document, (old destination).steps))
+
   if edits.blocker(document, destination) is some(blocker) {
     return Obstacle { destination, reason: :blocked_by(blocker) }
   }
@@ -114,6 +170,8 @@ fn obstacle_at(document: Tree, take destination: Location, fits: Bool) -> Obstac
 
 // An obstacle is only worth mentioning if it's at one of the key's likeliest places.
 fn Finding.note(edit self, cost: Int, obstacle: Obstacle?) {
+  claim @source == old @source and @candidates == old @candidates
+
   if @cheapest is some(cheapest) and cost > cheapest { return }
   if @cheapest != cost { @obstacles.clear() }
   @cheapest = cost
@@ -128,9 +186,15 @@ type Property { section: SectionId, shape: ShapeId, is_untyped: Bool }
 type Entry { section: SectionId, name: Text, shape: ShapeId, cost: Size }
 
 fn Dictionary.new(schema: Schema) -> Dictionary {
+  claim result.is_of(schema)
+
   var by_name = Map<Text, List<Property>>()
   for section in schema.section_ids() {
+    invariant every word, properties in by_name { are_named(schema, word, properties) }
+
     for name, shape in schema.section(section).properties {
+      invariant every word, properties in by_name { are_named(schema, word, properties) }
+
       property = Property { section, shape, is_untyped: schema.is_untyped(shape) }
       by_name.get_or_insert(name, []).push(property)
     }
@@ -140,14 +204,21 @@ fn Dictionary.new(schema: Schema) -> Dictionary {
 }
 
 // Returns the properties that `written` could stand for.
-fn Dictionary.look_up(edit self, written: Str) -> List<Entry> {
+fn Dictionary.look_up(edit self, written: Str, schema: ProofOnly<Schema>) -> List<Entry> {
+  proved require @is_of(schema)
+  claim @is_of(schema) and are_properties(schema, result)
+
   if @answers.get(written) is some(entries) { return entries }
 
   name = Name(written)
   var entries = List<Entry>()
   for word in @words {
+    invariant are_properties(schema, entries)
+
     likeness = name.likeness(word.name) else continue
     for Property { section, shape, is_untyped } in word.properties {
+      invariant are_properties(schema, entries)
+
       cost = scores.property_cost(likeness, is_untyped)
       entries.push(Entry { section, name: word.name.text, shape, cost })
     }
@@ -155,4 +226,62 @@ fn Dictionary.look_up(edit self, written: Str) -> List<Entry> {
 
   @answers[written] = entries
   entries
+}
+
+// Whether the document has a key at `steps` that the schema doesn't.
+internal spec fn is_unknown_key(schema: Schema, document: Tree, steps: [Step]) -> Bool {
+  value_at(document, steps) is not none and schema.is_unknown(steps)
+}
+
+// Whether the destination is vacant, the schema knows it, and the value at `source` fits there.
+internal spec fn can_go(
+  schema: Schema,
+  document: Tree,
+  source: [Step],
+  destination: [Step],
+) -> Bool {
+  is_vacant(document, destination)
+    and schema.shape_at(destination) is some(shape)
+    and value_at(document, source) is some(value)
+    and schema.verdict(value, shape) == some(true)
+}
+
+internal spec fn is_sound(schema: Schema, document: Tree, finding: Finding) -> Bool {
+  is_unknown_key(schema, document, finding.source.steps) and every candidate in finding.candidates {
+    can_go(schema, document, finding.source.steps, candidate.destination.steps)
+  }
+}
+
+// Whether there's a sound finding for each of the outline's strays.
+spec fn are_right(schema: Schema, document: Tree, outline: Outline, findings: [Finding]) -> Bool {
+  findings.size == outline.strays.size and every key, stray in outline.strays {
+    findings[key].source.steps == outline.steps_of(stray.owner) + [:key(stray.name)]
+      and is_sound(schema, document, findings[key])
+  }
+}
+
+// Whether each match that says that its key's value fits the section is right.
+spec fn are_true(schema: Schema, strays: [Stray], section: SectionId, matches: [Match]) -> Bool {
+  every each in matches {
+    each.key < strays.size
+      and (not each.fits or schema.takes(section, each.name, strays[each.key].value))
+  }
+}
+
+// Whether its words, and the answers that it remembers, all come from this schema.
+spec fn Dictionary.is_of(self, schema: Schema) -> Bool {
+  (every word in @words { are_named(schema, word.name.text, word.properties) })
+    and every _, entries in @answers { are_properties(schema, entries) }
+}
+
+spec fn are_named(schema: Schema, name: Str, properties: [Property]) -> Bool {
+  every property in properties {
+    schema.member_shape(property.section, name) == some(property.shape)
+  }
+}
+
+spec fn are_properties(schema: Schema, entries: [Entry]) -> Bool {
+  every entry in entries {
+    schema.member_shape(entry.section, entry.name) == some(entry.shape)
+  }
 }
