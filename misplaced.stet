@@ -29,5 +29,8 @@ pub type Step = locations.Step
 // `max_distance` steps, counting each object or list that it leaves or enters. With 0, it can only
 // be renamed.
 pub fn advise(schema: Schema, document: Tree, max_distance: Size = 4) -> Advice {
+  // Only unknown keys are reported or moved, and each goes to a vacant place that its value fits.
+  claim result.is_sound(schema, document)
+
   advice.advise(schema, document, max_distance)
 }

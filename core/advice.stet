@@ -148,6 +148,8 @@ spec fn is_made(move: Move, before: Tree, after: Tree) -> Bool {
 }
 
 pub fn advise(schema: Schema, document: Tree, max_distance: Size) -> Advice {
+  claim result.is_sound(schema, document)
+
   findings = search.find_all(schema, document, max_distance)
   var unknown_keys = findings.map(finding => {
     UnknownKey { location: finding.source, choices: [], obstacles: finding.obstacles }
@@ -155,7 +157,20 @@ pub fn advise(schema: Schema, document: Tree, max_distance: Size) -> Advice {
 
   var suggestions = List<Suggestion>()
   for draft in ranked_drafts(findings) {
-    for proposal in draft.proposals { unknown_keys[proposal.key].choices.push(suggestions.size) }
+    invariant every key in unknown_keys {
+      search.is_unknown_key(schema, document, key.location.steps)
+    }
+
+    invariant every suggestion in suggestions { suggestion.is_sound(schema, document) }
+
+    for proposal in draft.proposals {
+      invariant every key in unknown_keys {
+        search.is_unknown_key(schema, document, key.location.steps)
+      }
+
+      unknown_keys[proposal.key].choices.push(suggestions.size)
+    }
+
     moves = draft.proposals.map(proposal => proposal.move)
     suggestions.push(Suggestion { rank: draft.rank, moves, new_section: draft.new_section })
   }
@@ -171,9 +186,17 @@ type Draft { rank: Int, proposals: List<Proposal>, new_section: Location? }
 type Group { new_section: Location, rank: Int, owner: Location? }
 
 fn ranked_drafts(findings: [Finding]) -> List<Draft> {
+  claim every draft in result { were_found(findings, draft.proposals) }
+
   var drafts = List<Draft>(), groups = Map<Group, List<Proposal>>()
   for key, finding in findings {
+    invariant every draft in drafts { were_found(findings, draft.proposals) }
+    invariant every _, grouped in groups { were_found(findings, grouped) }
+
     for position, rank in scores.ranks(finding.candidates.map(candidate => candidate.score)) {
+      invariant every draft in drafts { were_found(findings, draft.proposals) }
+      invariant every _, grouped in groups { were_found(findings, grouped) }
+
       candidate = finding.candidates[position]
       move = Move { source: finding.source, destination: candidate.destination }
       if candidate.new_section is some(new_section) {
@@ -186,11 +209,38 @@ fn ranked_drafts(findings: [Finding]) -> List<Draft> {
   }
 
   for group, members in groups {
+    invariant every draft in drafts { were_found(findings, draft.proposals) }
+
     for proposals in sharing.bundles(members) {
+      invariant every draft in drafts { were_found(findings, draft.proposals) }
+
       drafts.push(Draft { rank: group.rank, proposals, new_section: group.new_section })
     }
   }
 
   drafts.sort_by(draft => (draft.rank, draft.proposals[0].key, -draft.proposals.size))
   drafts
+}
+
+// Whether each key that's reported is unknown, and each suggestion is sound.
+pub spec fn Advice.is_sound(self, schema: Schema, document: Tree) -> Bool {
+  (every key in @unknown_keys { search.is_unknown_key(schema, document, key.location.steps) })
+    and every suggestion in @suggestions { suggestion.is_sound(schema, document) }
+}
+
+// Whether it only moves unknown keys, each to a vacant place that its value fits.
+pub spec fn Suggestion.is_sound(self, schema: Schema, document: Tree) -> Bool {
+  every move in @moves {
+    search.is_unknown_key(schema, document, move.source.steps)
+      and search.can_go(schema, document, move.source.steps, move.destination.steps)
+  }
+}
+
+// Whether each proposal takes its key to one of the destinations that were found for it.
+spec fn were_found(findings: [Finding], proposals: [Proposal]) -> Bool {
+  every proposal in proposals {
+    findings.get(proposal.key) is some(finding)
+      and proposal.move.source == finding.source
+      and any candidate in finding.candidates { candidate.destination == proposal.move.destination }
+  }
 }

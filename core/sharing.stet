@@ -13,13 +13,19 @@ internal data Proposal { key: Size, move: Move }
 // every combination of those could take exponential time, so instead each proposal that isn't in a
 // bundle yet starts one, which then takes all the others that it can.
 internal fn bundles(proposals: [Proposal]) -> List<List<Proposal>> {
+  claim every bundle in result { are_among(bundle, proposals) }
+
   by_owner = proposals.group_by(proposal => proposal.move.source.parent())
   by_section = proposals.group_by(proposal => proposal.move.destination.parent())
   rivals =
     by_section.values().flat_map(group => group.group_by(each => each.move.destination).values())
 
+  prove every group in rivals { are_among(group, proposals) }
+
   var finished = List<List<Proposal>>(), shown = Set<Move>()
   for first in proposals {
+    invariant every done in finished { are_among(done, proposals) }
+
     if shown.has(first.move) { continue }
 
     // Keys that were written together are kept together, and in the same section if possible.
@@ -28,11 +34,22 @@ internal fn bundles(proposals: [Proposal]) -> List<List<Proposal>> {
     neighbors = by_owner[first.move.source.parent()]
     section = first.move.destination.parent()
     for neighbor in neighbors {
+      invariant are_among(bundle.proposals, proposals)
+
       if neighbor.move.destination.parent() == section { _ = bundle.offer(neighbor) }
     }
 
-    for neighbor in neighbors { _ = bundle.offer(neighbor) }
-    for group in rivals { bundle.take_one_of(group) }
+    for neighbor in neighbors {
+      invariant are_among(bundle.proposals, proposals)
+
+      _ = bundle.offer(neighbor)
+    }
+
+    for group in rivals {
+      invariant are_among(bundle.proposals, proposals)
+
+      bundle.take_one_of(group)
+    }
 
     for proposal in bundle.proposals { shown.add(proposal.move) }
     finished.push(bundle.proposals.sorted_by(proposal => proposal.key))
@@ -45,8 +62,12 @@ type Bundle { proposals: List<Proposal> = [], keys: Set<Size> = Set(), filled: T
 
 // Takes the first of some proposals for one destination whose key hasn't been moved yet.
 fn Bundle.take_one_of(edit self, rivals: [Proposal]) {
+  claim every each in @proposals { (old @proposals).has(each) or rivals.has(each) }
+
   if not @has_room_at(rivals[0].move.destination) { return }
   for rival in rivals {
+    invariant @proposals == old @proposals
+
     if @offer(rival) { return }
   }
 }
@@ -64,3 +85,7 @@ fn Bundle.offer(edit self, proposal: Proposal) -> Bool {
 
 // Two values can't go to the same place, or one inside the other.
 fn Bundle.has_room_at(self, destination: Location) -> Bool { @filled.overlapping(destination) == 0 }
+
+internal spec fn are_among(chosen: [Proposal], all: [Proposal]) -> Bool {
+  every each in chosen { all.has(each) }
+}
