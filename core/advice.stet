@@ -1,13 +1,13 @@
 // Turns what the search found into ranked suggestions.
 
-part reports
+part reports, proofs/advice
 
 import json { Tree }
 import ./edits {
   EditError, Move, are_independent, avoids, is_old_or_added, is_possible, leads_to, value_at,
 }
 import ./locations { Location, Step }
-import ./overlaps { Tally }
+import ./overlaps { Tally, overlap_count }
 import ./schemas { Schema }
 import ./scores
 import ./search { Finding, Obstacle }
@@ -34,17 +34,40 @@ pub fn Advice.suggestions_for(self, key: UnknownKey) -> List<Suggestion> {
 // Each is the only best one for its keys, none of which had a place as likely ruled out, and no
 // other key's best suggestion wants its destinations.
 pub fn Advice.clear_suggestions(self) -> List<Suggestion> {
+  claim every suggestion in result { suggestion.rank == 1 and @suggestions.has(suggestion) }
+
+  // No two of their moves touch the same place, in one suggestion or in two.
+  claim every suggestion in result { are_independent(suggestion.moves) }
+  claim every a in result, b in result { a == b or are_compatible(a, b) }
+
   best = @suggestions.filter(suggestion => suggestion.rank == 1)
   var uses = Tally.new()
   for key in @unknown_keys {
     if not key.obstacles.is_empty() { uses.add(key.location) }
   }
 
-  for suggestion in best {
-    for move in suggestion.moves {
+  for done, suggestion in best {
+    invariant every steps: List<Step> {
+      overlap_count(uses.added, steps) >= all_touches(best[..done], steps)
+    }
+
+    for made, move in suggestion.moves {
+      invariant every steps: List<Step> {
+        overlap_count(uses.added, steps)
+          >= all_touches(best[..done], steps) + touches(suggestion.moves[..made], steps)
+      }
+
       uses.add(move.source)
       uses.add(move.destination)
     }
+  }
+
+  prove every a in best, b in best {
+    if is_alone(a, best) {
+      are_independent(a.moves) and (a == b or are_compatible(a, b))
+    }
+  } by {
+    alone_is_compatible(best, a, b)
   }
 
   best.filter(suggestion => suggestion.moves.all(move => {
@@ -233,6 +256,13 @@ pub spec fn Suggestion.is_sound(self, schema: Schema, document: Tree) -> Bool {
   every move in @moves {
     search.is_unknown_key(schema, document, move.source.steps)
       and search.can_go(schema, document, move.source.steps, move.destination.steps)
+  }
+}
+
+// Whether no move of one touches the source or destination of a move of the other.
+spec fn are_compatible(a: Suggestion, b: Suggestion) -> Bool {
+  every move in a.moves, other in b.moves {
+    avoids(other, move.source.steps) and avoids(other, move.destination.steps)
   }
 }
 
