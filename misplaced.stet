@@ -31,6 +31,7 @@ pub type Step = locations.Step
 pub fn advise(schema: Schema, document: Tree, max_distance: Size = 4) -> Advice {
   // Only unknown keys are reported or moved, and each goes to a vacant place that its value fits.
   claim result.is_sound(schema, document)
+  claim result.misses_no_key(schema, document)
 
   advice.advise(schema, document, max_distance)
 }

@@ -7,6 +7,7 @@ import ./edits {
   EditError, Move, are_independent, avoids, is_old_or_added, is_possible, leads_to, value_at,
 }
 import ./locations { Location, Step }
+import ./outlines { is_unknown_key }
 import ./overlaps { Tally, overlap_count }
 import ./schemas { Schema }
 import ./scores
@@ -172,6 +173,7 @@ spec fn is_made(move: Move, before: Tree, after: Tree) -> Bool {
 
 pub fn advise(schema: Schema, document: Tree, max_distance: Size) -> Advice {
   claim result.is_sound(schema, document)
+  claim result.misses_no_key(schema, document)
 
   findings = search.find_all(schema, document, max_distance)
   var unknown_keys = findings.map(finding => {
@@ -180,16 +182,12 @@ pub fn advise(schema: Schema, document: Tree, max_distance: Size) -> Advice {
 
   var suggestions = List<Suggestion>()
   for draft in ranked_drafts(findings) {
-    invariant every key in unknown_keys {
-      search.is_unknown_key(schema, document, key.location.steps)
-    }
+    invariant are_keys_of(findings, unknown_keys)
 
     invariant every suggestion in suggestions { suggestion.is_sound(schema, document) }
 
     for proposal in draft.proposals {
-      invariant every key in unknown_keys {
-        search.is_unknown_key(schema, document, key.location.steps)
-      }
+      invariant are_keys_of(findings, unknown_keys)
 
       unknown_keys[proposal.key].choices.push(suggestions.size)
     }
@@ -247,14 +245,22 @@ fn ranked_drafts(findings: [Finding]) -> List<Draft> {
 
 // Whether each key that's reported is unknown, and each suggestion is sound.
 pub spec fn Advice.is_sound(self, schema: Schema, document: Tree) -> Bool {
-  (every key in @unknown_keys { search.is_unknown_key(schema, document, key.location.steps) })
+  (every key in @unknown_keys { is_unknown_key(schema, document, key.location.steps) })
     and every suggestion in @suggestions { suggestion.is_sound(schema, document) }
+}
+
+// Whether every unknown key is reported.
+pub spec fn Advice.misses_no_key(self, schema: Schema, document: Tree) -> Bool {
+  every steps: List<Step> {
+    not is_unknown_key(schema, document, steps)
+      or any key in @unknown_keys { key.location.steps == steps }
+  }
 }
 
 // Whether it only moves unknown keys, each to a vacant place that its value fits.
 pub spec fn Suggestion.is_sound(self, schema: Schema, document: Tree) -> Bool {
   every move in @moves {
-    search.is_unknown_key(schema, document, move.source.steps)
+    is_unknown_key(schema, document, move.source.steps)
       and search.can_go(schema, document, move.source.steps, move.destination.steps)
   }
 }
@@ -273,4 +279,8 @@ spec fn were_found(findings: [Finding], proposals: [Proposal]) -> Bool {
       and proposal.move.source == finding.source
       and any candidate in finding.candidates { candidate.destination == proposal.move.destination }
   }
+}
+
+spec fn are_keys_of(findings: [Finding], keys: [UnknownKey]) -> Bool {
+  keys.size == findings.size and every i in 0..keys.size { keys[i].location == findings[i].source }
 }

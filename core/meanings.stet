@@ -64,3 +64,14 @@ spec fn first_items(forms: [Form]) -> ShapeId? {
 
 // What `fits` says, for claims. To a proof, this is none if that call doesn't return.
 internal fn Schema.verdict(self, value: Tree, shape: ShapeId) -> Bool? { @fits(value, shape) }
+
+internal proof fn knows_the_way(schema: Schema, steps: [Step], depth: Int) {
+  require 0 <= depth <= steps.size, schema.shape_at(steps) is not none
+  decreases steps.size
+  claim schema.shape_at(steps[..depth]) is not none
+
+  if depth < steps.size {
+    knows_the_way(schema, steps[..steps.size - 1], depth)
+    prove steps[..steps.size - 1][..depth] == steps[..depth]
+  }
+}

@@ -1,7 +1,7 @@
 // Lays a document over its schema, which finds the unknown keys and the places they could move to.
 
 import json { Tree }
-import ./edits { value_at }
+import ./edits { leads_to, value_at }
 import ./locations { Location, Step }
 import ./schemas { Schema, SectionId, ShapeId }
 
@@ -32,12 +32,23 @@ internal fn Outline.new(schema: Schema, document: Tree) -> Outline {
   from document
 
   claim result.describes(schema, document)
+  claim every key: List<Step> {
+    if is_unknown_key(schema, document, key) { result.has_stray(key) }
+  }
 
   var outline = Outline {}
   var pending: List<Pending> = [:known(none, document, schema.root)]
   while pending.pop() is some(next) {
     invariant outline.describes(schema, document)
     invariant every each in pending { outline.is_right(each, schema, document) }
+    invariant every key: List<Step> {
+      if is_unknown_key(schema, document, key) { outline.will_find(pending, key) }
+    }
+
+    spec here = outline.steps_to_pending(next)
+    prove every key: List<Step> { is_on_known_way(schema, document, here, key) } by {
+      way_is_known(schema, document, here, key)
+    }
 
     match next {
       :unknown(stray) => outline.strays.push(stray)
@@ -46,6 +57,15 @@ internal fn Outline.new(schema: Schema, document: Tree) -> Outline {
         if value is :list(items) and schema.items_in(shape) is some(item_shape) {
           parent = outline.add(Node { link, steps: proof_only(steps), value, section: none })
           for index, item in reverse items {
+            invariant every key: List<Step> {
+              if is_unknown_key(schema, document, key) {
+                outline.will_find(pending, key)
+                  or leads_to(steps, key)
+                    and key.get(steps.size) is some(:index(later))
+                    and later < index
+              }
+            }
+
             invariant every each in pending { outline.is_right(each, schema, document) }
 
             proof edits.one_step_further(document, steps, :index(index))
@@ -58,6 +78,15 @@ internal fn Outline.new(schema: Schema, document: Tree) -> Outline {
           parent = outline.add(Node { link, steps: proof_only(steps), value, section: id })
           section = schema.section(id)
           for position in reverse 0..fields.names.size {
+            invariant every key: List<Step> {
+              if is_unknown_key(schema, document, key) {
+                outline.will_find(pending, key)
+                  or leads_to(steps, key)
+                    and key.get(steps.size) is some(:key(later))
+                    and fields.names[..position].has(later)
+              }
+            }
+
             invariant every each in pending { outline.is_right(each, schema, document) }
 
             name = fields.names[position]
@@ -118,6 +147,11 @@ internal fn Outline.stray_location(self, stray: Stray) -> Location {
   @location(stray.owner).member(stray.name)
 }
 
+// Whether the document has a key at `steps` that the schema doesn't.
+internal spec fn is_unknown_key(schema: Schema, document: Tree, steps: [Step]) -> Bool {
+  value_at(document, steps) is not none and schema.is_unknown(steps)
+}
+
 // Whether each node and stray is in the document where it says, and is what the schema makes it.
 internal spec fn Outline.describes(self, schema: Schema, document: Tree) -> Bool {
   @is_linked()
@@ -165,4 +199,50 @@ spec fn Outline.is_right(self, pending: Pending, schema: Schema, document: Tree)
 // Whether the two differ at most in their children.
 spec fn is_same_node(a: Node, b: Node) -> Bool {
   a.link == b.link and a.steps == b.steps and a.section == b.section
+}
+
+internal spec fn Outline.has_stray(self, key: [Step]) -> Bool {
+  any stray in @strays { @steps_of(stray.owner) + [:key(stray.name)] == key }
+}
+
+spec fn Outline.steps_to_pending(self, pending: Pending) -> List<Step> {
+  match pending {
+    :unknown(stray) => @steps_of(stray.owner) + [:key(stray.name)]
+    :known(link, _, _) => @steps_to(link)
+  }
+}
+
+// Whether the key has been found, or is in a part of the document that's still to be walked.
+spec fn Outline.will_find(self, pending: [Pending], key: [Step]) -> Bool {
+  @has_stray(key) or any each in pending { leads_to(@steps_to_pending(each), key) }
+}
+
+// Whether, if `here` is on the way to an unknown key, the schema and the document both go on to it.
+spec fn is_on_known_way(schema: Schema, document: Tree, here: [Step], key: [Step]) -> Bool {
+  if not is_unknown_key(schema, document, key) or not leads_to(here, key) { return true }
+  step = key.get(here.size) else return here == key and schema.shape_at(here) is none
+  shape = schema.shape_at(here) else return false
+  value = value_at(document, here) else return false
+  match step {
+    :index(index) =>
+      schema.items_of(shape) is not none and value is :list(items) and index < items.size
+    :key(name) =>
+      schema.section_of(shape) is not none and value is :object(fields) and fields.names.has(name)
+  }
+}
+
+proof fn way_is_known(schema: Schema, document: Tree, here: [Step], key: [Step]) {
+  claim is_on_known_way(schema, document, here, key)
+
+  if is_unknown_key(schema, document, key) and leads_to(here, key) and here.size < key.size {
+    next = key[..here.size + 1]
+    prove next == here + [key[here.size]] and next[..here.size] == here
+    edits.passes_through(document, here, key)
+    edits.passes_through(document, next, key)
+    edits.one_step_further(document, here, key[here.size])
+    if next.size < key.size {
+      schemas.knows_the_way(schema, key[..key.size - 1], next.size)
+      prove key[..key.size - 1][..next.size] == next
+    }
+  }
 }

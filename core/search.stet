@@ -4,7 +4,7 @@ import json { Tree }
 import ./edits { is_vacant, value_at }
 import ./locations { Location, Step }
 import ./names { Name }
-import ./outlines { Outline, Stray }
+import ./outlines { Outline, Stray, is_unknown_key }
 import ./places { Finder, Place }
 import ./schemas { Schema, SectionId, ShapeId }
 import ./scores { Score }
@@ -29,6 +29,12 @@ internal data Finding {
 
 // Returns a finding for each unknown key, in the order written.
 internal fn find_all(schema: Schema, document: Tree, max_distance: Size) -> List<Finding> {
+  claim every steps: List<Step> {
+    if is_unknown_key(schema, document, steps) {
+      any finding in result { finding.source.steps == steps }
+    }
+  }
+
   claim every finding in result { is_sound(schema, document, finding) }
 
   outline = Outline(schema, document)
@@ -226,11 +232,6 @@ fn Dictionary.look_up(edit self, written: Str, schema: ProofOnly<Schema>) -> Lis
 
   @answers[written] = entries
   entries
-}
-
-// Whether the document has a key at `steps` that the schema doesn't.
-internal spec fn is_unknown_key(schema: Schema, document: Tree, steps: [Step]) -> Bool {
-  value_at(document, steps) is not none and schema.is_unknown(steps)
 }
 
 // Whether the destination is vacant, the schema knows it, and the value at `source` fits there.
