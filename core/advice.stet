@@ -164,7 +164,8 @@ spec fn is_unchanged(before: Tree, after: Tree, steps: [Step], moves: [Move]) ->
     }
 }
 
-spec fn is_made(move: Move, before: Tree, after: Tree) -> Bool {
+// Whether the value has gone from the source to the destination, which was empty.
+pub spec fn is_made(move: Move, before: Tree, after: Tree) -> Bool {
   value_at(before, move.destination.steps) is none
     and value_at(before, move.source.steps) is not none
     and value_at(after, move.destination.steps) == value_at(before, move.source.steps)
@@ -193,6 +194,7 @@ pub fn advise(schema: Schema, document: Tree, max_distance: Size) -> Advice {
     }
 
     moves = draft.proposals.map(proposal => proposal.move)
+    proof can_be_made_together(schema, document, findings, draft.proposals, moves)
     suggestions.push(Suggestion { rank: draft.rank, moves, new_section: draft.new_section })
   }
 
@@ -207,15 +209,23 @@ type Draft { rank: Int, proposals: List<Proposal>, new_section: Location? }
 type Group { new_section: Location, rank: Int, owner: Location? }
 
 fn ranked_drafts(findings: [Finding]) -> List<Draft> {
-  claim every draft in result { were_found(findings, draft.proposals) }
+  claim every draft in result {
+    were_found(findings, draft.proposals) and sharing.never_clash(draft.proposals)
+  }
 
   var drafts = List<Draft>(), groups = Map<Group, List<Proposal>>()
   for key, finding in findings {
-    invariant every draft in drafts { were_found(findings, draft.proposals) }
+    invariant every draft in drafts {
+      were_found(findings, draft.proposals) and sharing.never_clash(draft.proposals)
+    }
+
     invariant every _, grouped in groups { were_found(findings, grouped) }
 
     for position, rank in scores.ranks(finding.candidates.map(candidate => candidate.score)) {
-      invariant every draft in drafts { were_found(findings, draft.proposals) }
+      invariant every draft in drafts {
+        were_found(findings, draft.proposals) and sharing.never_clash(draft.proposals)
+      }
+
       invariant every _, grouped in groups { were_found(findings, grouped) }
 
       candidate = finding.candidates[position]
@@ -230,10 +240,14 @@ fn ranked_drafts(findings: [Finding]) -> List<Draft> {
   }
 
   for group, members in groups {
-    invariant every draft in drafts { were_found(findings, draft.proposals) }
+    invariant every draft in drafts {
+      were_found(findings, draft.proposals) and sharing.never_clash(draft.proposals)
+    }
 
     for proposals in sharing.bundles(members) {
-      invariant every draft in drafts { were_found(findings, draft.proposals) }
+      invariant every draft in drafts {
+        were_found(findings, draft.proposals) and sharing.never_clash(draft.proposals)
+      }
 
       drafts.push(Draft { rank: group.rank, proposals, new_section: group.new_section })
     }
@@ -257,10 +271,12 @@ pub spec fn Advice.misses_no_key(self, schema: Schema, document: Tree) -> Bool {
   }
 }
 
-// Whether it only moves unknown keys, each to a vacant place that its value fits.
+// Whether it only moves unknown keys, each to a vacant place that its value fits, and its moves can
+// all be made together.
 pub spec fn Suggestion.is_sound(self, schema: Schema, document: Tree) -> Bool {
-  every move in @moves {
+  are_independent(@moves) and every move in @moves {
     is_unknown_key(schema, document, move.source.steps)
+      and is_possible(move, document)
       and search.can_go(schema, document, move.source.steps, move.destination.steps)
   }
 }

@@ -1,7 +1,7 @@
 // Lays a document over its schema, which finds the unknown keys and the places they could move to.
 
 import json { Tree }
-import ./edits { leads_to, value_at }
+import ./edits { are_apart, leads_to, value_at }
 import ./locations { Location, Step }
 import ./schemas { Schema, SectionId, ShapeId }
 
@@ -31,7 +31,7 @@ type Pending = known(Link?, read Tree, ShapeId) | unknown(Stray)
 internal fn Outline.new(schema: Schema, document: Tree) -> Outline {
   from document
 
-  claim result.describes(schema, document)
+  claim result.describes(schema, document) and result.has_distinct_strays()
   claim every key: List<Step> {
     if is_unknown_key(schema, document, key) { result.has_stray(key) }
   }
@@ -39,7 +39,8 @@ internal fn Outline.new(schema: Schema, document: Tree) -> Outline {
   var outline = Outline {}
   var pending: List<Pending> = [:known(none, document, schema.root)]
   while pending.pop() is some(next) {
-    invariant outline.describes(schema, document)
+    invariant outline.describes(schema, document) and outline.has_distinct_strays()
+    invariant outline.has_no_repeats(pending)
     invariant every each in pending { outline.is_right(each, schema, document) }
     invariant every key: List<Step> {
       if is_unknown_key(schema, document, key) { outline.will_find(pending, key) }
@@ -57,6 +58,16 @@ internal fn Outline.new(schema: Schema, document: Tree) -> Outline {
         if value is :list(items) and schema.items_in(shape) is some(item_shape) {
           parent = outline.add(Node { link, steps: proof_only(steps), value, section: none })
           for index, item in reverse items {
+            invariant outline.has_no_repeats(pending)
+            invariant every each in pending {
+              way = outline.steps_to_pending(each)
+              are_apart(way, steps)
+                or way.size == steps.size + 1
+                  and leads_to(steps, way)
+                  and way[steps.size] is :index(later)
+                  and later >= index
+            }
+
             invariant every key: List<Step> {
               if is_unknown_key(schema, document, key) {
                 outline.will_find(pending, key)
@@ -78,6 +89,16 @@ internal fn Outline.new(schema: Schema, document: Tree) -> Outline {
           parent = outline.add(Node { link, steps: proof_only(steps), value, section: id })
           section = schema.section(id)
           for position in reverse 0..fields.names.size {
+            invariant outline.has_no_repeats(pending)
+            invariant every each in pending {
+              way = outline.steps_to_pending(each)
+              are_apart(way, steps)
+                or way.size == steps.size + 1
+                  and leads_to(steps, way)
+                  and way[steps.size] is :key(later)
+                  and not fields.names[..position].has(later)
+            }
+
             invariant every key: List<Step> {
               if is_unknown_key(schema, document, key) {
                 outline.will_find(pending, key)
@@ -245,4 +266,21 @@ proof fn way_is_known(schema: Schema, document: Tree, here: [Step], key: [Step])
       prove key[..key.size - 1][..next.size] == next
     }
   }
+}
+
+internal spec fn Outline.has_distinct_strays(self) -> Bool {
+  every i in 0..@strays.size, j in 0..i {
+    @steps_of(@strays[i].owner) + [:key(@strays[i].name)]
+      != @steps_of(@strays[j].owner) + [:key(@strays[j].name)]
+  }
+}
+
+// Whether the parts that are still to be walked are apart from each other, and from the strays.
+spec fn Outline.has_no_repeats(self, pending: [Pending]) -> Bool {
+  (every i in 0..pending.size, j in 0..i {
+    are_apart(@steps_to_pending(pending[i]), @steps_to_pending(pending[j]))
+  })
+    and every each in pending, stray in @strays {
+      are_apart(@steps_to_pending(each), @steps_of(stray.owner) + [:key(stray.name)])
+    }
 }

@@ -35,6 +35,7 @@ internal fn find_all(schema: Schema, document: Tree, max_distance: Size) -> List
     }
   }
 
+  claim every i in 0..result.size, j in 0..i { result[i].source.steps != result[j].source.steps }
   claim every finding in result { is_sound(schema, document, finding) }
 
   outline = Outline(schema, document)

@@ -1,6 +1,6 @@
 // Bundles the moves into one missing section, so that its keys share a suggestion.
 
-import ./edits { Move }
+import ./edits { Move, are_apart }
 import ./locations { Location }
 import ./overlaps { Tally }
 
@@ -13,7 +13,7 @@ internal data Proposal { key: Size, move: Move }
 // every combination of those could take exponential time, so instead each proposal that isn't in a
 // bundle yet starts one, which then takes all the others that it can.
 internal fn bundles(proposals: [Proposal]) -> List<List<Proposal>> {
-  claim every bundle in result { are_among(bundle, proposals) }
+  claim every bundle in result { are_among(bundle, proposals) and never_clash(bundle) }
 
   by_owner = proposals.group_by(proposal => proposal.move.source.parent())
   by_section = proposals.group_by(proposal => proposal.move.destination.parent())
@@ -24,7 +24,7 @@ internal fn bundles(proposals: [Proposal]) -> List<List<Proposal>> {
 
   var finished = List<List<Proposal>>(), shown = Set<Move>()
   for first in proposals {
-    invariant every done in finished { are_among(done, proposals) }
+    invariant every done in finished { are_among(done, proposals) and never_clash(done) }
 
     if shown.has(first.move) { continue }
 
@@ -59,6 +59,10 @@ internal fn bundles(proposals: [Proposal]) -> List<List<Proposal>> {
 }
 
 type Bundle { proposals: List<Proposal> = [], keys: Set<Size> = Set(), filled: Tally = Tally.new() }
+  claim never_clash(@proposals)
+  claim every each in @proposals {
+    @keys.has(each.key) and @filled.added.has(each.move.destination.steps)
+  }
 
 // Takes the first of some proposals for one destination whose key hasn't been moved yet.
 fn Bundle.take_one_of(edit self, rivals: [Proposal]) {
@@ -88,4 +92,12 @@ fn Bundle.has_room_at(self, destination: Location) -> Bool { @filled.overlapping
 
 internal spec fn are_among(chosen: [Proposal], all: [Proposal]) -> Bool {
   every each in chosen { all.has(each) }
+}
+
+// Whether no key is moved twice, and no two values go to the same place or one inside the other.
+internal spec fn never_clash(proposals: [Proposal]) -> Bool {
+  (every each in proposals { proposals.count_of(each) == 1 })
+    and every a in proposals, b in proposals {
+      a == b or a.key != b.key and are_apart(a.move.destination.steps, b.move.destination.steps)
+    }
 }

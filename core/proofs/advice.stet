@@ -1,4 +1,4 @@
-// Shows that a suggestion whose places are each counted once is in no other's way.
+// Shows that no move of a suggestion, or of the clear suggestions, is in another's way.
 
 part of advice
 
@@ -53,4 +53,62 @@ proof fn alone_is_compatible(all: [Suggestion], a: Suggestion, b: Suggestion) {
     a == b
       or touches(b.moves, move.source.steps) == 0 and touches(b.moves, move.destination.steps) == 0
   }
+}
+
+// The schema knows nothing at or inside an unknown key.
+proof fn unknown_is_an_end(schema: Schema, key: [Step], steps: [Step]) {
+  require schema.is_unknown(key)
+  claim if schema.shape_at(steps) is not none { not leads_to(key, steps) }
+  claim if schema.is_unknown(steps) and leads_to(key, steps) { key == steps }
+
+  if leads_to(key, steps) {
+    if schema.shape_at(steps) is not none { schemas.knows_the_way(schema, steps, key.size) }
+    if schema.is_unknown(steps) and key.size < steps.size {
+      schemas.knows_the_way(schema, steps[..steps.size - 1], key.size)
+      prove steps[..steps.size - 1][..key.size] == key
+    }
+  }
+}
+
+proof fn vacant_is_empty(tree: Tree, steps: [Step]) {
+  require edits.is_vacant(tree, steps)
+  decreases steps.size
+  claim value_at(tree, steps) is none
+
+  if edits.value_under(tree, steps[0]) is some(inner) { vacant_is_empty(inner, steps[1..]) }
+}
+
+proof fn can_be_made_together(
+  schema: Schema,
+  document: Tree,
+  findings: [Finding],
+  proposals: [Proposal],
+  moves: [Move],
+) {
+  require every finding in findings { search.is_sound(schema, document, finding) }
+  require every i in 0..findings.size, j in 0..i {
+    findings[i].source.steps != findings[j].source.steps
+  }
+
+  require were_found(findings, proposals), sharing.never_clash(proposals)
+  require moves == proposals.map(proposal => proposal.move)
+  claim are_independent(moves)
+  claim every move in moves { is_possible(move, document) }
+
+  prove every move in moves {
+    is_unknown_key(schema, document, move.source.steps)
+      and search.can_go(schema, document, move.source.steps, move.destination.steps)
+  }
+
+  prove every a in moves, b in moves {
+    edits.are_apart(a.source.steps, b.destination.steps)
+      and (a.source.steps == b.source.steps or not leads_to(a.source.steps, b.source.steps))
+  } by {
+    unknown_is_an_end(schema, a.source.steps, b.destination.steps)
+    unknown_is_an_end(schema, a.source.steps, b.source.steps)
+    vacant_is_empty(document, b.destination.steps)
+    edits.passes_through(document, b.destination.steps, a.source.steps)
+  }
+
+  prove every i in 0..proposals.size, j in 0..i { proposals[i] != proposals[j] }
 }
