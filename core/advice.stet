@@ -116,26 +116,11 @@ pub fn Suggestion.applied_to(self, take document: Tree) -> Tree fails EditError 
   }
 
   for done, move in @moves {
-    invariant every other: List<Step> {
-      if value_at(before, other) is not none
-          and every made in @moves[..done] { not leads_to(made.source.steps, other) } {
-        value_at(document, other) is not none
-      }
-    }
-
     invariant every other: List<Step> { is_unchanged(before, document, other, @moves[..done]) }
     invariant every other: List<Step> {
       if value_at(before, other) is none
           and every made in @moves[..done] { edits.are_apart(other, made.destination.steps) } {
         value_at(document, other) is none
-      }
-    }
-
-    invariant if are_independent(@moves) {
-      every i in done..@moves.size {
-        value_at(document, @moves[i].source.steps) == value_at(before, @moves[i].source.steps)
-          and value_at(document, @moves[i].destination.steps)
-            == value_at(before, @moves[i].destination.steps)
       }
     }
 
@@ -187,11 +172,7 @@ pub fn advise(schema: Schema, document: Tree, max_distance: Size) -> Advice {
 
     invariant every suggestion in suggestions { suggestion.is_sound(schema, document) }
 
-    for proposal in draft.proposals {
-      invariant are_keys_of(findings, unknown_keys)
-
-      unknown_keys[proposal.key].choices.push(suggestions.size)
-    }
+    for proposal in draft.proposals { unknown_keys[proposal.key].choices.push(suggestions.size) }
 
     moves = draft.proposals.map(proposal => proposal.move)
     proof can_be_made_together(schema, document, findings, draft.proposals, moves)
@@ -219,8 +200,6 @@ fn ranked_drafts(findings: [Finding]) -> List<Draft> {
       were_found(findings, draft.proposals) and sharing.never_clash(draft.proposals)
     }
 
-    invariant every _, grouped in groups { were_found(findings, grouped) }
-
     for position, rank in scores.ranks(finding.candidates.map(candidate => candidate.score)) {
       invariant every draft in drafts {
         were_found(findings, draft.proposals) and sharing.never_clash(draft.proposals)
@@ -245,10 +224,6 @@ fn ranked_drafts(findings: [Finding]) -> List<Draft> {
     }
 
     for proposals in sharing.bundles(members) {
-      invariant every draft in drafts {
-        were_found(findings, draft.proposals) and sharing.never_clash(draft.proposals)
-      }
-
       drafts.push(Draft { rank: group.rank, proposals, new_section: group.new_section })
     }
   }

@@ -310,7 +310,6 @@ internal proof fn one_step_further(tree: Tree, steps: [Step], step: Step) {
   }
 
   if steps.size > 0 and value_under(tree, steps[0]) is some(inner) {
-    prove (steps + [step])[1..] == steps[1..] + [step]
     one_step_further(inner, steps[1..], step)
   }
 }

@@ -70,8 +70,5 @@ internal proof fn knows_the_way(schema: Schema, steps: [Step], depth: Int) {
   decreases steps.size
   claim schema.shape_at(steps[..depth]) is not none
 
-  if depth < steps.size {
-    knows_the_way(schema, steps[..steps.size - 1], depth)
-    prove steps[..steps.size - 1][..depth] == steps[..depth]
-  }
+  if depth < steps.size { knows_the_way(schema, steps[..steps.size - 1], depth) }
 }

@@ -257,13 +257,10 @@ proof fn way_is_known(schema: Schema, document: Tree, here: [Step], key: [Step])
 
   if is_unknown_key(schema, document, key) and leads_to(here, key) and here.size < key.size {
     next = key[..here.size + 1]
-    prove next == here + [key[here.size]] and next[..here.size] == here
-    edits.passes_through(document, here, key)
     edits.passes_through(document, next, key)
     edits.one_step_further(document, here, key[here.size])
     if next.size < key.size {
       schemas.knows_the_way(schema, key[..key.size - 1], next.size)
-      prove key[..key.size - 1][..next.size] == next
     }
   }
 }

@@ -63,15 +63,12 @@ internal fn Tally.overlapping(self, location: Location) -> Int {
 
   spec steps = location.steps
   var position: Size = 0, around = 0
-  proof overlaps_pass_by(@added, steps, 0)
-  proof none_around_top(@added, steps[..0])
   for depth, step in location.steps {
     invariant position_of(@children, steps[..depth]) == some(position)
     invariant around + count_at(@added, steps[..depth]) + count_inside(@added, steps[..depth])
       >= overlap_count(@added, steps)
     invariant around >= count_around(@added, steps[..depth])
 
-    prove steps[..depth + 1][..depth] == steps[..depth]
     prove is_counted(@children, @counts, @added, steps[..depth])
     prove is_counted(@children, @counts, @added, steps[..depth + 1])
     proof one_level_down(@added, steps, depth)
@@ -80,7 +77,6 @@ internal fn Tally.overlapping(self, location: Location) -> Int {
     position = @children.get((position, step)) else return around
   }
 
-  prove is_counted(@children, @counts, @added, steps)
   around + @counts[position].here + @counts[position].inside
 }
 

@@ -55,12 +55,8 @@ internal fn Finder.near(edit self, start: NodeId, wanted: Set<SectionId>) -> Lis
     }
 
     for wrapper in @wrappers[section] {
-      invariant are_in(@schema, places)
-
       if node.value.get(wrapper.name) is some(:object(_)) { continue }
       for route in wrapper.routes {
-        invariant are_in(@schema, places)
-
         if distance + route.steps.size > @max_distance { break }
         if not wanted.has(route.section) { continue }
 
@@ -111,11 +107,6 @@ fn shortest_routes(
 
     steps = route.steps
     for (name, inner) in schema.subsections(route.section) {
-      invariant every each in routes {
-        section_after(schema, start, each.steps) == some(each.section)
-      }
-
-      prove (steps + [:key(name)])[..steps.size] == steps
       if depths.get_or_insert(inner, steps.size + 1) > steps.size {
         routes.push(Route { steps: steps + [:key(name)], section: inner })
       }
@@ -191,7 +182,6 @@ proof fn route_continues(schema: Schema, base: [Step], start: SectionId, steps: 
   }
 
   if steps.size > 0 {
-    prove (base + steps)[..base.size + steps.size - 1] == base + steps[..steps.size - 1]
     route_continues(schema, base, start, steps[..steps.size - 1])
   }
 }

@@ -66,9 +66,7 @@ internal fn Schema.is_untyped(self, shape: ShapeId) -> Bool {
 internal fn Schema.section_in(self, shape: ShapeId) -> SectionId? {
   claim result == @section_of(shape)
 
-  for position, form in @shapes[Int(shape)].forms {
-    invariant @section_of(shape) == first_section(@shapes[Int(shape)].forms[position..])
-
+  for form in @shapes[Int(shape)].forms {
     if form.rule is :object(id) and id != any_object and form.constants is none { return id }
   }
 
@@ -86,9 +84,7 @@ internal fn Schema.subsections(self, id: SectionId) -> List<(Text, SectionId)> {
 internal fn Schema.items_in(self, shape: ShapeId) -> ShapeId? {
   claim result == @items_of(shape)
 
-  for position, form in @shapes[Int(shape)].forms {
-    invariant @items_of(shape) == first_items(@shapes[Int(shape)].forms[position..])
-
+  for form in @shapes[Int(shape)].forms {
     if form.rule is :array(id, _) and id != anything and form.constants is none { return id }
   }
 

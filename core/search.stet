@@ -146,16 +146,6 @@ fn try_place(
   company =
     min(Set.of(viable.map(each => each.key)).size, Set.of(viable.map(each => each.name)).size)
   for each in viable {
-    invariant are_right(schema, document, outline, findings)
-
-    prove (place.location.steps + [:key(each.name)])[..place.location.steps.size]
-      == place.location.steps
-    prove can_go(
-      schema,
-      document,
-      findings[each.key].source.steps,
-      place.location.steps + [:key(each.name)],
-    )
     findings[each.key].candidates.push(Candidate {
       destination: place.location.member(each.name),
       new_section: place.new_section,
@@ -224,8 +214,6 @@ fn Dictionary.look_up(edit self, written: Str, schema: ProofOnly<Schema>) -> Lis
 
     likeness = name.likeness(word.name) else continue
     for Property { section, shape, is_untyped } in word.properties {
-      invariant are_properties(schema, entries)
-
       cost = scores.property_cost(likeness, is_untyped)
       entries.push(Entry { section, name: word.name.text, shape, cost })
     }

@@ -60,14 +60,6 @@ proof fn unknown_is_an_end(schema: Schema, key: [Step], steps: [Step]) {
   require schema.is_unknown(key)
   claim if schema.shape_at(steps) is not none { not leads_to(key, steps) }
   claim if schema.is_unknown(steps) and leads_to(key, steps) { key == steps }
-
-  if leads_to(key, steps) {
-    if schema.shape_at(steps) is not none { schemas.knows_the_way(schema, steps, key.size) }
-    if schema.is_unknown(steps) and key.size < steps.size {
-      schemas.knows_the_way(schema, steps[..steps.size - 1], key.size)
-      prove steps[..steps.size - 1][..key.size] == key
-    }
-  }
 }
 
 proof fn vacant_is_empty(tree: Tree, steps: [Step]) {
@@ -94,11 +86,6 @@ proof fn can_be_made_together(
   require moves == proposals.map(proposal => proposal.move)
   claim are_independent(moves)
   claim every move in moves { is_possible(move, document) }
-
-  prove every move in moves {
-    is_unknown_key(schema, document, move.source.steps)
-      and search.can_go(schema, document, move.source.steps, move.destination.steps)
-  }
 
   prove every a in moves, b in moves {
     edits.are_apart(a.source.steps, b.destination.steps)

@@ -71,11 +71,6 @@ proof fn positions_stay(
   if steps.size > 0 { positions_stay(children, earlier, steps[..steps.size - 1]) }
 }
 
-proof fn none_around_top(added: [List<Step>], steps: [Step]) {
-  require steps.size == 0
-  claim count_around(added, steps) == 0
-}
-
 proof fn one_level_down(added: [List<Step>], steps: [Step], depth: Int) {
   require 0 <= depth < steps.size
   decreases added.size
