@@ -3,9 +3,7 @@
 part reports, proofs/advice
 
 import json { Tree }
-import ./edits {
-  EditError, Move, are_independent, avoids, is_old_or_added, is_possible, leads_to, value_at,
-}
+import ./edits { EditError, Move, are_independent, avoids, is_possible, leads_to, value_at }
 import ./locations { Location, Step }
 import ./outlines { is_unknown_key }
 import ./overlaps { Tally, overlap_count }
