@@ -247,3 +247,12 @@ test "a suggestion is clear only if there's no choice to make" {
   expect clear(`{"databse":{"host":"one inside the other"},"user":"u"}`) == ""
   expect clear(`{"server":{"timeout":1,"timeuot":"blocked nearer by"}}`) == ""
 }
+
+test "a reference in a bundled schema isn't taken for one to the outer schema" {
+  source = `{"properties":{"port":{"$ref":"#/$defs/net/properties/port"}},"$defs":{`
+    + `"value":{"type":"string"},"net":{"$id":"net.json","$defs":{"value":{"type":"integer"}},`
+    + `"properties":{"port":{"$ref":"#/$defs/value"}}}}}`
+
+  expect advised_by(source, `{"prot":"not an integer"}`) fails SchemaError.unsupported(_)
+  expect summary(advise(Schema.parse_lossy(source), tree(`{"prot":80}`))) == "1 prot>port"
+}
