@@ -1,5 +1,6 @@
 // Compares what the package says fits with a plain validator, on made-up schemas and values.
 
+import json
 import misplaced { Schema, SchemaError }
 import ./inventor { Inventor }
 import ./validator
@@ -40,6 +41,33 @@ test "a union is either refused or checked exactly" (seed: u32) {
       fits = validator.fits(source, source, value)
       if strict is some(schema) { expect schema.accepts(value) == fits }
       if fits { expect lossy.accepts(value) }
+    }
+  }
+}
+
+// The two schemas give different meanings to the same references.
+test "any part of a bundled schema is either refused or means what it did alone" (seed: u32) {
+  var maker = Inventor(seed)
+  for (draft, id_keyword) in [("draft-07", "$id"), ("draft-04", "id")] {
+    var outer = maker.schema(), inner = maker.schema()
+    _ = inner.put(id_keyword, json.from_text("inner.json"))
+    _ = outer.put_at(["$defs", "inner"], inner)
+    for pointer in ["", "/$defs/part", "/$defs/plain"] {
+      alone = json.from_members([("$ref", json.from_text("#{pointer}"))])
+      bundle = json.from_members([
+        ("$schema", json.from_text("/{draft}/schema#")),
+        ("$ref", json.from_text("#/$defs/inner{pointer}")),
+        ("$defs", outer.get("$defs") else panic("a made-up schema has definitions")),
+      ])
+
+      lossy = Schema.of_lossy(bundle)
+      strict = some(Schema.of(bundle)) catch SchemaError.unsupported(_) { none }
+      for _ in 0..10 {
+        value = maker.value(inner, alone, 2)
+        fits = validator.fits(inner, alone, value)
+        if strict is some(schema) { expect schema.accepts(value) == fits }
+        if fits { expect lossy.accepts(value) }
+      }
     }
   }
 }
