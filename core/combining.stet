@@ -9,6 +9,7 @@ fn Reader.read_combination(edit self, node: Tree, at: Location, keyword: Str) ->
   if keyword == "$ref" {
     reference = node.get(keyword)?.as_text() else fail :malformed(here)
     if reference != "#" and not reference.starts_with("#/") { return none }
+    if is_in_bundled_schema(at, @source) { return none }
     return @forms_at(target_of(reference, @source) else fail :broken_reference(here))
   }
 
@@ -42,6 +43,23 @@ fn Reader.read_combination(edit self, node: Tree, at: Location, keyword: Str) ->
 fn may_overlap(a: Form, b: Form) -> Bool {
   if a.constants is some(these) and b.constants is some(those) { return these.has_any(those) }
   a.kind() == b.kind()
+}
+
+// Whether the place is at or inside a schema with an id of its own, where "#" means that schema and
+// not the whole. A reference can lead there without the id having been read.
+fn is_in_bundled_schema(at: Location, source: Tree) -> Bool {
+  is_draft_4 = source.get("$schema") is some(:text(dialect)) and dialect.contains("draft-04")
+  var node: read Tree = source
+  for step in at.steps {
+    node = locations.child(node, step) else panic("a location is only read once it has been found")
+    if has_own_id(node, "$id") or is_draft_4 and has_own_id(node, "id") { return true }
+  }
+
+  false
+}
+
+fn has_own_id(node: Tree, keyword: Str) -> Bool {
+  node.get(keyword) is some(:text(id)) and not id.starts_with("#")
 }
 
 // Follows a reference such as "#/$defs/server", and returns none if there's nothing there.

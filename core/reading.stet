@@ -127,9 +127,7 @@ fn Reader.read_forms(edit self, node: Tree, at: Location) -> List<Form>
   :object(fields) = node else fail :malformed(at)
 
   // A nested `$id` changes what the references inside it mean.
-  if at != Location {} and node.get("$id") is some(:text(id)) and not id.starts_with("#") {
-    @skip_unsupported(at.member("$id"))
-  }
+  if at != Location {} and has_own_id(node, "$id") { @skip_unsupported(at.member("$id")) }
 
   for keyword in fields.names {
     if narrowing_keywords.has(keyword) { @skip_unsupported(at.member(keyword)) }
