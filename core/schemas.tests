@@ -130,3 +130,20 @@ test "skipping a keyword keeps the others" {
   expect schema.accepts(tree(`{"a":"y"}`))
   expect not schema.accepts(tree(`{"a":1}`)) and not schema.accepts(tree(`{"b":"x"}`))
 }
+
+test "a limit can be written in any way that JSON Schema allows" {
+  expect accepts(`{"maxLength":2.0}`, `"ab"`) and not accepts(`{"maxLength":2.0}`, `"abc"`)
+  for huge in ["1e3", "18446744073709551615", "1e400"] {
+    expect accepts(`{"maxItems":` + huge + "}", "[1]")
+    expect not accepts(`{"minItems":` + huge + "}", "[1]")
+  }
+
+  draft_4 = `{"minimum":0,"exclusiveMinimum":true,"maximum":1,"exclusiveMaximum":false}`
+  expect accepts(draft_4, "1") and not accepts(draft_4, "0")
+  for wrong in ["1.5", "-1e400", `"9007199254740993"`] {
+    expect complaint(`{"maxItems":` + wrong + "}") == "the schema is malformed at maxItems"
+  }
+
+  expect complaint(`{"minimum":true}`) == "the schema is malformed at minimum"
+  expect complaint(`{"exclusiveMinimum":true}`) == "the schema is malformed at exclusiveMinimum"
+}
