@@ -19,6 +19,7 @@ const vocabularies: List<List<Text>> = [
 
 // Several of these are one value, written in different ways.
 const numbers: List<Text> = ["-1", "0", "-0.0", "1", "1.0", "1.5", "15e-1", "2", "0.2E1", "1e2"]
+const sizes: List<Text> = ["0", "1", "2", "-0.0", "1.0", "0.2E1", "18446744073709551615"]
 const strings: List<Text> = [`""`, `"a"`, `"é"`, `"1"`, `"aé"`, `"abc"`]
 
 const others: List<Text> = [
@@ -136,7 +137,7 @@ fn Inventor.object_rules(edit self) -> Tree {
 }
 
 fn Inventor.list_of(edit self, take item: Tree) -> Tree {
-  var rules = @limited("array", ["minItems", "maxItems"], ["0", "1", "2"])
+  var rules = @limited("array", ["minItems", "maxItems"], sizes)
   _ = rules.put("items", item)
   rules
 }
@@ -164,7 +165,7 @@ fn Inventor.union(edit self, depth: Int) -> Tree {
 pub fn Inventor.plain_rules(edit self) -> Tree {
   var rules = match @rng.below(12) {
     0..=5 => @number_rules()
-    6 | 7 => @limited("string", ["minLength", "maxLength"], ["0", "1", "2"])
+    6 | 7 => @limited("string", ["minLength", "maxLength"], sizes)
     8 => @typed("boolean")
     9 => if @one_in(2) { @list_of(@number_rules()) } else { json.from_members([]) }
     else => return :bool(not @one_in(6))
@@ -181,7 +182,14 @@ pub fn Inventor.plain_rules(edit self) -> Tree {
 
 fn Inventor.number_rules(edit self) -> Tree {
   keywords: List<Text> = ["minimum", "maximum", "exclusiveMinimum", "exclusiveMaximum"]
-  @limited(@pick(["number", "integer"]), keywords, numbers)
+  var rules = @limited(@pick(["number", "integer"]), keywords, numbers)
+
+  // Draft 4 makes a limit exclusive with a flag.
+  for (limit, flag) in [("minimum", "exclusiveMinimum"), ("maximum", "exclusiveMaximum")] {
+    if rules.get(limit) is not none and @one_in(3) { _ = rules.put(flag, :bool(@one_in(2))) }
+  }
+
+  rules
 }
 
 fn Inventor.limited(edit self, type_name: Str, keywords: [Text], limits: [Text]) -> Tree {

@@ -8,7 +8,13 @@ const anything: Tree = :bool(true)
 pub fn fits(root: Tree, rules: Tree, value: Tree) -> Bool {
   :object(keywords) = rules else return rules == anything
   for position, keyword in keywords.names {
-    if not obeys(root, keyword, keywords.values[position], value) { return false }
+    argument = keywords.values[position]
+    if keyword.starts_with("exclusive") and argument is :bool(is_exclusive) {
+      limit = rules.get(keyword.replace("exclusiveM", "m")) else panic("a flag is beside its limit")
+      if is_exclusive and is_equal(value, limit) { return false }
+    } else if not obeys(root, keyword, argument, value) {
+      return false
+    }
   }
 
   :object(fields) = value else return true
@@ -116,7 +122,7 @@ fn is_equal(a: Tree, b: Tree) -> Bool {
   }
 }
 
-// The made-up numbers are all exact as floats.
+// The made-up numbers are exact as floats, apart from a size that no value comes near.
 fn number(value: Tree) -> F64 { value.as_float() else panic("it's a number") }
 
 fn text_of(value: Tree) -> Str { value.as_text() else panic("it's a string") }
