@@ -43,11 +43,9 @@ const plain_keywords: List<Text> = [
   "additionalProperties",
 ]
 
-table BoundKeyword  | keyword: Str       | side: Int | is_inclusive: Bool {
-  minimum           | "minimum"          | 1         | true
-  exclusive_minimum | "exclusiveMinimum" | 1         | false
-  maximum           | "maximum"          | -1        | true
-  exclusive_maximum | "exclusiveMaximum" | -1        | false
+table BoundKeyword | inclusive: Str | exclusive: Str     | side: Int {
+  minimum          | "minimum"      | "exclusiveMinimum" | 1
+  maximum          | "maximum"      | "exclusiveMaximum" | -1
 }
 
 // Reads the text of a JSON Schema. It fails at a keyword that this package can't check.
@@ -241,12 +239,25 @@ fn read_constants(node: Tree, at: Location) -> List<Tree>? fails SchemaError {
 fn read_bounds(node: Tree, at: Location) -> List<Bound> fails SchemaError {
   var bounds = List<Bound>()
   for bound in BoundKeyword.all {
-    value = node.get(bound.keyword) else continue
-    :number(limit) = value else fail :malformed(at.member(bound.keyword))
-    bounds.push(Bound { limit, side: bound.side, is_inclusive: bound.is_inclusive })
+    limit = read_number(node, at, bound.inclusive)
+
+    // In draft 4, the exclusive keyword is a flag on the other one, and not a limit of its own.
+    flag = if limit is none { none } else { node.get(bound.exclusive)?.as_bool() }
+    if limit is some(number) {
+      bounds.push(Bound { limit: number, side: bound.side, is_inclusive: flag != true })
+    }
+
+    if flag is none and read_number(node, at, bound.exclusive) is some(number) {
+      bounds.push(Bound { limit: number, side: bound.side, is_inclusive: false })
+    }
   }
 
   bounds
+}
+
+fn read_number(node: Tree, at: Location, keyword: Str) -> Number? fails SchemaError {
+  :number(number) = (try node.get(keyword)) else fail :malformed(at.member(keyword))
+  number
 }
 
 fn read_sizes(node: Tree, at: Location, least: Str, most: Str) -> SizeRange fails SchemaError {
@@ -254,12 +265,13 @@ fn read_sizes(node: Tree, at: Location, least: Str, most: Str) -> SizeRange fail
 }
 
 fn read_size(node: Tree, at: Location, keyword: Str) -> Int? fails SchemaError {
-  value = try node.get(keyword)
-  if value.as_int() is some(size) and size >= 0 {
-    size
-  } else {
-    fail :malformed(at.member(keyword))
-  }
+  number = try read_number(node, at, keyword)
+
+  // A float only rounds a limit that no string or list comes near.
+  size = number.float() else F64.infinity()
+  is_negative = size != 0.0 and number.source.starts_with("-")
+  if is_negative or not is_whole(number) { fail :malformed(at.member(keyword)) }
+  size.to_int_clamped()
 }
 
 fn read_texts(node: Tree, at: Location, keyword: Str) -> List<Text> fails SchemaError {
