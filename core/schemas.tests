@@ -147,3 +147,17 @@ test "a limit can be written in any way that JSON Schema allows" {
   expect complaint(`{"minimum":true}`) == "the schema is malformed at minimum"
   expect complaint(`{"exclusiveMinimum":true}`) == "the schema is malformed at exclusiveMinimum"
 }
+
+test "up to 200 references or unions can lead one to the next" {
+  links = each(1, 199, 200, 201)
+  references = List.filled_by(links - 1, index => "\{\"$ref\":\"#/chain/{index + 1}\"},").join("")
+  var unions = tree("true")
+  for _ in 0..links { unions = json.from_members([("anyOf", :list([unions]))]) }
+
+  source = each(unions, tree(`{"$ref":"#/chain/0","chain":[` + references + "true]}"))
+  if links <= 200 {
+    expect Schema.of(source).accepts(:null)
+  } else {
+    expect Schema.of(source) fails SchemaError.endless_references(_)
+  }
+}
