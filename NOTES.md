@@ -33,5 +33,5 @@
   the shortest ones.
 - A moved or renamed key goes last in its object. A section that a move leaves empty stays.
 - A nested `$id` isn't supported, and nor is any reference inside one, or inside draft 4's `id`.
-- A schema is refused if over 200 references or unions lead one to the next, with no object or list
-  between them.
+- A schema may be refused if over 200 references or unions lead one to the next, with no object or
+  list between them.

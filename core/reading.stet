@@ -107,7 +107,7 @@ fn Reader.shape_for(edit self, take location: Location) -> ShapeId {
 }
 
 fn Reader.forms_at(edit self, at: Location) -> List<Form> fails SchemaError | TooDeep {
-  max_depth max_indirection
+  max_depth max_indirection + 1  // The schema at the end takes a call too.
 
   if @finished.get(at) is some(forms) { return forms }
   node = at.value_in(@source) else panic("a location is only read once it has been found")
