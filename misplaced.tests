@@ -256,3 +256,15 @@ test "a reference in a bundled schema isn't taken for one to the outer schema" {
   expect advised_by(source, `{"prot":"not an integer"}`) fails SchemaError.unsupported(_)
   expect summary(advise(Schema.parse_lossy(source), tree(`{"prot":80}`))) == "1 prot>port"
 }
+
+test "a section isn't favored for more keys than can go there together" {
+  // Each section has a place for pxrt, and one that porx and xort both want.
+  schema = Schema.parse(
+    `{"properties":{"a":{"properties":{"port":{},"part":{},"pert":{}}},`
+      + `"b":{"properties":{"port":{},"pert":{}}}}}`
+  )
+
+  given = advise(schema, tree(`{"porx":1,"xort":2,"pxrt":3,"a":{},"b":{}}`))
+  expect given.suggestions_for(given.unknown_keys[0]).map(each => "{each.rank} {each}")
+    == ["1 move porx to a.port", "1 move porx to b.port"]
+}
