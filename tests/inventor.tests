@@ -64,6 +64,34 @@ fn Inventor.one_wrapper(edit self) -> Tree {
   root
 }
 
+// Returns a schema and a document in which many neighbors compete for the names in a few sections.
+pub fn Inventor.crowd(edit self) -> (Tree, Tree) {
+  @names = ["port", "part", "pert", "sort", "pore", "cart", "park", "perk", "sore", "fort"]
+  @rng.shuffle(edit @names)
+  var document = json.from_members([])
+  for number, name in @names.split_off(5) { _ = document.put(name, json.from_int(number)) }
+  for name in ["a", "b"] {
+    if @one_in(2) { _ = document.put(name, parsed(@pick(["null", `{}`, `{"a":null}`]))) }
+  }
+
+  (@crowded_section(2), document)
+}
+
+fn Inventor.crowded_section(edit self, depth: Int) -> Tree {
+  var properties = json.from_members([])
+  for name in copy @names {
+    if @one_in(2) { _ = properties.put(name, @typed("integer")) }
+  }
+
+  for name in ["a", "b"] {
+    if depth > 0 and not @one_in(3) { _ = properties.put(name, @crowded_section(depth - 1)) }
+  }
+
+  var rules = @object_rules()
+  _ = rules.put("properties", properties)
+  rules
+}
+
 // Returns a union of any two schemas, which the package may have to refuse.
 pub fn Inventor.wild_union(edit self) -> Tree {
   var branches = List<Tree>()

@@ -99,11 +99,15 @@ fn trials_between(root: Tree, here: Spot, there: Spot, max_distance: Int) -> Lis
   }
 
   viable = trials.filter(trial => trial.objection is none).map(trial => trial.move)
-  company = min(
-    Set.of(viable.map(move => move.source)).size,
-    Set.of(viable.map(move => move.destination)).size,
-  )
+  company = most_that_can_be_made(viable)
   trials.map(trial => Trial { ..trial, company })
+}
+
+// Tries every choice of moves that don't clash.
+fn most_that_can_be_made(moves: [Move]) -> Int {
+  first = moves.first() else return 0
+  compatible = moves[1..].filter(other => not clashes(first, other))
+  max(1 + most_that_can_be_made(compatible), most_that_can_be_made(moves[1..]))
 }
 
 fn objection_to(root: Tree, there: Spot, name: Str, value: Tree) -> Reason? {
