@@ -7,6 +7,7 @@ import ./edits { is_vacant, value_at }
 import ./locations { Location, Step }
 import ./names { Name }
 import ./outlines { Outline, Stray, is_unknown_key }
+import ./pairings { Wish }
 import ./places { Finder, Place }
 import ./schemas { Schema, SectionId, ShapeId }
 import ./scores { Score }
@@ -145,8 +146,7 @@ fn try_place(
   }
 
   // Two keys that want the same name can't both go, and nor does one key count twice.
-  company =
-    min(Set.of(viable.map(each => each.key)).size, Set.of(viable.map(each => each.name)).size)
+  company = pairings.most_at_once(viable.map(each => Wish { key: each.key, name: each.name }))
   for each in viable {
     findings[each.key].candidates.push(Candidate {
       destination: place.location.member(each.name),

@@ -71,7 +71,9 @@ pub fn Inventor.crowd(edit self) -> (Tree, Tree) {
   var document = json.from_members([])
   for number, name in @names.split_off(5) { _ = document.put(name, json.from_int(number)) }
   for name in ["a", "b"] {
-    if @one_in(2) { _ = document.put(name, parsed(@pick(["null", `{}`, `{"a":null}`]))) }
+    if @one_in(2) {
+      _ = document.put(name, parsed(@pick(["null", `{}`, `{"a":null}`])))
+    }
   }
 
   (@crowded_section(2), document)
