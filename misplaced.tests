@@ -268,3 +268,18 @@ test "a section isn't favored for more keys than can go there together" {
   expect given.suggestions_for(given.unknown_keys[0]).map(each => "{each.rank} {each}")
     == ["1 move porx to a.port", "1 move porx to b.port"]
 }
+
+test "an empty heading is named for each key that would have gone under it" {
+  schema = Schema.parse(
+    `{"properties":{"keys":{},"server":{"properties":{"tls":{"properties":{"cert":{},"key":{}}}}}}}`
+  )
+
+  expect summary(advise(schema, tree(`{"server":{},"cert":1,"key":2}`)))
+    == "1 cert>server.tls.cert key>server.tls.key; 2 key>keys"
+
+  given = advise(schema, tree(`{"server":{"tls":null},"cert":1,"key":2}`))
+  expect given.clear_suggestions().is_empty()
+  for key in given.unknown_keys {
+    expect key.obstacles.map(each => "{each.reason}") == ["blocked_by(server.tls)"]
+  }
+}
