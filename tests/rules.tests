@@ -1,7 +1,7 @@
 // Checks the rules in NOTES.md on made-up schemas and documents.
 
 import json { Tree }
-import misplaced { Location, Suggestion }
+import misplaced { Location, Move, Schema, Suggestion }
 import random
 import ./model { Model, Ranked, clashes }
 import ./spots
@@ -116,6 +116,28 @@ test "the clear suggestions can all be applied, in any order" (seed: u32) {
     expect moves.all(move => move.destination.value_in(mended) == move.source.value_in(document))
     expect unknown_keys(root, mended)
       == unknown_keys(root, document).difference(Set.of(moves.map(move => move.source)))
+  }
+}
+
+test "a value in the way of a key's best section never goes unmentioned" (seed: u32) {
+  for World { root, document, max_distance, advice } in worlds_for(seed) {
+    schema = Schema.of(root)
+    for suggestion in advice.suggestions.filter(each => each.rank == 1) {
+      section = suggestion.new_section else continue
+      var blocked = copy document
+      _ = blocked.put("heading", :null)
+      blocked =
+        Move { source: Location {}.member("heading"), destination: section }.applied_to(blocked)
+
+      after = misplaced.advise(schema, blocked, max_distance)
+      for position, key in after.unknown_keys {
+        if not suggestion.moves.any(move => move.source == key.location) { continue }
+
+        // A likelier place may have been ruled out already.
+        earlier = advice.unknown_keys[position].obstacles
+        expect key.obstacles.any(each => each.reason == :blocked_by(section) or earlier.has(each))
+      }
+    }
   }
 }
 
