@@ -26,6 +26,8 @@
   only shared by neighbors for which they have the same rank.
 - If keys want the same place in a missing section, or a key has a tie within it, there are several
   shared suggestions. Each destination is in at least one, but not every combination is listed.
+- A place that's ruled out is an obstacle if it's the key's cheapest, either alone or with its
+  neighbors. A section with a value in its way is weighed as if it were missing.
 - A new section may still lack keys that the schema requires of it. A moved value may not.
 - Lists and their items are never created, and a key that leaves an item of a list or a map never
   enters another item.

@@ -161,7 +161,8 @@ pub fn advise(schema: Schema, document: Tree, max_distance: Size) -> Advice {
 
   findings = search.find_all(schema, document, max_distance)
   var unknown_keys = findings.map(finding => {
-    UnknownKey { location: finding.source, choices: [], obstacles: finding.obstacles }
+    obstacles = finding.obstacles.map(((obstacle, _)) => obstacle)
+    UnknownKey { location: finding.source, choices: [], obstacles }
   })
 
   var suggestions = List<Suggestion>()

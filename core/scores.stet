@@ -22,11 +22,11 @@ internal fn property_cost(likeness: Likeness, is_untyped: Bool) -> Size {
   spelling_cost(likeness) + if is_untyped { untyped_cost } else { 0 }
 }
 
-internal fn cost_alone(name_cost: Size, distance: Size) -> Int { name_cost + distance * step_cost }
-
 // A key that would go to a section together with its neighbors shares the cost of the way with
 // them, since one slip explains them all. `company` counts those keys, including this one.
 internal data Score { name_cost: Size, distance: Size, company: Size } where company >= 1
+
+internal fn Score.cost_alone(self) -> Int { @name_cost + @distance * step_cost }
 
 // Costs are fractions, which are compared exactly so that no tie is lost to rounding.
 internal fn Score.beats(self, other: Score) -> Bool {

@@ -21,13 +21,15 @@ pub type Reason =
   | blocked_by(Location)  // The value here, at the destination or on the way, would be overwritten.
   | does_not_fit
 
-// What was found for one unknown key. `cheapest` is the lowest cost of any place that has been
-// tried, counting the key alone, and `obstacles` has the places of that cost that were ruled out.
+// What was found for one unknown key. Of the places that have been tried, `cheapest` is the lowest
+// cost for the key alone, and `best` is the best score with its neighbors. Its likeliest places are
+// those that equal either, and `obstacles` has the ones that were ruled out.
 internal data Finding {
   source: Location,
   candidates: List<Candidate> = [],
-  obstacles: List<Obstacle> = [],
+  obstacles: List<(Obstacle, Score)> = [],
   cheapest: Int? = none,
+  best: Score? = none,
 }
 
 // Returns a finding for each unknown key, in the order written.
@@ -131,34 +133,35 @@ fn try_place(
   proved require are_true(schema, outline.strays, place.section, matches)
   claim are_right(schema, document, outline, findings)
 
-  var viable = List<Match>()
+  // Two keys that want the same name can't both go, and nor does one key count twice. A section
+  // that has a value in its way is weighed as if it were just missing.
+  present = place.location.value_in(document)
+  wishes = matches.filter_map(each => {
+    if each.suits(present) { Wish { key: each.key, name: each.name } } else { none }
+  })
+
+  together = pairings.most_at_once(wishes)
   for each in matches {
     invariant are_right(schema, document, outline, findings)
-    invariant every kept in viable {
-      kept.key < outline.strays.size
-        and schema.takes(place.section, kept.name, outline.strays[kept.key].value)
-        and is_vacant(document, place.location.steps + [:key(kept.name)])
+
+    company = if each.suits(present) { together } else { 1 }
+    score = Score { name_cost: each.name_cost, distance: place.distance, company }
+    destination = place.location.member(each.name)
+    obstacle = obstacle_at(document, destination, each.fits)
+    findings[each.key].note(score, obstacle)
+    if obstacle is none {
+      candidate = Candidate { destination, new_section: place.new_section, score }
+      findings[each.key].candidates.push(candidate)
     }
-
-    obstacle = obstacle_at(document, place.location.member(each.name), each.fits)
-    if obstacle is none { viable.push(each) }
-    findings[each.key].note(scores.cost_alone(each.name_cost, place.distance), obstacle)
-  }
-
-  // Two keys that want the same name can't both go, and nor does one key count twice.
-  company = pairings.most_at_once(viable.map(each => Wish { key: each.key, name: each.name }))
-  for each in viable {
-    findings[each.key].candidates.push(Candidate {
-      destination: place.location.member(each.name),
-      new_section: place.new_section,
-      score: Score { name_cost: each.name_cost, distance: place.distance, company },
-    })
   }
 }
 
+// Whether the value fits, and the name isn't taken in the section, which may be missing.
+fn Match.suits(self, section: read Tree?) -> Bool { @fits and section?.get(@name) is none }
+
 // Every candidate has to get past this.
-fn obstacle_at(document: Tree, take destination: Location, fits: Bool) -> Obstacle? {
-  claim (result is none) == (fits and is_vacant(document, (old destination).steps))
+fn obstacle_at(document: Tree, destination: Location, fits: Bool) -> Obstacle? {
+  claim (result is none) == (fits and is_vacant(document, destination.steps))
 
   if edits.blocker(document, destination) is some(blocker) {
     return Obstacle { destination, reason: :blocked_by(blocker) }
@@ -168,13 +171,24 @@ fn obstacle_at(document: Tree, take destination: Location, fits: Bool) -> Obstac
 }
 
 // An obstacle is only worth mentioning if it's at one of the key's likeliest places.
-fn Finding.note(edit self, cost: Int, obstacle: Obstacle?) {
+fn Finding.note(edit self, score: Score, obstacle: Obstacle?) {
   claim @source == old @source and @candidates == old @candidates
 
-  if @cheapest is some(cheapest) and cost > cheapest { return }
-  if @cheapest != cost { @obstacles.clear() }
-  @cheapest = cost
-  if obstacle is some(found) { @obstacles.push(found) }
+  cheapest = min(@cheapest else score.cost_alone(), score.cost_alone())
+  best = if @best is some(earlier) and not score.beats(earlier) { earlier } else { score }
+  if @cheapest != cheapest or @best != best {
+    @obstacles.retain(((_, other)) => is_likeliest(other, cheapest, best))
+  }
+
+  @cheapest = cheapest
+  @best = best
+  if obstacle is some(found) and is_likeliest(score, cheapest, best) {
+    @obstacles.push((found, score))
+  }
+}
+
+fn is_likeliest(score: Score, cheapest: Int, best: Score) -> Bool {
+  score.cost_alone() == cheapest or not best.beats(score)
 }
 
 // All the schema's properties by name. It remembers its answers, since the records in a list tend

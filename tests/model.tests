@@ -37,7 +37,8 @@ pub fn Model.new(root: Tree, document: Tree, max_distance: Int) -> Model {
     costs = trials.filter(trial => trial.objection is none).map(trial => trial.cost(trial.company))
     for trial in trials {
       if trial.objection is some(reason) {
-        if trials.all(other => other.cost(1) >= trial.cost(1)) {
+        if trials.all(other => other.cost(1) >= trial.cost(1))
+            or trials.all(other => other.cost(other.company) >= trial.cost(trial.company)) {
           model.obstacles.push((source, Obstacle { destination: trial.move.destination, reason }))
         }
       } else {
@@ -98,9 +99,20 @@ fn trials_between(root: Tree, here: Spot, there: Spot, max_distance: Int) -> Lis
     }
   }
 
-  viable = trials.filter(trial => trial.objection is none).map(trial => trial.move)
+  // In a section that has a value in its way, these are the moves that could be made without it.
+  viable = if there.is_blocked {
+    unblocked = trials_between(root, here, Spot { ..there, is_blocked: false }, max_distance)
+    viable_moves(unblocked)
+  } else {
+    viable_moves(trials)
+  }
+
   company = most_that_can_be_made(viable)
-  trials.map(trial => Trial { ..trial, company })
+  trials.map(trial => Trial { ..trial, company: if viable.has(trial.move) { company } else { 1 } })
+}
+
+fn viable_moves(trials: [Trial]) -> List<Move> {
+  trials.filter(trial => trial.objection is none).map(trial => trial.move)
 }
 
 // Tries every choice of moves that don't clash.
