@@ -1,6 +1,7 @@
 // Checks that small input with a small answer doesn't take a lot of memory.
 
 import misplaced { Advice, Schema }
+import random
 import tasks
 import /core/samples { tree }
 
@@ -35,4 +36,21 @@ test "a typo is found beside four levels of sixty sections that share definition
   schema = schema_with([top] + levels + [section([])])
   advice = advised_in_little_memory(schema, `{"debgu":1}`, max_distance: each(4, 5))
   expect advice.suggestions.map(each => "{each}") == ["rename debgu to debug"]
+}
+
+test "sections that no key could go to cost little, however they're linked" (seed: u32) {
+  var rng = random.new(seed)
+  (count, width, stride) = (1 + rng.below(30), 1 + rng.below(20), 1 + rng.below(5))
+  linked = List.filled_by(count, position => {
+    links = List.filled_by(width, n => {
+      ("part{n}", reference(1 + (position + 1 + rng.below(stride)) % count))
+    })
+
+    section(if position == 0 { links + [("level", "true")] } else { links })
+  })
+
+  schema = schema_with([section([("debug", "true"), ("parts", reference(1))])] + linked)
+  advice = advised_in_little_memory(schema, `{"debgu":1,"level":2}`, 1 << rng.below(20))
+  expect advice.suggestions.map(each => "{each}")
+    == ["rename debgu to debug", "add the section parts, and move level to parts.level"]
 }
