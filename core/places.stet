@@ -1,9 +1,8 @@
 // Finds the sections that a key could move to, whether or not the document has them yet.
 
-part proofs/places
-
-import ./locations { Location, Step }
+import ./locations { Location }
 import ./outlines { NodeId, Outline }
+import ./routes { Chart }
 import ./schemas { Schema, SectionId }
 
 // `distance` counts the steps up and then down the tree that lead here from the key's own section.
@@ -19,13 +18,10 @@ internal type Finder {
   pub readonly schema: read Schema,
   pub readonly outline: read Outline,
   max_distance: Size,
-  wrappers: Map<SectionId, List<Wrapper>> = Map(),
+  subsections: Map<SectionId, List<(Text, SectionId)>> = Map(),
+  charts: Map<SectionId, Chart> = Map(),
 }
-  claim every section, found in @wrappers { start_in(@schema, section, found) }
-
-// A section that the schema allows under `name`, and the ways into it and the sections within it.
-type Wrapper { name: Text, routes: List<Route> }
-type Route { steps: List<Step>, section: SectionId }
+  claim are_remembered_right(@schema, @subsections, @charts)
 
 internal fn Finder.new(schema: Schema, outline: Outline, max_distance: Size) -> Finder {
   Finder { schema, outline, max_distance }
@@ -44,7 +40,7 @@ internal fn Finder.near(edit self, start: NodeId, wanted: Set<SectionId>) -> Lis
   var places = List<Place>()
   for (id, distance) in nodes_near(@outline, start, @max_distance) {
     invariant are_in(@schema, places)
-    invariant every section, found in @wrappers { start_in(@schema, section, found) }
+    invariant are_remembered_right(@schema, @subsections, @charts)
 
     node = @outline.nodes[id]
     section = node.section else continue
@@ -52,72 +48,34 @@ internal fn Finder.near(edit self, start: NodeId, wanted: Set<SectionId>) -> Lis
       places.push(Place { location: @outline.location(id), section, distance })
     }
 
-    if not @wrappers.has(section) {
-      @wrappers[section] = wrappers_in(@schema, section, @max_distance)
-    }
+    if distance == @max_distance { continue }
+    if not @subsections.has(section) { @subsections[section] = @schema.subsections(section) }
+    for (name, wrapper) in @subsections[section] {
+      invariant are_in(@schema, places)
+      invariant are_remembered_right(@schema, @subsections, @charts)
 
-    for wrapper in @wrappers[section] {
-      if node.value.get(wrapper.name) is some(:object(_)) { continue }
-      for route in wrapper.routes {
-        if distance + route.steps.size > @max_distance { break }
-        if not wanted.has(route.section) { continue }
+      if node.value.get(name) is some(:object(_)) { continue }
+      if not @charts.has(wrapper) {
+        @charts[wrapper] = Chart(@schema, wrapper, @max_distance - 1)
+      }
 
-        base = @outline.location(id)
-        proof route_continues(@schema, base.steps, section, route.steps)
+      steps_left = @max_distance - distance - 1
+      for route in @charts[wrapper].routes_to(wanted, steps_left, proof_only(@schema)) {
+        invariant are_in(@schema, places)
+
+        new_section = @outline.location(id).member(name)
+        proof routes.route_continues(@schema, new_section.steps, wrapper, route.steps)
         places.push(Place {
-          location: Location { steps: base.steps + route.steps },
-          section: route.section,
-          distance: distance + route.steps.size,
-          new_section: base.member(wrapper.name),
+          location: Location { steps: new_section.steps + route.steps },
+          section: route.end,
+          distance: distance + 1 + route.steps.size,
+          new_section,
         })
       }
     }
   }
 
   places
-}
-
-fn wrappers_in(schema: Schema, section: SectionId, max_steps: Size) -> List<Wrapper> {
-  claim start_in(schema, section, result)
-
-  start: ProofOnly<SectionId> = proof_only(section)
-  schema.subsections(section).map(((name, inner)) => {
-    first = Route { steps: [:key(name)], section: inner }
-    Wrapper { name, routes: shortest_routes(schema, start, first, max_steps) }
-  })
-}
-
-// Returns `first` and the routes that continue it, shortest first. A longer route to a section
-// that has been reached could only rank lower, and a recursive schema has endlessly many.
-fn shortest_routes(
-  schema: Schema,
-  start: ProofOnly<SectionId>,
-  first: Route,
-  max_steps: Size,
-) -> List<Route> {
-  proved require section_after(schema, start, first.steps) == some(first.section)
-  claim every route in result {
-    section_after(schema, start, route.steps) == some(route.section)
-  }
-
-  var routes: List<Route> = [first], depths = Map.of_pairs([(first.section, first.steps.size)])
-  var position = 0
-  while routes.get(position) is some(route) and route.steps.size < max_steps {
-    invariant every each in routes {
-      section_after(schema, start, each.steps) == some(each.section)
-    }
-
-    steps = route.steps
-    for (name, inner) in schema.subsections(route.section) {
-      if depths.get_or_insert(inner, steps.size + 1) > steps.size {
-        routes.push(Route { steps: steps + [:key(name)], section: inner })
-      }
-    }
-
-    position += 1
-  }
-
-  routes
 }
 
 // The search is at `node`, and mustn't go back to `came_from`.
@@ -156,4 +114,15 @@ internal spec fn are_in(schema: Schema, places: [Place]) -> Bool {
   every place in places {
     schema.section_at(place.location.steps) == some(place.section)
   }
+}
+
+spec fn are_remembered_right(
+  schema: Schema,
+  subsections: Map<SectionId, List<(Text, SectionId)>>,
+  charts: Map<SectionId, Chart>,
+) -> Bool {
+  (every start, chart in charts { chart.start == start and chart.is_of(schema) })
+    and every outer, found in subsections {
+      every each in found { schema.subsection(outer, each.0) == some(each.1) }
+    }
 }
