@@ -57,6 +57,12 @@ fn main() {
   try_case("rivals for a section", schema, object(routes(`{"level":1,"file":2}`)), count)
   try_case("unrelated keys", schema, object(repeated(count, n => "\"key{n}\":1")), 0)
 
+  spellings = repeated(count, n => {
+    "\"level{n.to_radix(2, 1).replace("0", "_").replace("1", "-")}\":1"
+  })
+
+  try_case("rivals in one object", schema, object(spellings), count)
+
   workers = repeated(count / 10, n => "\"worker {n} of many\":" + `{"command":1}`)
   try_case("entries of a missing map", schema, object(workers), 1)
 

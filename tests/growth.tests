@@ -54,3 +54,25 @@ test "sections that no key could go to cost little, however they're linked" (see
   expect advice.suggestions.map(each => "{each}")
     == ["rename debgu to debug", "add the section parts, and move level to parts.level"]
 }
+
+// The items of `routes` have no keys, and each of the `maps` in `jobs` takes records of any name.
+fn jobs_schema(maps: Size) -> Text {
+  map = object([("additionalProperties", section([("command", "true")]))])
+  jobs = section(List.filled_by(maps, n => ("map{n}", copy map)))
+  section([("routes", object([("items", section([]))])), ("jobs", jobs)])
+}
+
+// Each item has `size` records, and each `copies` items have the same names for them.
+fn misplaced_jobs(items: Size, copies: Size, size: Size) -> Text {
+  routes = List.filled_by(items, item => {
+    object(List.filled_by(size, n => ("task {item / copies} {n}", copy `{"command":1}`)))
+  })
+
+  object([("routes", "[{routes.join(",")}]")])
+}
+
+test "a thousand keys that each have one rival, or one tie, need only two suggestions" {
+  (maps, copies) = each((1, 2), (2, 1))
+  advice = advised_in_little_memory(jobs_schema(maps), misplaced_jobs(1000, copies, 1))
+  expect advice.suggestions.size == 2
+}
