@@ -76,3 +76,14 @@ test "a thousand keys that each have one rival, or one tie, need only two sugges
   advice = advised_in_little_memory(jobs_schema(maps), misplaced_jobs(1000, copies, 1))
   expect advice.suggestions.size == 2
 }
+
+test "more clashes that have nothing to do with each other need no more suggestions" {
+  (maps, copies, size) = (each(1..=3), each(1..=3), each(1..=3))
+  schema = Schema.parse(jobs_schema(maps))
+  one = misplaced.advise(schema, tree(misplaced_jobs(copies, copies, size)))
+  many = misplaced.advise(schema, tree(misplaced_jobs(20 * copies, copies, size)))
+  expect many.suggestions.size == one.suggestions.size
+
+  // Each key is still shown in each map.
+  expect Set.of(many.suggestions.flat_map(each => each.moves)).size == 20 * copies * size * maps
+}
