@@ -10,52 +10,57 @@ internal data Proposal { key: Size, move: Move }
 // Returns bundles of proposals that can be made together, each in the order of its keys.
 //
 // That's a single bundle, unless a key has two destinations or two keys want the same one. Listing
-// every combination of those could take exponential time, so instead each proposal that isn't in a
-// bundle yet starts one, which then takes all the others that it can.
+// every combination of those could take exponential time. So instead each bundle takes all that it
+// can of the proposals that aren't in one yet, and then of the others.
 internal fn bundles(proposals: [Proposal]) -> List<List<Proposal>> {
   claim every bundle in result { are_among(bundle, proposals) and never_clash(bundle) }
 
-  by_owner = proposals.group_by(proposal => proposal.move.source.parent())
-  by_section = proposals.group_by(proposal => proposal.move.destination.parent())
-  rivals =
-    by_section.values().flat_map(group => group.group_by(each => each.move.destination).values())
+  contests = contests_among(proposals)
+  var by_owner = Map<Location, List<Contest>>()
+  for owner, neighbors in proposals.group_by(proposal => proposal.move.source.parent()) {
+    invariant every _, own in by_owner { are_all_among(own, proposals) }
 
-  prove every group in rivals { are_among(group, proposals) }
+    by_owner[owner] = contests_among(neighbors)
+  }
 
-  var finished = List<List<Proposal>>(), shown = Set<Move>()
-  for first in proposals {
+  // In each contest, the proposals before its cursor have all been shown.
+  var cursors = List<Size>.filled(contests.size, 0), shown = Set<Move>()
+  var finished = List<List<Proposal>>()
+  loop {
     invariant every done in finished { are_among(done, proposals) and never_clash(done) }
 
-    if shown.has(first.move) { continue }
-
-    // Keys that were written together are kept together, and in the same section if possible.
     var bundle = Bundle {}
-    _ = bundle.offer(first)
-    neighbors = by_owner[first.move.source.parent()]
-    section = first.move.destination.parent()
-    for neighbor in neighbors {
+    for position, contest in contests {
       invariant are_among(bundle.proposals, proposals)
 
-      if neighbor.move.destination.parent() == section { _ = bundle.offer(neighbor) }
+      edit cursor = cursors[position]
+      while contest.get(cursor) is some(each) and shown.has(each.move) { cursor += 1 }
+      if contest.get(cursor) is some(next) and bundle.offer(next) {
+        bundle.take_neighbors(by_owner[next.move.source.parent()], next.move.destination.parent())
+      }
     }
 
-    for neighbor in neighbors {
+    if bundle.proposals.is_empty() { return finished }
+    for contest in contests {
       invariant are_among(bundle.proposals, proposals)
 
-      _ = bundle.offer(neighbor)
-    }
-
-    for group in rivals {
-      invariant are_among(bundle.proposals, proposals)
-
-      bundle.take_one_of(group)
+      bundle.take_one_of(contest)
     }
 
     for proposal in bundle.proposals { shown.add(proposal.move) }
     finished.push(bundle.proposals.sorted_by(proposal => proposal.key))
   }
+}
 
-  finished
+// The proposals for one destination.
+type Contest = List<Proposal>
+
+// Those in the same section come together.
+fn contests_among(proposals: [Proposal]) -> List<Contest> {
+  claim are_all_among(result, proposals)
+
+  by_section = proposals.group_by(proposal => proposal.move.destination.parent())
+  by_section.values().flat_map(group => group.group_by(each => each.move.destination).values())
 }
 
 type Bundle { proposals: List<Proposal> = [], keys: Set<Size> = Set(), filled: Tally = Tally.new() }
@@ -63,6 +68,23 @@ type Bundle { proposals: List<Proposal> = [], keys: Set<Size> = Set(), filled: T
   claim every each in @proposals {
     @keys.has(each.key) and @filled.added.has(each.move.destination.steps)
   }
+
+// Keys that were written together are kept together, and in the same section if possible.
+fn Bundle.take_neighbors(edit self, neighbors: [Contest], section: Location) {
+  claim every each in @proposals { is_old_or_among(each, old @proposals, neighbors) }
+
+  for contest in neighbors {
+    invariant every each in @proposals { is_old_or_among(each, old @proposals, neighbors) }
+
+    if contest[0].move.destination.parent() == section { @take_one_of(contest) }
+  }
+
+  for contest in neighbors {
+    invariant every each in @proposals { is_old_or_among(each, old @proposals, neighbors) }
+
+    @take_one_of(contest)
+  }
+}
 
 // Takes the first of some proposals for one destination whose key hasn't been moved yet.
 fn Bundle.take_one_of(edit self, rivals: [Proposal]) {
@@ -92,6 +114,14 @@ fn Bundle.has_room_at(self, destination: Location) -> Bool { @filled.overlapping
 
 internal spec fn are_among(chosen: [Proposal], all: [Proposal]) -> Bool {
   every each in chosen { all.has(each) }
+}
+
+spec fn are_all_among(contests: [Contest], all: [Proposal]) -> Bool {
+  every contest in contests { are_among(contest, all) }
+}
+
+spec fn is_old_or_among(proposal: Proposal, earlier: [Proposal], contests: [Contest]) -> Bool {
+  earlier.has(proposal) or any contest in contests { contest.has(proposal) }
 }
 
 // Whether no key is moved twice, and no two values go to the same place or one inside the other.
