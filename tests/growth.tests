@@ -87,3 +87,19 @@ test "more clashes that have nothing to do with each other need no more suggesti
   // Each key is still shown in each map.
   expect Set.of(many.suggestions.flat_map(each => each.moves)).size == 20 * copies * size * maps
 }
+
+fn codes(count: Size) -> List<Text> { List.filled_by(count, n => "\"code {n}\"") }
+
+fn listed(keyword: Str, items: [Text]) -> Text { object([(keyword, "[{items.join(",")}]")]) }
+
+// `usage` refers to `definition`, which is number 1, and describes a thousand properties.
+fn expect_cheap_to_share(definition: Text, usage: Text) {
+  top = section(List.filled_by(1000, n => ("{n}", copy usage)) + [("zone", usage)])
+  schema = schema_with([top, definition])
+  advice = advised_in_little_memory(schema, `{"zoen":"code 1999","znoe":"code 2000"}`)
+  expect advice.suggestions.map(each => "{each}") == ["rename zoen to zone"]
+}
+
+test "a long enum can be referred to many times" {
+  expect_cheap_to_share(listed("enum", codes(2000)), reference(1))
+}
