@@ -103,3 +103,15 @@ fn expect_cheap_to_share(definition: Text, usage: Text) {
 test "a long enum can be referred to many times" {
   expect_cheap_to_share(listed("enum", codes(2000)), reference(1))
 }
+
+test "so can any long list of constants, however it's written and referred to" {
+  enums = codes(2000).chunks(each(1, 3, 100, 2000)).map(chunk => listed("enum", chunk))
+  usage = each(
+    reference(1),
+    listed("allOf", [reference(1)]),
+    listed("anyOf", [reference(1), `{"type":"null"}`]),
+    listed("oneOf", [`{"const":"auto"}`, reference(1)]),
+  )
+
+  expect_cheap_to_share(listed(each("anyOf", "oneOf"), enums), usage)
+}
