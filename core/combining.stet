@@ -2,6 +2,10 @@
 
 part of schemas
 
+// A union pools the constants of its small branches, so that thousands of them make just one form.
+// A set with more than this many stays as it is, since pooling would copy it for each reference.
+const max_pooled_size = 16
+
 // Returns none if the keyword isn't supported in this form.
 fn Reader.read_combination(edit self, node: Tree, at: Location, keyword: Str) -> List<Form>?
     fails SchemaError | TooDeep {
@@ -17,18 +21,25 @@ fn Reader.read_combination(edit self, node: Tree, at: Location, keyword: Str) ->
   branches = node.list_at(keyword) else fail :malformed(here)
   if keyword == "allOf" and branches.size != 1 { return none }
 
-  var forms = List<Form>()
+  var forms = List<Form>(), pools = List<Form>()
   for index in 0..branches.size {
     branch = @forms_at(Location { steps: copy here.steps + [:index(index)] })
 
     // `oneOf` is only a plain union if no value can fit two of its branches.
-    if keyword == "oneOf" and branch.any(form => forms.any(other => may_overlap(form, other))) {
+    if keyword == "oneOf" and (any_overlap(branch, forms) or any_overlap(branch, pools)) {
       @skip_unsupported(here)
     }
 
-    for form in branch { forms.push_unique(form) }
+    for form in branch {
+      if form.constants is some(constants) and constants.size <= max_pooled_size {
+        add_to_pool(edit pools, form.rule, constants)
+      } else {
+        forms.push_unique(form)
+      }
+    }
   }
 
+  for pool in pools { forms.push_unique(pool) }
   for kind in [Kind.array, :object] {
     if forms.count(form => form.kind() == kind) > 1 {
       @skip_unsupported(here)
@@ -38,6 +49,21 @@ fn Reader.read_combination(edit self, node: Tree, at: Location, keyword: Str) ->
   }
 
   forms
+}
+
+fn add_to_pool(edit pools: List<Form>, rule: Rule, constants: Frozen<Set<Text>>) {
+  for edit pool in pools {
+    if pool.rule == rule and edit pool.constants is some(pooled) {
+      pooled.edit_value(set => set.add_all(constants))
+      return
+    }
+  }
+
+  pools.push(Form { rule, constants })
+}
+
+fn any_overlap(these: [Form], those: [Form]) -> Bool {
+  these.any(form => those.any(other => may_overlap(form, other)))
 }
 
 fn may_overlap(a: Form, b: Form) -> Bool {

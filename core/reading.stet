@@ -150,7 +150,9 @@ fn Reader.read_plain_forms(edit self, node: Tree, at: Location) -> List<Form> fa
     rule = @read_rule(node, at, kind, name == "integer")
     if constants is some(values) {
       allowed = values.filter(value => kind_of(value) == kind).map(canonical_text)
-      if not allowed.is_empty() { forms.push_unique(Form { rule, constants: Set.of(allowed) }) }
+      if not allowed.is_empty() {
+        forms.push_unique(Form { rule, constants: Frozen.of(Set.of(allowed)) })
+      }
     } else {
       forms.push_unique(Form { rule })
     }

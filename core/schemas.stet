@@ -19,8 +19,9 @@ const any_object = SectionId(0)
 // is an object and one a list, so there's never a doubt about which describes a value's contents.
 type Shape { forms: List<Form> }
 
-// If there are `constants`, the value's canonical text also has to be one of those.
-type Form { rule: Rule, constants: Set<Text>? = none }
+// If there are `constants`, the value's canonical text also has to be one of those. They're shared
+// by all the references to their definition.
+type Form { rule: Rule, constants: Frozen<Set<Text>>? = none }
 
 type Rule =
   | null
