@@ -39,6 +39,11 @@ pub fn Advice.clear_suggestions(self) -> List<Suggestion> {
   claim every suggestion in result { are_independent(suggestion.moves) }
   claim every a in result, b in result { a == b or are_compatible(a, b) }
 
+  // None is listed twice, since applying it again would fail.
+  claim every suggestion in result {
+    suggestion.moves.is_empty() or result.count_of(suggestion) == 1
+  }
+
   best = @suggestions.filter(suggestion => suggestion.rank == 1)
   var uses = Tally.new()
   for key in @unknown_keys {
@@ -67,6 +72,12 @@ pub fn Advice.clear_suggestions(self) -> List<Suggestion> {
     }
   } by {
     alone_is_compatible(best, a, b)
+  }
+
+  prove every a in best {
+    if is_alone(a, best) and not a.moves.is_empty() { best.count_of(a) == 1 }
+  } by {
+    alone_is_single(best, a)
   }
 
   best.filter(suggestion => suggestion.moves.all(move => {

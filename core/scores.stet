@@ -43,9 +43,15 @@ internal fn ranks(scores: [Score]) -> List<Int> {
     (result[i] < result[j]) == costs_less(scores[i], scores[j])
   }
 
+  // Callers look for a rank of 1, which is for just the scores that nothing beats.
+  claim every i in 0..scores.size {
+    (result[i] == 1) == every other in scores { not costs_less(other, scores[i]) }
+  }
+
   var distinct = List<Score>()
   for position, score in scores {
     invariant every earlier in scores[..position] { has_tie(distinct, earlier) }
+    invariant every each in distinct { scores.has(each) }
 
     if not distinct.any(other => not other.beats(score) and not score.beats(other)) {
       distinct.push(score)

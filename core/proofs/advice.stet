@@ -26,6 +26,10 @@ spec fn all_touches(all: [Suggestion], steps: [Step]) -> Int {
   decreases all.size
   claim result >= 0
   claim every a in all { result >= touches(a.moves, steps) }
+  claim every a in all {
+    all.count_of(a) <= 1 or result >= 2 * touches(a.moves, steps)
+  }
+
   claim every a in all, b in all {
     a == b or result >= touches(a.moves, steps) + touches(b.moves, steps)
   }
@@ -53,6 +57,14 @@ proof fn alone_is_compatible(all: [Suggestion], a: Suggestion, b: Suggestion) {
     a == b
       or touches(b.moves, move.source.steps) == 0 and touches(b.moves, move.destination.steps) == 0
   }
+}
+
+proof fn alone_is_single(all: [Suggestion], a: Suggestion) {
+  require all.has(a), is_alone(a, all), not a.moves.is_empty()
+  claim all.count_of(a) == 1
+
+  prove touches(a.moves, a.moves[0].source.steps) >= 1
+  prove all_touches(all, a.moves[0].source.steps) <= 1
 }
 
 // The schema knows nothing at or inside an unknown key.
