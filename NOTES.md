@@ -8,6 +8,15 @@
   no suggestion. The advice says that it looks like `server`, and that its value doesn't fit there.
 - **Is a key unknown if the schema lists `properties` and says nothing of `additionalProperties`?**
   Taken as yes, though a validator would accept it, since that's where a mistake goes unnoticed.
+- **Must a new section have the keys that the schema requires of it?** Taken as no, so a clear
+  suggestion can add a section that's still incomplete. It could instead be left out, or not be clear.
+- **Should a key be explained if it has slipped into a map, or inside a needless wrapper?** Taken as
+  no. In a map of records, `workers: {debug: true}` gets no advice, though it doesn't fit. An unknown
+  `settings: {debug: true}` is reported, with no suggestion to lift `debug` out.
+- **Do neighbors back each other up at different depths of a missing section?** Taken as no. Beside
+  `host`, which goes to `db.host`, `size` is still renamed to `sizes` ahead of `db.pool.size`.
+- **May lesser suggestions be left out?** Taken as no. So 200 typos among 4,000 sections that all have
+  that key get 800,000 suggestions. A limit on rank would prevent that.
 
 ## Rules that must always hold
 1. A suggestion never overwrites a value that is already present, even if the document has changed
@@ -28,7 +37,8 @@
   shared suggestions. Each destination is in at least one, but not every combination is listed.
 - A place that's ruled out is an obstacle if it's the key's cheapest, either alone or with its
   neighbors. A section with a value in its way is weighed as if it were missing.
-- A new section may still lack keys that the schema requires of it. A moved value may not.
+- A moved value has to have the keys that the schema requires of it. Its fit is checked when the
+  advice is given, and not again when it's applied.
 - Lists and their items are never created, and a key that leaves an item of a list or a map never
   enters another item.
 - Within a missing section, a definition that can be reached in several ways is only suggested by
