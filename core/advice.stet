@@ -66,6 +66,7 @@ pub fn Advice.clear_suggestions(self) -> List<Suggestion> {
     }
   }
 
+  // Each end of a move touches itself, so a count of 1 means that nothing else does.
   prove every a in best, b in best {
     if is_alone(a, best) {
       are_independent(a.moves) and (a == b or are_compatible(a, b))

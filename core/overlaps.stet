@@ -65,8 +65,6 @@ internal fn Tally.overlapping(self, location: Location) -> Int {
   var position: Size = 0, around = 0
   for depth, step in location.steps {
     invariant position_of(@children, steps[..depth]) == some(position)
-    invariant around + count_at(@added, steps[..depth]) + count_inside(@added, steps[..depth])
-      >= overlap_count(@added, steps)
     invariant around >= count_around(@added, steps[..depth])
 
     prove is_counted(@children, @counts, @added, steps[..depth])

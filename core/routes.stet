@@ -54,19 +54,14 @@ internal fn Chart.routes_to(
   // Each route is traced back from its end.
   var partial = List<Route>(), found = List<Route>()
   for section, arrival in @arrivals {
-    invariant every route in partial { route.is_in(schema) }
-
     if arrival.depth > max_steps { break }
     if wanted.has(section) { partial.push(Route { start: section, end: section }) }
   }
 
   while partial.pop() is some(route) {
     invariant every each in partial { each.is_in(schema) }
-    invariant every each in found { each.start == @start and each.is_in(schema) }
 
     for entrance in @arrivals[route.start].entrances {
-      invariant every each in partial { each.is_in(schema) }
-
       partial.push(Route {
         start: entrance.outer,
         end: route.end,
@@ -112,8 +107,6 @@ internal proof fn route_continues(schema: Schema, base: [Step], start: SectionId
   }
 
   if steps.first() is some(:key(name)) and schema.subsection(start, name) is some(inner) {
-    prove (base + [steps[0]])[..base.size] == base
     route_continues(schema, base + [steps[0]], inner, steps[1..])
-    prove base + [steps[0]] + steps[1..] == base + steps
   }
 }

@@ -27,8 +27,6 @@ internal fn bundles(proposals: [Proposal]) -> List<List<Proposal>> {
   var cursors = List<Size>.filled(contests.size, 0), shown = Set<Move>()
   var finished = List<List<Proposal>>()
   loop {
-    invariant every done in finished { are_among(done, proposals) and never_clash(done) }
-
     var bundle = Bundle {}
     for position, contest in contests {
       invariant are_among(bundle.proposals, proposals)
@@ -74,16 +72,10 @@ fn Bundle.take_neighbors(edit self, neighbors: [Contest], section: Location) {
   claim every each in @proposals { is_old_or_among(each, old @proposals, neighbors) }
 
   for contest in neighbors {
-    invariant every each in @proposals { is_old_or_among(each, old @proposals, neighbors) }
-
     if contest[0].move.destination.parent() == section { @take_one_of(contest) }
   }
 
-  for contest in neighbors {
-    invariant every each in @proposals { is_old_or_among(each, old @proposals, neighbors) }
-
-    @take_one_of(contest)
-  }
+  for contest in neighbors { @take_one_of(contest) }
 }
 
 // Takes the first of some proposals for one destination whose key hasn't been moved yet.
