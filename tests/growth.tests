@@ -105,6 +105,8 @@ test "a long enum can be referred to many times" {
 }
 
 test "so can any long list of constants, however it's written and referred to" {
+  run_as_written()  // core/schemas.tests tries damaged unions, on much shorter input.
+
   enums = codes(2000).chunks(each(1, 3, 100, 2000)).map(chunk => listed("enum", chunk))
   usage = each(
     reference(1),
