@@ -1,22 +1,8 @@
 # Notes
 
 ## Open questions about the spec
-- **Is `null` a value that's already present?** Taken as yes. YAML reads a heading with nothing
-  under it as null, so keys that should have been indented under it get no suggestion. The advice
-  names the null that's in their way.
-- **Does a section fit if it has a mistake of its own inside?** Taken as no. `sever: {prot: 80}` gets
-  no suggestion. The advice says that it looks like `server`, and that its value doesn't fit there.
-- **Is a key unknown if the schema lists `properties` and says nothing of `additionalProperties`?**
-  Taken as yes, though a validator would accept it, since that's where a mistake goes unnoticed.
 - **Must a new section have the keys that the schema requires of it?** Taken as no, so a clear
   suggestion can add a section that's still incomplete. It could instead be left out, or not be clear.
-- **Should a key be explained if it has slipped into a map, or inside a needless wrapper?** Taken as
-  no. In a map of records, `workers: {debug: true}` gets no advice, though it doesn't fit. An unknown
-  `settings: {debug: true}` is reported, with no suggestion to lift `debug` out.
-- **Do neighbors back each other up at different depths of a missing section?** Taken as no. Beside
-  `host`, which goes to `db.host`, `size` is still renamed to `sizes` ahead of `db.pool.size`.
-- **May lesser suggestions be left out?** Taken as no. So 200 typos among 4,000 sections that all have
-  that key get 800,000 suggestions. A limit on rank would prevent that.
 
 ## Rules that must always hold
 1. A suggestion never overwrites a value that is already present, even if the document has changed
@@ -28,6 +14,16 @@
 6. Every unknown key is reported, and no other key is ever moved.
 
 ## Other rules
+- Null is a value that's present. YAML reads a heading with nothing under it as null, so keys that
+  should have been indented under it get no suggestion. The advice names the null in their way.
+- A section with a mistake inside doesn't fit. `sever: {prot: 80}` gets no suggestion. The advice
+  says that it looks like `server`, and that its value doesn't fit there.
+- An object with `properties` is closed by default, though a validator would accept other keys.
+- A key that slipped into a map or a needless wrapper gets no suggestion. In a map of records,
+  `workers: {debug: true}` gets no advice. An unknown `settings: {debug: true}` is only reported.
+- Neighbors don't back each other up at different depths of a missing section. Beside `host`, which
+  goes to `db.host`, `size` is still renamed to `sizes` ahead of `db.pool.size`.
+- Lesser suggestions are listed, however many there are.
 - A known key whose value has the wrong type isn't reported, and nor is any key inside it or inside
   an unknown key. In a map every name is known.
 - A key's value moves whole. It's never merged into a section that's there, or split up.
