@@ -283,3 +283,18 @@ test "an empty heading is named for each key that would have gone under it" {
     expect key.obstacles.map(each => "{each.reason}") == ["blocked_by(server.tls)"]
   }
 }
+
+const proxy_schema = `{"properties":{"proxy":{"required":["host","port"],`
+  + `"properties":{"host":{"type":"string"},"port":{"type":"integer"}}}}}`
+
+fn advice_by(schema: Str, document: Str) -> Advice { advise(Schema.parse(schema), tree(document)) }
+
+test "a suggestion whose new section lacks a required key isn't clear, but can be applied" {
+  given = advice_by(proxy_schema, `{"port":80}`)
+  expect given.clear_suggestions().is_empty()
+  expect given.suggestions[0].applied_to(tree(`{"port":80}`)).json() == `{"proxy":{"port":80}}`
+  expect "{given}" == """
+    unknown key port
+      1. add the section proxy, and move port to proxy.port; it still needs proxy.host
+    """
+}
