@@ -5,6 +5,7 @@ import misplaced { Location, Move, Schema, Suggestion }
 import random
 import ./model { Model, Ranked, clashes }
 import ./spots
+import ./validator
 import ./worlds { World, worlds_for }
 
 fn unknown_keys(root: Tree, document: Tree) -> Set<Location> {
@@ -116,6 +117,26 @@ test "the clear suggestions can all be applied, in any order" (seed: u32) {
     expect moves.all(move => move.destination.value_in(mended) == move.source.value_in(document))
     expect unknown_keys(root, mended)
       == unknown_keys(root, document).difference(Set.of(moves.map(move => move.source)))
+  }
+}
+
+// Returns the required keys that `after` lacks, in each object that `before` didn't have.
+fn lacked_by_new_sections(root: Tree, before: Tree, after: Tree) -> List<Location> {
+  spots.all(root, after, 0)
+    .filter(spot => Location { steps: spot.steps }.value_in(before) is none)
+    .flat_map(spot => {
+      lacked = validator.required_names(spot.rules).filter(name => spot.value.get(name) is none)
+      lacked.map(name => Location { steps: spot.steps + [:key(name)] })
+    })
+}
+
+test "the clear suggestions never create a section that lacks a required key" (seed: u32) {
+  for World { root, document, advice, .. } in worlds_for(seed) {
+    var mended = copy document
+    for suggestion in advice.clear_suggestions() {
+      mended = suggestion.applied_to(mended)
+      expect lacked_by_new_sections(root, document, mended) == []
+    }
   }
 }
 

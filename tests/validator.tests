@@ -67,8 +67,12 @@ pub fn member_rules(rules: Tree, name: Str) -> read Tree? {
 // Returns the names in `properties` and `required`.
 pub fn declared_names(rules: Tree) -> List<Text> {
   var names = if rules.get("properties") is some(properties) { names_in(properties) } else { [] }
-  for name in rules.list_at("required") else [] { names.push_unique(text_of(name)) }
+  for name in required_names(rules) { names.push_unique(name) }
   names
+}
+
+pub fn required_names(rules: Tree) -> List<Text> {
+  (rules.list_at("required") else []).map(name => copy text_of(name))
 }
 
 pub fn names_in(value: Tree) -> List<Text> {
