@@ -1,8 +1,7 @@
 # Notes
 
 ## Open questions about the spec
-- **Must a new section have the keys that the schema requires of it?** Taken as no, so a clear
-  suggestion can add a section that's still incomplete. It could instead be left out, or not be clear.
+None.
 
 ## Rules that must always hold
 1. A suggestion never overwrites a value that is already present, even if the document has changed
@@ -12,6 +11,7 @@
 4. Keys that belong under the same missing section get one shared suggestion.
 5. Equally good destinations are all shown, with the same rank.
 6. Every unknown key is reported, and no other key is ever moved.
+7. Applying the clear suggestions never creates a section that lacks a required key.
 
 ## Other rules
 - Null is a value that's present. YAML reads a heading with nothing under it as null, so keys that
@@ -35,6 +35,9 @@
   neighbors. A section with a value in its way is weighed as if it were missing.
 - A moved value has to have the keys that the schema requires of it. Its fit is checked when the
   advice is given, and not again when it's applied.
+- An incomplete suggestion names the keys that it lacks by section, in the order that its moves
+  create them, outer before inner, and then in the order of `required`. A lacking section is named
+  itself, and nothing inside it.
 - Lists and their items are never created, and a key that leaves an item of a list or a map never
   enters another item.
 - Within a missing section, a definition that can be reached in several ways is only suggested by

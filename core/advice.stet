@@ -4,6 +4,7 @@ part reports, proofs/advice
 
 import json { Tree }
 import ./edits { EditError, Move, are_independent, avoids, is_possible, leads_to, value_at }
+import ./gaps
 import ./locations { Location, Step }
 import ./outlines { is_unknown_key }
 import ./overlaps { Tally, overlap_count }
@@ -22,7 +23,14 @@ pub data UnknownKey { location: Location, choices: List<Size>, obstacles: List<O
 // A rank of 1 means that no destination explains the key better, 2 that it's next best, and so on.
 // Suggestions that move the same key, or fill the same place, are alternatives.
 // `new_section` is the missing section that the moves create, or the outermost if there are more.
-pub data Suggestion { rank: Int, moves: List<Move>, new_section: Location? }
+// `missing_keys` has the required keys that the new sections would still lack. If there are any,
+// the suggestion is incomplete.
+pub data Suggestion {
+  rank: Int,
+  moves: List<Move>,
+  new_section: Location?,
+  missing_keys: List<Location> = [],
+}
 
 // Returns the suggestions that move one of this advice's keys, best first.
 pub fn Advice.suggestions_for(self, key: UnknownKey) -> List<Suggestion> {
@@ -30,10 +38,11 @@ pub fn Advice.suggestions_for(self, key: UnknownKey) -> List<Suggestion> {
 }
 
 // Returns the suggestions that need no choice to be made, which can all be applied, in any order.
-// Each is the only best one for its keys, none of which had a place as likely ruled out, and no
-// other key's best suggestion wants its destinations.
+// Each is complete, and is the only best one for its keys, none of which had a place as likely
+// ruled out, and no other key's best suggestion wants its destinations.
 pub fn Advice.clear_suggestions(self) -> List<Suggestion> {
   claim every suggestion in result { suggestion.rank == 1 and @suggestions.has(suggestion) }
+  claim every suggestion in result { suggestion.missing_keys.is_empty() }
 
   // No two of their moves touch the same place, in one suggestion or in two.
   claim every suggestion in result { are_independent(suggestion.moves) }
@@ -81,9 +90,12 @@ pub fn Advice.clear_suggestions(self) -> List<Suggestion> {
     alone_is_single(best, a)
   }
 
-  best.filter(suggestion => suggestion.moves.all(move => {
-    uses.overlapping(move.source) == 1 and uses.overlapping(move.destination) == 1
-  }))
+  // An incomplete suggestion is only left out now, since it's still a rival to the others.
+  best.filter(
+    suggestion => suggestion.missing_keys.is_empty() and suggestion.moves.all(move => {
+      uses.overlapping(move.source) == 1 and uses.overlapping(move.destination) == 1
+    })
+  )
 }
 
 // Returns the document with all of the moves made. If it has changed since the advice was given,
@@ -187,7 +199,13 @@ pub fn advise(schema: Schema, document: Tree, max_distance: Size) -> Advice {
 
     moves = draft.proposals.map(proposal => proposal.move)
     proof can_be_made_together(schema, document, findings, draft.proposals, moves)
-    suggestions.push(Suggestion { rank: draft.rank, moves, new_section: draft.new_section })
+    missing_keys = gaps.missing_keys(schema, document, moves)
+    suggestions.push(Suggestion {
+      rank: draft.rank,
+      moves,
+      new_section: draft.new_section,
+      missing_keys,
+    })
   }
 
   Advice { unknown_keys, suggestions }

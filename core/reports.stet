@@ -29,7 +29,11 @@ pub Advice is Shown {
 pub Suggestion is Shown {
   fn text(self) -> Text {
     moves = @moves.map(move => "{move.source} to {move.destination}").join(", ")
-    if @new_section is some(section) { return "add the section {section}, and move {moves}" }
+    if @new_section is some(section) {
+      missing = @missing_keys.map(key => "{key}").join(", ")
+      ending = if @missing_keys.is_empty() { "" } else { "; it still needs {missing}" }
+      return "add the section {section}, and move {moves}{ending}"
+    }
 
     is_rename = @moves.all(move => move.source.parent() == move.destination.parent())
     if is_rename { "rename {moves}" } else { "move {moves}" }

@@ -92,6 +92,21 @@ internal fn Schema.items_in(self, shape: ShapeId) -> ShapeId? {
   none
 }
 
+// Returns the keys that an object at this location has to have.
+internal fn Schema.required_at(self, location: Location) -> List<Text> {
+  var shape = @root
+  for step in location.steps { shape = @shape_under(shape, step) else return [] }
+  section = @section_in(shape) else return []
+  @section(section).required
+}
+
+fn Schema.shape_under(self, outer: ShapeId, step: Step) -> ShapeId? {
+  match step {
+    :key(name) => @section(try @section_in(outer)).shape_of(name)
+    :index(_) => @items_in(outer)
+  }
+}
+
 // Whether the schema accepts the document, and knows every key in it.
 pub fn Schema.accepts(self, document: Tree) -> Bool { @fits(document, @root) }
 

@@ -8,8 +8,13 @@ import /core/samples { slow_distance }
 import ./spots { Spot }
 import ./validator
 
-// What the advice should be. `obstacles` pairs each one with its key.
-pub data Model { moves: List<Ranked>, obstacles: List<(Location, Obstacle)> }
+// What the advice should be. `obstacles` pairs each one with its key. `required` has the keys that
+// each missing section would need.
+pub data Model {
+  moves: List<Ranked>,
+  obstacles: List<(Location, Obstacle)>,
+  required: List<Location>,
+}
 
 pub data Ranked { move: Move, rank: Int, new_section: Location? }
 
@@ -32,7 +37,12 @@ pub fn Model.new(root: Tree, document: Tree, max_distance: Int) -> Model {
     all_spots.flat_map(there => trials_between(root, here, there, max_distance))
   })
 
-  var model = Model { moves: [], obstacles: [] }
+  creatable = all_spots.filter(spot => spot.new_section is not none and not spot.is_blocked)
+  required = creatable.flat_map(spot => {
+    validator.required_names(spot.rules).map(name => Location { steps: spot.steps + [:key(name)] })
+  })
+
+  var model = Model { moves: [], obstacles: [], required }
   for source, trials in all_trials.group_by(trial => trial.move.source) {
     costs = trials.filter(trial => trial.objection is none).map(trial => trial.cost(trial.company))
     for trial in trials {
@@ -66,7 +76,8 @@ pub fn clashes(a: Move, b: Move) -> Bool {
   a.source == b.source or a.destination.steps[..depth] == b.destination.steps[..depth]
 }
 
-// Returns the best moves that leave no doubt, and share no section with one that does.
+// Returns the best moves that leave no doubt, and share no section with one that does, unless that
+// section would be incomplete.
 pub fn Model.clear_moves(self) -> List<Ranked> {
   best = @moves.filter(each => each.rank == 1)
   doubtful = best.filter(each => {
@@ -74,7 +85,23 @@ pub fn Model.clear_moves(self) -> List<Ranked> {
       or best.any(other => other != each and clashes(other.move, each.move))
   })
 
-  best.filter(each => not doubtful.any(other => other.goes_with(each)))
+  best.filter(each => {
+    not doubtful.any(other => other.goes_with(each))
+      and @are_complete(best.filter(other => other.goes_with(each)))
+  })
+}
+
+// Whether each missing section that the moves go into gets all of its required keys from them.
+fn Model.are_complete(self, moves: [Ranked]) -> Bool {
+  destinations = moves.map(each => each.move.destination)
+  @required.all(key => {
+    destinations.any(each => is_at_or_inside(each, key))
+      or not destinations.any(each => each != owner(key) and is_at_or_inside(each, owner(key)))
+  })
+}
+
+fn is_at_or_inside(inner: Location, outer: Location) -> Bool {
+  inner.steps.first_items(outer.steps.size) == outer.steps
 }
 
 fn trials_between(root: Tree, here: Spot, there: Spot, max_distance: Int) -> List<Trial> {

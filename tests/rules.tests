@@ -22,7 +22,7 @@ fn leaves(tree: Tree) -> List<Text> {
 }
 
 fn ranked_moves(suggestion: Suggestion) -> List<Ranked> {
-  Suggestion { rank, moves, new_section } = suggestion
+  Suggestion { rank, moves, new_section, .. } = suggestion
   moves.map(move => Ranked { move, rank, new_section })
 }
 
@@ -140,6 +140,20 @@ test "the clear suggestions never create a section that lacks a required key" (s
   }
 }
 
+test "a suggestion names just the keys that its new sections lack, in order" (seed: u32) {
+  for World { root, document, advice, .. } in worlds_for(seed) {
+    for suggestion in advice.suggestions {
+      on_the_way = suggestion.moves.flat_map(move => {
+        List.filled_by(move.destination.steps.size, size => move.destination.prefix(size))
+      })
+
+      lacked = lacked_by_new_sections(root, document, suggestion.applied_to(document))
+      expect suggestion.missing_keys
+        == lacked.sorted_by(key => on_the_way.find(key.parent()) else panic("a move created it"))
+    }
+  }
+}
+
 test "a value in the way of a key's best section never goes unmentioned" (seed: u32) {
   for World { root, document, max_distance, advice } in worlds_for(seed) {
     schema = Schema.of(root)
@@ -182,4 +196,9 @@ test "they also have each kind of obstacle, and best suggestions that are and ar
   clear = all.flat_map(advice => advice.clear_suggestions())
   expect clear.count(each => each.moves.size > 1) >= 5
   expect all.sum(advice => advice.suggestions.count(each => each.rank == 1)) >= clear.size + 5
+
+  // Some are incomplete, in one section or in several.
+  lacked = all.flat_map(advice => advice.suggestions.map(each => each.missing_keys))
+  expect lacked.count(keys => keys.size == 1) >= 5
+  expect lacked.count(keys => keys.any(key => key.parent() != keys[0].parent())) >= 5
 }
