@@ -350,3 +350,15 @@ test "an incomplete suggestion keeps its rank, and is still a rival" {
   expect summary(given) == "1 port>proxy.port; 1 port>web.port"
   expect given.clear_suggestions().is_empty()
 }
+
+const cafe_schema = `{"properties":{"caf\u00e9":{"type":"integer"},"cafe":{"type":"integer"}}}`
+
+test "a key with a combining accent is renamed to its composed twin" {
+  document = `{"cafe\u0301":1}`
+  given = advice_by(cafe_schema, document)
+  expect given.suggestions.map(each => (each.rank, each.moves[0].destination.pointer()))
+    == [(1, "/caf\u{e9}"), (2, "/cafe")]
+
+  expect given.clear_suggestions() == [given.suggestions[0]]
+  expect Schema.parse(cafe_schema).accepts(given.suggestions[0].applied_to(tree(document)))
+}
