@@ -31,3 +31,37 @@ test "the search agrees with the table, on all words of up to four of three lett
     }
   }
 }
+
+// Every character that can also be written in another way, such as a letter and its accents.
+fn decomposable() -> List<Text> {
+  List
+    .filled_by(0x110000, code => u32(code))
+    .filter_map(code => "{try Char.of(code)}")
+    .filter(letter => unicode.nfd(letter) != letter)
+}
+
+test "names that differ only in composition, case or separators are restyled" {
+  for letter in decomposable() {
+    parts = unicode.nfd(letter).char_list()
+    for twin in [
+      parts.map(c => "{c}").join(""),
+      parts.map(c => "{unicode.upper_char(c)}").join(""),
+      parts.map(c => "{unicode.lower_char(c)}").join(""),
+      parts.map(c => "{c}").join("_"),
+    ] {
+      expect likeness(letter, twin) == :restyled
+    }
+  }
+}
+
+test "typos and letters are counted in composed form, however a name is written" {
+  for letter in decomposable().map(unicode.nfc).filter(each => each.char_count() == 1) {
+    for written in [copy letter, unicode.nfd(letter)] {
+      expect likeness("{written}1", "01") == none
+      expect likeness("{written}12", "012") == :one_typo
+      expect likeness("012", "{written}12") == :one_typo
+      expect likeness("{written}{written}123", "00123") == none
+      expect likeness("{written}{written}1234", "001234") == :two_typos
+    }
+  }
+}

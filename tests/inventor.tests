@@ -7,13 +7,15 @@ import random { Rng }
 import ./validator
 
 // A schema and its values take their names from one of these. They have names that differ in case,
-// in separators and by up to three typos, at the lengths where one more typo is allowed.
+// in separators, in composition and by up to three typos, at the lengths where one more typo is
+// allowed.
 const vocabularies: List<List<Text>> = [
   ["port", "prot", "Port", "host", "db", "net"],
   ["max_size", "maxSize", "max-sise", "min size", "MIN.SIZE", "db"],
   ["server", "sever", "sevre", "svere", "s_e_r_v_e", "net"],
   ["id", "ip", "ids", "i_d", "0", ""],
   ["größe", "GRÖSSE", "große", "timeout_ms", "tmieot_ms", "tmeot_m"],
+  ["caf\u{e9}", "cafe\u{301}", "CAFE\u{301}", "cafe", "fe\u{301}", "fe"],
   ["host", "db", "net", "user", "level", "file"],  // These leave less doubt, so more is clear.
 ]
 

@@ -199,5 +199,5 @@ fn spelling_cost(a: Str, b: Str) -> Int? {
 }
 
 fn letters(name: Str) -> List<Char> {
-  unicode.lower(name).char_list().filter(c => unicode.is_letter(c) or c.is_digit())
+  unicode.lower(unicode.nfc(name)).char_list().filter(c => unicode.is_letter(c) or c.is_digit())
 }
