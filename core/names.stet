@@ -2,22 +2,31 @@
 
 import unicode
 
-// `restyled` names differ only in case and separators, as `maxSize` and `max_size` do.
+const separators = ascii_set("_- .")
+
+// `restyled` names differ only in case, separators and the composition of accents, as `maxSize` and
+// `max_size` do.
 internal type Likeness = same | restyled | one_typo | two_typos
 
-// A name, with the letters that are left once its style is set aside.
-internal type Name { pub readonly text: Text, letters: List<Char> }
+// A name, with the composed letters that are left once its style is set aside. Restyled names have
+// the same `caseless` text. That's decomposed, since İ only has a lowercase as I and a dot.
+internal type Name { pub readonly text: Text, caseless: Text, letters: List<Char> }
 
 internal fn Name.new(text: Str) -> Name {
   claim result.text == text
 
-  letters = unicode.fold_simple(text).char_list().filter(c => c is not '_' | '-' | ' ' | '.')
-  Name { text, letters }
+  joined = text.split_in(separators).list().join("")
+  caseless = unicode.fold_simple(unicode.nfd(joined))
+
+  // Some letters only compose in lowercase, such as ǰ.
+  letters = unicode.nfc(unicode.fold_simple(unicode.nfc(joined))).char_list()
+  Name { text, caseless, letters }
 }
 
 // Returns none if the names are too different for one to be a slip for the other.
 internal fn Name.likeness(self, other: Name) -> Likeness? {
   if @text == other.text { return :same }
+  if @caseless == other.caseless { return :restyled }
 
   // One typo for every three letters, since any two short names are only a few typos apart.
   allowed = min(max(@letters.size, other.letters.size) / 3, 2)

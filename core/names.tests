@@ -18,6 +18,8 @@ test likeness {
   "", "a"                => none
 }
 
+expect likeness("J\u{30c}ab", "\u{1f0}ax") == :one_typo
+
 test "the search agrees with the table, on all words of up to four of three letters" {
   var words: List<List<Char>> = [[]]
   for index in 0..40 {
