@@ -362,3 +362,23 @@ test "a key with a combining accent is renamed to its composed twin" {
   expect given.clear_suggestions() == [given.suggestions[0]]
   expect Schema.parse(cafe_schema).accepts(given.suggestions[0].applied_to(tree(document)))
 }
+
+test "each later key of a shared suggestion is told its own destinations, once each" {
+  host = `{"properties":{"host":{"type":"string"}}}`
+  schema = `{"properties":{"db":{"properties":{"name":{"type":"string"},"user":{"type":"string"},`
+    + "\"main\":{host},\"spare\":{host}}}}}"
+
+  given = advice_by(schema, `{"name":"n","user":"u","host":"h"}`)
+  expect given.suggestions.size == 2
+  expect given.unknown_keys.map(key => key.choices) == [[0, 1], [0, 1], [0, 1]]
+  expect "{given}" == """
+    unknown key name
+      1. add the section db, and move name to db.name, user to db.user, host to db.main.host
+      1. add the section db, and move name to db.name, user to db.user, host to db.spare.host
+    unknown key user
+      1. move it to db.user, as suggested for name
+    unknown key host
+      1. move it to db.main.host, as suggested for name
+      1. move it to db.spare.host, as suggested for name
+    """
+}
