@@ -176,6 +176,33 @@ test "a value in the way of a key's best section never goes unmentioned" (seed: 
   }
 }
 
+// Whether a line of the report sends the move's key to its destination, in either wording.
+fn shows(line: Str, rank: Int, move: Move) -> Bool {
+  clauses = line.replace(";", ",") + ","
+  line.starts_with("  {rank}. ")
+    and ["it", "{move.source}"].any(key => clauses.contains(" {key} to {move.destination},"))
+}
+
+test "under each key, the report has every destination and no line twice" (seed: u32) {
+  for World { advice, .. } in worlds_for(seed) {
+    paragraphs = "\n{advice}".split_text("\nunknown key ").list()[1..].map(each => each.lines())
+    expect paragraphs.map(lines => copy lines[0])
+      == advice.unknown_keys.map(key => "{key.location}")
+    for position, key in advice.unknown_keys {
+      lines = paragraphs[position]
+      expect Set.of(lines).size == lines.size
+
+      own = advice.suggestions.flat_map(ranked_moves)
+        .filter(each => each.move.source == key.location)
+      expect own.all(each => lines.any(line => shows(line, each.rank, each.move)))
+
+      // Every other line is for an obstacle.
+      expect lines.count(line => own.any(each => shows(line, each.rank, each.move)))
+        == lines.size - 1 - key.obstacles.size
+    }
+  }
+}
+
 test "the made-up documents have shared suggestions, ties, lesser choices and obstacles" {
   all = (worlds_for(1) + worlds_for(2)).map(world => world.advice)
   expect all.count(advice => advice.suggestions.any(each => each.moves.size > 1)) >= 5
