@@ -12,6 +12,7 @@ None.
 5. Equally good destinations are all shown, with the same rank.
 6. Every unknown key is reported, and no other key is ever moved.
 7. Applying the clear suggestions never creates a section that lacks a required key.
+8. No line appears twice under one key, and the report shows every destination of every key.
 
 ## Other rules
 - Null is a value that's present. YAML reads a heading with nothing under it as null, so keys that
@@ -31,6 +32,8 @@ None.
   only shared by neighbors for which they have the same rank.
 - If keys want the same place in a missing section, or a key has a tie within it, there are several
   shared suggestions. Each destination is in at least one, but not every combination is listed.
+- The report spells out a shared suggestion under its first key. Each later key gets just its own
+  destination, and the name of that first key.
 - A place that's ruled out is an obstacle if it's the key's cheapest, either alone or with its
   neighbors. A section with a value in its way is weighed as if it were missing.
 - A moved value has to have the keys that the schema requires of it. Its fit is checked when the

@@ -222,7 +222,7 @@ test "advice reads as a report" {
       1. add the section database, and move host to database.host, user to database.user
       2. add the section cache, and move host to cache.host
     unknown key user
-      1. move it into database, as suggested for host
+      1. move it to database.user, as suggested for host
     unknown key Name
       it looks like name, but its value doesn't fit there
     unknown key debgu
@@ -304,6 +304,13 @@ test "it's clear if its moves bring every required key" {
   given = advice_by(proxy_schema, `{"host":"h","prot":80}`)
   expect given.clear_suggestions().map(each => "{each}")
     == ["add the section proxy, and move host to proxy.host, prot to proxy.port"]
+
+  expect "{given}" == """
+    unknown key host
+      1. add the section proxy, and move host to proxy.host, prot to proxy.port
+    unknown key prot
+      1. move it to proxy.port, as suggested for host
+    """
 }
 
 test "a section that the document already has may lack a required key" {
@@ -380,5 +387,14 @@ test "each later key of a shared suggestion is told its own destinations, once e
     unknown key host
       1. move it to db.main.host, as suggested for name
       1. move it to db.spare.host, as suggested for name
+    """
+}
+
+test "what a shared suggestion lacks is only said where it's spelled out" {
+  expect "{advice_by(pool_schema, `{"url":"u","size":4}`)}" == """
+    unknown key url
+      1. add the section db, and move url to db.url, size to db.pool.size; it still needs db.pool.timeout
+    unknown key size
+      1. move it to db.pool.size, as suggested for url
     """
 }

@@ -5,25 +5,47 @@ part of advice
 // Has a paragraph for each unknown key, and is empty if there are none.
 pub Advice is Shown {
   fn text(self) -> Text {
+    later = @later_destinations()
     var lines = List<Text>()
     for key in @unknown_keys {
-      lines.push("unknown key {key.location}")
-      for obstacle in key.obstacles { lines.push("  {describe_obstacle(obstacle)}") }
+      // Suggestions that only differ in other keys' moves give this key the same line.
+      var own = Set<Text>()
+      for obstacle in key.obstacles { own.put("  {describe_obstacle(obstacle)}") }
+
+      destinations = later.get(key.location)
       for position in key.choices {
         suggestion = @suggestions[position]
-        first = suggestion.moves[0].source
 
         // A shared suggestion is only spelled out under its first key.
-        if suggestion.new_section is some(section) and first != key.location {
-          lines.push("  {suggestion.rank}. move it into {section}, as suggested for {first}")
+        if destinations?.get(position) is some(destination) {
+          first = suggestion.moves[0].source
+          own.put("  {suggestion.rank}. move it to {destination}, as suggested for {first}")
         } else {
-          lines.push("  {suggestion.rank}. {suggestion}")
+          own.put("  {suggestion.rank}. {suggestion}")
         }
       }
+
+      lines.push("unknown key {key.location}")
+      lines.append(own.into_list())
     }
 
     lines.join("\n")
   }
+}
+
+// Returns each key's destinations, by position of the suggestions in which it isn't the first key.
+// Thousands of keys can share a suggestion, so they can't each search its moves.
+fn Advice.later_destinations(self) -> Map<Location, Map<Size, read Location>> {
+  var found = Map<Location, Map<Size, read Location>>()
+  for position, suggestion in @suggestions {
+    for index, move in suggestion.moves {
+      if index > 0 {
+        found.get_or_insert(move.source, Map()).put(position, move.destination)
+      }
+    }
+  }
+
+  found
 }
 
 pub Suggestion is Shown {
