@@ -13,6 +13,8 @@ None.
 6. Every unknown key is reported, and no other key is ever moved.
 7. Applying the clear suggestions never creates a section that lacks a required key.
 8. No line appears twice under one key, and the report shows every destination of every key.
+9. A printed location has no raw control or format character, and each quoted key in it reads back,
+   as JSON, to the exact key.
 
 ## Other rules
 - Null is a value that's present. YAML reads a heading with nothing under it as null, so keys that

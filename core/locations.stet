@@ -1,6 +1,7 @@
 // Says where a value is in a document, and looks at what's there.
 
 import json { Tree }
+import unicode
 
 pub type Step = key(Text) | index(Size)
 
@@ -21,13 +22,35 @@ pub Location is Shown {
         :key(name) => {
           if position > 0 { out.push('.') }
           is_plain = not name.is_empty() and name.bytes.all(byte => plain_key_bytes.has(byte))
-          out.add(if is_plain { name } else { json.quote(name) })
+          out.add(if is_plain { name } else { quoted(name) })
         }
       }
     }
 
     out
   }
+}
+
+// Returns the key as a JSON string that's safe to print. One that isn't in composed form has an
+// escape for everything beyond ASCII, since it would look just like its composed twin.
+fn quoted(name: Str) -> Text {
+  is_composed = unicode.nfc(name) == name
+  var out = ""
+  for c in json.quote(name).chars {
+    if is_invisible(c) or not is_composed and Int(c) > 127 {
+      for unit in "{c}".to_utf16() { out.add("\\u{Int(unit).hex(4)}") }
+    } else {
+      out.push_char(c)
+    }
+  }
+
+  out
+}
+
+fn is_invisible(c: Char) -> Bool {
+  c != ' '
+    and unicode.category(c) is :control | :format | :space_separator | :line_separator
+      | :paragraph_separator
 }
 
 // Returns the location as a JSON Pointer (RFC 6901), such as `/servers/0/port`.

@@ -14,6 +14,12 @@ test "a key that looks like something else is escaped" {
   expect odd.pointer() == "/a.b//~0~1\n"
 }
 
+test "short escapes stay, and the others are in lowercase" {
+  expect "{Location {}.member("\t\u{1b}\u{7f} \u{e9}\u{2029}")}" == `"\t\u001b\u007f é\u2029"`
+  expect "{Location {}.member("\u{e9}e\u{301}\u{1f600}").member("\u{e9}")}"
+    == `"\u00e9e\u0301\ud83d\ude00"."é"`
+}
+
 test "a null is a value, and an index isn't a key" {
   expect port.value_in(tree(`{"servers": [{}, {"port": null}]}`)) is some(:null)
   expect port.value_in(tree(`{"servers": [{"port": 1}]}`)) is none
@@ -37,7 +43,6 @@ fn expect_printed_safely(name: Str) {
 }
 
 test "each character is printed so that it can be seen, and reads back as JSON" {
-  set_time_limit(120s)
   for code in 0..0x110000 {
     if Char.of(u32(code)) is some(c) { expect_printed_safely(".{c}") }
   }
