@@ -8,19 +8,20 @@ import ./schemas { Schema }
 // The sections come in the order that the moves create them, and each one's keys in the order of
 // its `required`.
 internal fn missing_keys(schema: Schema, document: Tree, moves: [Move]) -> List<Location> {
-  var created = Set<Location>(), filled = Set<Location>()
-  for Move { destination, .. } in moves {
-    for depth in present_depth(document, destination.steps) + 1..destination.steps.size {
-      created.add(destination.prefix(depth))
-      filled.add(destination.prefix(depth + 1))
+  var created = Set<List<Step>>(), required = Set<List<Step>>(), filled = Set<List<Step>>()
+  for move in moves {
+    steps = move.destination.steps
+    for depth in present_depth(document, steps) + 1..steps.size {
+      section = steps[..depth]
+      if created.add(section) {
+        for name in schema.required_at(section) { required.put(section + [:key(name)]) }
+      }
+
+      if required.has(steps[..depth + 1]) { filled.add(steps[..depth + 1]) }
     }
   }
 
-  required = created.keys().flat_map(section => {
-    schema.required_at(section).map(name => section.member(name))
-  })
-
-  required.filter(key => not filled.has(key))
+  required.difference(filled).map(steps => Location { steps })
 }
 
 // Returns how many of the steps lead to a value that the document has.

@@ -183,7 +183,7 @@ fn Reader.read_items(edit self, node: Tree, at: Location) -> ShapeId fails Schem
 }
 
 fn Reader.read_section(edit self, node: Tree, at: Location) -> SectionId fails SchemaError {
-  var section = Section { required: Set.of(read_texts(node, at, "required")).into_list() }
+  var section = Section { required: read_texts(node, at, "required") }
   if node.get("properties") is some(properties) {
     :object(fields) = properties else fail :malformed(at.member("properties"))
     for name in fields.names {

@@ -92,10 +92,10 @@ internal fn Schema.items_in(self, shape: ShapeId) -> ShapeId? {
   none
 }
 
-// Returns the keys that an object at this location has to have.
-internal fn Schema.required_at(self, location: Location) -> List<Text> {
+// Returns the keys that an object at the end of `steps` has to have.
+internal fn Schema.required_at(self, steps: [Step]) -> List<Text> {
   var shape = @root
-  for step in location.steps { shape = @shape_under(shape, step) else return [] }
+  for step in steps { shape = @shape_under(shape, step) else return [] }
   section = @section_in(shape) else return []
   @section(section).required
 }
