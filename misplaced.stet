@@ -30,7 +30,8 @@ pub type Step = locations.Step
 // be renamed.
 pub fn advise(schema: Schema, document: Tree, max_distance: Size = 4) -> Advice {
   // Only unknown keys are reported or moved, and each goes to a vacant place that its value fits.
-  // The moves of a suggestion can all be made together.
+  // The moves of a suggestion can all be made together, and it names any required key that its
+  // new sections would lack.
   claim result.is_sound(schema, document)
   claim result.misses_no_key(schema, document)
 

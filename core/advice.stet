@@ -275,14 +275,16 @@ pub spec fn Advice.misses_no_key(self, schema: Schema, document: Tree) -> Bool {
   }
 }
 
-// Whether it only moves unknown keys, each to a vacant place that its value fits, and its moves can
-// all be made together.
+// Whether it only moves unknown keys, each to a vacant place that its value fits, its moves can
+// all be made together, and it names every required key that its new sections would lack.
 pub spec fn Suggestion.is_sound(self, schema: Schema, document: Tree) -> Bool {
-  are_independent(@moves) and every move in @moves {
-    is_unknown_key(schema, document, move.source.steps)
-      and is_possible(move, document)
-      and search.can_go(schema, document, move.source.steps, move.destination.steps)
-  }
+  are_independent(@moves)
+    and gaps.leave_no_gap(schema, document, @moves, @missing_keys)
+    and every move in @moves {
+      is_unknown_key(schema, document, move.source.steps)
+        and is_possible(move, document)
+        and search.can_go(schema, document, move.source.steps, move.destination.steps)
+    }
 }
 
 // Whether no move of one touches the source or destination of a move of the other.

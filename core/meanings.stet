@@ -28,6 +28,13 @@ internal spec fn Schema.subsection(self, id: SectionId, name: Str) -> SectionId?
   @section_of(shape)
 }
 
+// The names in the `required` of the section that `steps` lead to.
+internal spec fn Schema.required_names(self, steps: [Step]) -> List<Text> {
+  id = @section_at(steps) else return []
+  section = @sections.get(Int(id)) else return []
+  section.required
+}
+
 // Whether the section knows the name, and the value fits what it asks for there.
 internal spec fn Schema.takes(self, id: SectionId, name: Str, value: Tree) -> Bool {
   @member_shape(id, name) is some(shape) and @verdict(value, shape) == some(true)

@@ -94,8 +94,20 @@ internal fn Schema.items_in(self, shape: ShapeId) -> ShapeId? {
 
 // Returns the keys that an object at the end of `steps` has to have.
 internal fn Schema.required_at(self, steps: [Step]) -> List<Text> {
+  claim result == @required_names(steps)
+
   var shape = @root
-  for step in steps { shape = @shape_under(shape, step) else return [] }
+  for depth, step in steps {
+    invariant @shape_at(steps[..depth]) == some(shape)
+
+    prove steps[..depth + 1][..depth] == steps[..depth]
+    prove if @shape_at(steps) is not none { @shape_at(steps[..depth + 1]) is not none } by {
+      knows_the_way(self, steps, depth + 1)
+    }
+
+    shape = @shape_under(shape, step) else return []
+  }
+
   section = @section_in(shape) else return []
   @section(section).required
 }
