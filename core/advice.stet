@@ -81,6 +81,7 @@ pub fn Advice.clear_suggestions(self) -> List<Suggestion> {
       are_independent(a.moves) and (a == b or are_compatible(a, b))
     }
   } by {
+    // Any two ends that overlapped would each be counted twice.
     alone_is_compatible(best, a, b)
   }
 

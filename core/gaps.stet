@@ -21,12 +21,6 @@ internal fn missing_keys(schema: Schema, document: Tree, moves: [Move]) -> List<
 
     steps = move.destination.steps
     for depth in present_depth(document, steps) + 1..steps.size {
-      invariant every section in created { has_keys_of(schema, section, required) }
-      invariant every key in filled { is_filled(moves, key) }
-      invariant every above in 0..min(depth, steps.size) {
-        value_at(document, steps[..above]) is not none or created.has(steps[..above])
-      }
-
       section = steps[..depth]
       if created.add(section) {
         required.extend(schema.required_at(section).map(name => section + [:key(name)]))
@@ -47,10 +41,8 @@ fn present_depth(document: Tree, steps: [Step]) -> Size {
   var value: read Tree = document
   for depth, step in steps {
     invariant value_at(document, steps[..depth]) == some(value)
-    invariant every above in 0..=depth { value_at(document, steps[..above]) is not none }
 
     proof edits.one_step_further(document, steps[..depth], step)
-    prove steps[..depth] + [step] == steps[..depth + 1]
     value = child(value, step) else return depth
   }
 

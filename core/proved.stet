@@ -81,7 +81,6 @@ proof fn complete_moves_fill(
   require moves.has(move), is_created(before, move, section)
   claim has_required_keys(schema, after, section)
 
-  prove move.destination.steps[..section.size] == section
   prove every each in moves, key: List<Step> {
     if leads_to(key, each.destination.steps) { value_at(after, key) is not none }
   } by {

@@ -100,7 +100,6 @@ internal fn Schema.required_at(self, steps: [Step]) -> List<Text> {
   for depth, step in steps {
     invariant @shape_at(steps[..depth]) == some(shape)
 
-    prove steps[..depth + 1][..depth] == steps[..depth]
     prove if @shape_at(steps) is not none { @shape_at(steps[..depth + 1]) is not none } by {
       knows_the_way(self, steps, depth + 1)
     }

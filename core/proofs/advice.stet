@@ -64,7 +64,6 @@ proof fn alone_is_single(all: [Suggestion], a: Suggestion) {
   claim all.count_of(a) == 1
 
   prove touches(a.moves, a.moves[0].source.steps) >= 1
-  prove all_touches(all, a.moves[0].source.steps) <= 1
 }
 
 // The schema knows nothing at or inside an unknown key.
