@@ -9,6 +9,7 @@ const schema_source = `
   {"properties":{
     "debug":{"type":"boolean"},
     "logging":{"properties":{"level":{},"file":{}}},
+    "proxy":{"properties":{"host":{},"port":{}},"required":["host","port"]},
     "routes":{"items":{"properties":{"path":{"type":"string"}}}},
     "workers":{"additionalProperties":{"properties":{"command":{}}}},
     "inner":{"$ref":"#"}
@@ -56,6 +57,10 @@ fn main() {
   try_case("a tie among all items", schema, object(`"path":"/",` + routes(`{}`)), count)
   try_case("rivals for a section", schema, object(routes(`{"level":1,"file":2}`)), count)
   try_case("unrelated keys", schema, object(repeated(count, n => "\"key{n}\":1")), 0)
+  try_case("incomplete rivals", schema, object(routes(`{"port":1}`)), count)
+
+  odd_keys = repeated(count, n => "\"e\u{301}\u{202e}{n}\":1")
+  try_case("keys that need escapes", schema, object(odd_keys), 0)
 
   spellings = repeated(count, n => {
     "\"level{n.to_radix(2, 1).replace("0", "_").replace("1", "-")}\":1"
