@@ -7,7 +7,7 @@ None.
 1. A suggestion never overwrites a value that is already present, even if the document has changed
    since it was made.
 2. Applying a suggestion loses nothing: the moved values arrive unchanged, and the rest stay put.
-3. A moved value fits its destination.
+3. A moved value fits its destination: every pattern and every part that applies there.
 4. Keys that belong under the same missing section get one shared suggestion.
 5. Equally good destinations are all shown, with the same rank.
 6. Every unknown key is reported, and no other key is ever moved.
@@ -15,13 +15,29 @@ None.
 8. No line appears twice under one key, and the report shows every destination of every key.
 9. A printed location has no raw control or format character, and each quoted key in it reads back,
    as JSON, to the exact key.
+10. The order of parts or patterns never changes which keys are unknown, their destinations or their
+    ranks.
+11. No pattern makes advice hang: for a given pattern, the time to match grows only in proportion to
+    the text's length.
 
 ## Other rules
 - Null is a value that's present. YAML reads a heading with nothing under it as null, so keys that
   should have been indented under it get no suggestion. The advice names the null in their way.
 - A section with a mistake inside doesn't fit. `sever: {prot: 80}` gets no suggestion. The advice
   says that it looks like `server`, and that its value doesn't fit there.
-- An object with `properties` is closed by default, though a validator would accept other keys.
+- An object with `properties` or `patternProperties` is closed by default, though a validator would
+  accept other keys. It's closed as a whole, so a part that only says `"type": "object"` doesn't
+  open it.
+- An explicit `additionalProperties` applies to every key that its own part doesn't declare by name
+  or pattern. If it's false, such a key is unknown, and is never a destination or an obstacle.
+  Otherwise it opens the object.
+- A key that several parts or patterns declare is one destination, and their schemas are its parts.
+- A key that's only known by pattern is an entry of a map. One that's in `required` is known by name.
+- An unknown key can become an entry if its own name matches, and its value is a nonempty record
+  that fits. A record is a closed object with `properties`. No name is made up or changed to suit a
+  pattern.
+- In lossy reading, an object has no unknown keys if any part has a skipped keyword that might
+  declare some. A key that another part forbids is then not reported, but it still doesn't fit.
 - A key that slipped into a map or a needless wrapper gets no suggestion. In a map of records,
   `workers: {debug: true}` gets no advice. An unknown `settings: {debug: true}` is only reported.
 - Neighbors don't back each other up at different depths of a missing section. Beside `host`, which
@@ -41,13 +57,14 @@ None.
 - A moved value has to have the keys that the schema requires of it. Its fit is checked when the
   advice is given, and not again when it's applied.
 - An incomplete suggestion names the keys that it lacks by section, in the order that its moves
-  create them, outer before inner, and then in the order of `required`. A lacking section is named
-  itself, and nothing inside it.
+  create them, outer before inner, and then in the order of the parts and of their `required`. Each
+  is named once, even if it's listed twice. A lacking section is named itself, and nothing inside it.
 - Lists and their items are never created, and a key that leaves an item of a list or a map never
   enters another item.
 - Within a missing section, a definition that can be reached in several ways is only suggested by
-  the shortest ones.
+  the shortest ones. Sections with the same parts are one definition, whatever their order.
 - A moved or renamed key goes last in its object. A section that a move leaves empty stays.
+- Variation selectors and fillers print raw.
 - A nested `$id` isn't supported, and nor is any reference inside one, or inside draft 4's `id`.
-- A schema may be refused if over 200 references or unions lead one to the next, with no object or
-  list between them.
+- A schema may be refused if over 200 references, parts or unions lead one to the next, with no
+  object or list between them.
