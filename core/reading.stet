@@ -27,7 +27,7 @@ const max_indirection = 200
 // These unsupported keywords only rule out some values. A keyword that's neither read nor in one of
 // these lists is an annotation, as JSON Schema says.
 const narrowing_keywords: List<Text> = [
-  "pattern", "multipleOf", "uniqueItems", "contains", "minProperties", "maxProperties",
+  "multipleOf", "uniqueItems", "contains", "minProperties", "maxProperties",
   "propertyNames", "dependentRequired", "not", "unevaluatedItems", "prefixItems",
 ]
 
@@ -91,6 +91,7 @@ type Reader {
   sections: List<Section>,
   unread: Deque<(ShapeId, Location)> = Deque(),
   finished: Map<Location, List<Form>> = Map(),
+  compiled: Map<Text, Frozen<Pattern>?> = Map(),
 }
 
 // Fails, unless the caller has agreed to do without what can't be checked.
@@ -133,7 +134,10 @@ fn Reader.read_forms(edit self, node: Tree, at: Location) -> List<Form>
 
   declaring = fields.names.filter(keyword => declaring_keywords.has(keyword))
   if declaring is [keyword] and not fields.names.any(name => plain_keywords.has(name)) {
-    if @read_combination(node, at, keyword) is some(forms) { return forms }
+    if @read_combination(node, at, keyword) is some(forms) {
+      if node.get("pattern") is not none { @skip_unsupported(at.member("pattern")) }
+      return forms
+    }
   }
 
   for keyword in declaring { @skip_unsupported(at.member(keyword)) }
@@ -142,12 +146,13 @@ fn Reader.read_forms(edit self, node: Tree, at: Location) -> List<Form>
 
 fn Reader.read_plain_forms(edit self, node: Tree, at: Location) -> List<Form> fails SchemaError {
   constants = read_constants(node, at)
+  pattern = @read_pattern(node, at)
   var forms = List<Form>()
   for name in read_type_names(node, at) {
     kind = Kind.from_name(if name == "integer" { "number" } else { name })
       else fail :malformed(at.member("type"))
 
-    rule = @read_rule(node, at, kind, name == "integer")
+    rule = @read_rule(node, at, kind, name == "integer", pattern)
     if constants is some(values) {
       allowed = values.filter(value => kind_of(value) == kind).map(canonical_text)
       if not allowed.is_empty() {
@@ -161,16 +166,36 @@ fn Reader.read_plain_forms(edit self, node: Tree, at: Location) -> List<Form> fa
   forms
 }
 
-fn Reader.read_rule(edit self, node: Tree, at: Location, kind: Kind, is_whole: Bool) -> Rule
-    fails SchemaError {
+fn Reader.read_rule(
+  edit self,
+  node: Tree,
+  at: Location,
+  kind: Kind,
+  is_whole: Bool,
+  pattern: List<Frozen<Pattern>>,
+) -> Rule fails SchemaError {
   match kind {
     :null => :null
     :boolean => :boolean
     :number => :number(NumberRule { is_whole, bounds: read_bounds(node, at) })
-    :string => :string(read_sizes(node, at, "minLength", "maxLength"))
+    :string => :string(read_sizes(node, at, "minLength", "maxLength"), pattern)
     :array => :array(@read_items(node, at), read_sizes(node, at, "minItems", "maxItems"))
     :object => :object(@read_section(node, at))
   }
+}
+
+// Returns the one pattern that a string has to match, if there is one.
+fn Reader.read_pattern(edit self, node: Tree, at: Location) -> List<Frozen<Pattern>>
+    fails SchemaError {
+  value = node.get("pattern") else return []
+  if value is :text(source) and @pattern_for(source) is some(pattern) { return [pattern] }
+  @skip_unsupported(at.member("pattern"))
+  []
+}
+
+// Returns none if the pattern isn't supported.
+fn Reader.pattern_for(edit self, source: Str) -> Frozen<Pattern>? {
+  @compiled.get_or_insert_by(source, () => Frozen.of(try Pattern.parse(source)))
 }
 
 fn Reader.read_items(edit self, node: Tree, at: Location) -> ShapeId fails SchemaError {

@@ -4,6 +4,7 @@ part reading, combining, meanings
 
 import json { Number, Tree }
 import ./locations { Location, Step }
+import ./patterns { Pattern }
 
 // The parts refer to each other by id, so that a schema can be recursive.
 pub type Schema { shapes: List<Shape>, sections: List<Section>, internal readonly root: ShapeId }
@@ -27,7 +28,7 @@ type Rule =
   | null
   | boolean
   | number(NumberRule)
-  | string(SizeRange)
+  | string(SizeRange, List<Frozen<Pattern>>)
   | array(ShapeId, SizeRange)
   | object(SectionId)
 
@@ -133,7 +134,9 @@ fn Schema.follows(self, value: Tree, rule: Rule) -> Bool {
     :null => value is :null
     :boolean => value is :bool(_)
     :number(numbers) => value is :number(number) and numbers.allows(number)
-    :string(sizes) => value is :text(text) and sizes.has(text.char_count())
+    :string(sizes, wanted) => value is :text(text)
+      and sizes.has(text.char_count())
+      and wanted.all(pattern => pattern.matches(text))
     :array(shape, sizes) =>
       value is :list(items) and sizes.has(items.size) and items.all(item => @fits(item, shape))
     :object(id) => @fits_section(value, @section(id))
@@ -194,7 +197,7 @@ fn Form.kind(self) -> Kind {
     :null => :null
     :boolean => :boolean
     :number(_) => :number
-    :string(_) => :string
+    :string(_, _) => :string
     :array(_, _) => :array
     :object(_) => :object
   }
@@ -206,7 +209,7 @@ table loosest_rule(kind: Kind) -> Rule {
   :null    => :null
   :boolean => :boolean
   :number  => :number(NumberRule {})
-  :string  => :string(SizeRange {})
+  :string  => :string(SizeRange {}, [])
   :array   => :array(anything, SizeRange {})
   :object  => :object(any_object)
 }

@@ -44,6 +44,11 @@ test accepts {
   `{"minLength":2,"maxLength":2}`, `"éé"`                      => true
   `{"minLength":2}`, `"é"`                                     => false
   `{"maxLength":2}`, `"abc"`                                   => false
+  `{"pattern":"b+c"}`, `"abbcd"`                               => true
+  `{"pattern":"b+c"}`, `"ac"`                                  => false
+  `{"pattern":"b+c"}`, "1"                                     => true
+  `{"pattern":"a","enum":["a","b"]}`, `"b"`                    => false
+  `{"anyOf":[{"pattern":"a","type":"string"},{"pattern":"b"}]}`, `"b"` => true
   `{"enum":["a",1]}`, "1.0"                                    => true
   `{"enum":["a",1]}`, `"b"`                                    => false
   `{"enum":["a",1],"type":"string"}`, "1"                      => false
@@ -79,7 +84,7 @@ test complaint {
   `{"items":{"minimum":"1"}}`    => "the schema is malformed at items.minimum"
   `{"minItems":-1}`              => "the schema is malformed at minItems"
   `{"items":[]}`                 => "the schema's keyword at items isn't supported"
-  `{"items":{"pattern":"a"}}`    => "the schema's keyword at items.pattern isn't supported"
+  `{"items":{"pattern":"("}}`    => "the schema's keyword at items.pattern isn't supported"
 }
 
 expect Schema.parse("\{") fails json.Error { .. }
@@ -126,9 +131,23 @@ test "what can't be checked is refused, unless the caller chooses to skip it" {
 }
 
 test "skipping a keyword keeps the others" {
-  schema = Schema.parse_lossy(`{"properties":{"a":{"type":"string","pattern":"^x"}}}`)
+  schema = Schema.parse_lossy(`{"properties":{"a":{"type":"string","pattern":"^(?=x)"}}}`)
   expect schema.accepts(tree(`{"a":"y"}`))
   expect not schema.accepts(tree(`{"a":1}`)) and not schema.accepts(tree(`{"b":"x"}`))
+}
+
+test "a pattern that can't be read is unsupported, whatever the type" {
+  pattern = each(`"^(?!x)"`, `"(a"`, `"a{99999}"`, "1")
+  schema = `{"properties":{"a":{` + each("", `"type":"null",`) + `"pattern":` + pattern + "}}}"
+  expect complaint(schema) == "the schema's keyword at properties.a.pattern isn't supported"
+  expect Schema.parse_lossy(schema).accepts(tree(`{"a":null}`))
+}
+
+test "a pattern beside a union is skipped, and the union is kept" {
+  source = `{"pattern":"a","anyOf":[{"type":"string"},{"type":"null"}]}`
+  expect complaint(source) == "the schema's keyword at pattern isn't supported"
+  schema = Schema.parse_lossy(source)
+  expect schema.accepts(tree(`"b"`)) and not schema.accepts(tree("1"))
 }
 
 test "a limit can be written in any way that JSON Schema allows" {

@@ -23,6 +23,7 @@ const vocabularies: List<List<Text>> = [
 const numbers: List<Text> = ["-1", "0", "-0.0", "1", "1.0", "1.5", "15e-1", "2", "0.2E1", "1e2"]
 const sizes: List<Text> = ["0", "1", "2", "-0.0", "1.0", "0.2E1", "18446744073709551615"]
 const strings: List<Text> = [`""`, `"a"`, `"é"`, `"1"`, `"aé"`, `"abc"`]
+const string_patterns: List<Text> = ["^a", "é|1$", "^.?$"]
 
 const others: List<Text> = [
   "null",
@@ -197,7 +198,7 @@ fn Inventor.union(edit self, depth: Int) -> Tree {
 pub fn Inventor.plain_rules(edit self) -> Tree {
   var rules = match @rng.below(12) {
     0..=5 => @number_rules()
-    6 | 7 => @limited("string", ["minLength", "maxLength"], sizes)
+    6 | 7 => @string_rules()
     8 => @typed("boolean")
     9 => if @one_in(2) { @list_of(@number_rules()) } else { json.from_members([]) }
     else => return :bool(not @one_in(6))
@@ -209,6 +210,15 @@ pub fn Inventor.plain_rules(edit self) -> Tree {
   }
 
   if @one_in(12) { _ = rules.put("const", @value(rules, rules, 1)) }
+  rules
+}
+
+fn Inventor.string_rules(edit self) -> Tree {
+  var rules = @limited("string", ["minLength", "maxLength"], sizes)
+  if @one_in(3) {
+    _ = rules.put("pattern", json.from_text(@pick(string_patterns)))
+  }
+
   rules
 }
 

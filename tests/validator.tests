@@ -38,6 +38,7 @@ fn obeys(root: Tree, keyword: Str, argument: Tree, value: Tree) -> Bool {
     "exclusiveMaximum" => value is not :number(_) or number(value) < number(argument)
     "minLength" => not (value is :text(text) and F64(text.char_count()) < number(argument))
     "maxLength" => not (value is :text(text) and F64(text.char_count()) > number(argument))
+    "pattern" => not (value is :text(text) and not matches(text_of(argument), text))
     "minItems" => not (value is :list(items) and F64(items.size) < number(argument))
     "maxItems" => not (value is :list(items) and F64(items.size) > number(argument))
     "items" => not (value is :list(items) and items.any(item => not fits(root, argument, item)))
@@ -48,6 +49,16 @@ fn obeys(root: Tree, keyword: Str, argument: Tree, value: Tree) -> Bool {
     "anyOf" => choices.any(branch => fits(root, branch, value))
     "oneOf" => choices.count(branch => fits(root, branch, value)) == 1
     else => true
+  }
+}
+
+// What each made-up pattern means.
+fn matches(pattern: Str, text: Str) -> Bool {
+  match pattern {
+    "^a" => text.starts_with("a")
+    "é|1$" => text.contains("é") or text.ends_with("1")
+    "^.?$" => text.char_count() <= 1
+    else => panic("the pattern is a made-up one")
   }
 }
 
