@@ -1,4 +1,4 @@
-// Reads the keywords of JSON Schema that stand for other schemas: references and unions.
+// Reads the keywords of JSON Schema that stand for other schemas: references, parts and unions.
 
 part of schemas
 
@@ -6,24 +6,33 @@ part of schemas
 // A set with more than this many stays as it is, since pooling would copy it for each reference.
 const max_pooled_size = 16
 
-// Returns none if the keyword isn't supported in this form.
-fn Reader.read_combination(edit self, node: Tree, at: Location, keyword: Str) -> List<Form>?
+// Returns the forms of each part that the keyword adds, or none if it isn't supported in this form.
+fn Reader.read_parts(edit self, node: Tree, at: Location, keyword: Str) -> List<List<Form>>?
     fails SchemaError | TooDeep {
   here = at.member(keyword)
   if keyword == "$ref" {
     reference = node.get(keyword)?.as_text() else fail :malformed(here)
     if reference != "#" and not reference.starts_with("#/") { return none }
     if is_in_bundled_schema(at, @source) { return none }
-    return @forms_at(target_of(reference, @source) else fail :broken_reference(here))
+    return [@forms_at(target_of(reference, @source) else fail :broken_reference(here))]
   }
 
-  if not ["allOf", "anyOf", "oneOf"].has(keyword) { return none }
+  if keyword != "allOf" { return none }
   branches = node.list_at(keyword) else fail :malformed(here)
-  if keyword == "allOf" and branches.size != 1 { return none }
+  List.filled_by(branches.size, index => @forms_at(branch_of(here, index)))
+}
 
+fn branch_of(keyword: Location, index: Size) -> Location {
+  Location { steps: keyword.steps + [:index(index)] }
+}
+
+fn Reader.read_union(edit self, node: Tree, at: Location, keyword: Str) -> List<Form>
+    fails SchemaError | TooDeep {
+  here = at.member(keyword)
+  branches = node.list_at(keyword) else fail :malformed(here)
   var forms = List<Form>(), pools = List<Form>()
   for index in 0..branches.size {
-    branch = @forms_at(Location { steps: copy here.steps + [:index(index)] })
+    branch = @forms_at(branch_of(here, index))
 
     // `oneOf` is only a plain union if no value can fit two of its branches.
     if keyword == "oneOf" and (any_overlap(branch, forms) or any_overlap(branch, pools)) {
@@ -41,19 +50,33 @@ fn Reader.read_combination(edit self, node: Tree, at: Location, keyword: Str) ->
 
   for pool in pools { forms.push_unique(pool) }
   for kind in [Kind.array, :object] {
-    if forms.count(form => form.kind() == kind) > 1 {
+    rivals = forms.filter(form => form.kind() == kind)
+    if rivals.size <= 1 { continue }
+
+    forms.retain(form => form.kind() != kind)
+    first = rivals[0]
+    if rivals.all(form => are_alike(form.rule, first.rule) and form.constants == first.constants) {
+      forms.push(@form_for_all(rivals) else panic("their constants are the same"))
+    } else {
       @skip_unsupported(here)
-      forms.retain(form => form.kind() != kind)
-      forms.push(Form { rule: loosest_rule(kind) })
+      forms.push(Form { rule: unread_rule(kind) })
     }
   }
 
   forms
 }
 
+// Whether the rules accept the same values, going by how they're made.
+fn are_alike(a: Rule, b: Rule) -> Bool {
+  match (a, b) {
+    (:object(one), :object(other)) if takes_any_object(one) => takes_any_object(other)
+    else => a == b
+  }
+}
+
 fn add_to_pool(edit pools: List<Form>, rule: Rule, constants: Frozen<Set<Text>>) {
   for edit pool in pools {
-    if pool.rule == rule and edit pool.constants is some(pooled) {
+    if are_alike(pool.rule, rule) and edit pool.constants is some(pooled) {
       pooled.edit_value(set => set.add_all(constants))
       return
     }

@@ -54,7 +54,10 @@ internal spec fn Schema.section_of(self, shape: ShapeId) -> SectionId? {
 
 spec fn first_section(forms: [Form]) -> SectionId? {
   form = forms.first() else return none
-  if form.rule is :object(id) and id != any_object and form.constants is none { return some(id) }
+  if form.rule is :object(id) and not takes_any_object(id) and form.constants is none {
+    return some(id)
+  }
+
   first_section(forms[1..])
 }
 

@@ -20,18 +20,18 @@ pub SchemaError is Shown {
   }
 }
 
-// How many references and unions may lead one to the next with no object or list between them.
-// They're followed by recursion, so the stack sets a limit.
+// How many references, parts and unions may lead one to the next with no object or list between
+// them. They're followed by recursion, so the stack sets a limit.
 const max_indirection = 200
 
 // These unsupported keywords only rule out some values. A keyword that's neither read nor in one of
 // these lists is an annotation, as JSON Schema says.
 const narrowing_keywords: List<Text> = [
-  "multipleOf", "uniqueItems", "contains", "minProperties", "maxProperties",
-  "propertyNames", "dependentRequired", "not", "unevaluatedItems", "prefixItems",
+  "multipleOf", "uniqueItems", "contains", "minProperties", "maxProperties", "propertyNames",
+  "dependentRequired", "not", "unevaluatedItems", "prefixItems",
 ]
 
-// These can also declare keys. The last four are supported, but only when they stand alone.
+// These can also declare keys. The last four are supported, but a union has to stand alone.
 const declaring_keywords: List<Text> = [
   "patternProperties", "unevaluatedProperties", "dependencies", "dependentSchemas", "if",
   "$dynamicRef", "$recursiveRef", "$ref", "allOf", "anyOf", "oneOf",
@@ -71,8 +71,13 @@ fn read_schema(source: Tree, is_lossy: Bool) -> Schema fails SchemaError {
   var reader = Reader {
     source,
     is_lossy,
-    shapes: [Shape { forms: loosest_forms() }],
-    sections: [Section { other_keys: anything }],
+    shapes: [loosest_forms(), [], unread_forms()].map(forms => Shape { forms }),
+    sections: List.filled(3, Section {}),
+    declarations: Map.of_pairs([
+      (any_object, Frozen.of(Declaration {})),
+      (open_object, Frozen.of(Declaration { others: anything })),
+      (unread_object, Frozen.of(Declaration { has_skipped_keys: true })),
+    ]),
   }
 
   root = reader.shape_for(Location {})
@@ -81,6 +86,7 @@ fn read_schema(source: Tree, is_lossy: Bool) -> Schema fails SchemaError {
     reader.shapes[Int(id)].forms = forms
   }
 
+  reader.merge_all()
   Schema { shapes: reader.shapes, sections: reader.sections, root }
 }
 
@@ -89,6 +95,10 @@ type Reader {
   is_lossy: Bool,
   shapes: List<Shape>,
   sections: List<Section>,
+  declarations: Map<SectionId, Frozen<Declaration>>,
+  merged_shapes: Merged<ShapeId> = Merged {},
+  merged_sections: Merged<SectionId> = Merged {},
+  unmerged: List<Merge> = [],
   unread: Deque<(ShapeId, Location)> = Deque(),
   finished: Map<Location, List<Form>> = Map(),
   compiled: Map<Text, Frozen<Pattern>?> = Map(),
@@ -133,18 +143,36 @@ fn Reader.read_forms(edit self, node: Tree, at: Location) -> List<Form>
   }
 
   declaring = fields.names.filter(keyword => declaring_keywords.has(keyword))
-  if declaring is [keyword] and not fields.names.any(name => plain_keywords.has(name)) {
-    if @read_combination(node, at, keyword) is some(forms) {
-      if node.get("pattern") is not none { @skip_unsupported(at.member("pattern")) }
-      return forms
+  has_plain_rules = fields.names.any(name => plain_keywords.has(name))
+  has_pattern = node.get("pattern") is not none
+  if declaring is [keyword] and keyword is "anyOf" | "oneOf" and not has_plain_rules {
+    if has_pattern { @skip_unsupported(at.member("pattern")) }
+    return @read_union(node, at, keyword)
+  }
+
+  var parts = List<List<Form>>(), has_skipped_keys = false
+  for keyword in declaring.sorted_by(keyword => keyword != "$ref") {
+    if @read_parts(node, at, keyword) is some(found) {
+      parts.append(found)
+    } else {
+      @skip_unsupported(at.member(keyword))
+      has_skipped_keys = true
     }
   }
 
-  for keyword in declaring { @skip_unsupported(at.member(keyword)) }
-  @read_plain_forms(node, at)
+  if parts.is_empty() or has_plain_rules or has_pattern or has_skipped_keys {
+    parts.push(@read_plain_forms(node, at, has_skipped_keys))
+  }
+
+  @forms_for_all(parts)
 }
 
-fn Reader.read_plain_forms(edit self, node: Tree, at: Location) -> List<Form> fails SchemaError {
+fn Reader.read_plain_forms(
+  edit self,
+  node: Tree,
+  at: Location,
+  has_skipped_keys: Bool,
+) -> List<Form> fails SchemaError {
   constants = read_constants(node, at)
   pattern = @read_pattern(node, at)
   var forms = List<Form>()
@@ -152,7 +180,15 @@ fn Reader.read_plain_forms(edit self, node: Tree, at: Location) -> List<Form> fa
     kind = Kind.from_name(if name == "integer" { "number" } else { name })
       else fail :malformed(at.member("type"))
 
-    rule = @read_rule(node, at, kind, name == "integer", pattern)
+    rule: Rule = match kind {
+      :null => :null
+      :boolean => :boolean
+      :number => :number(NumberRule { is_whole: name == "integer", bounds: read_bounds(node, at) })
+      :string => :string(read_sizes(node, at, "minLength", "maxLength"), pattern)
+      :array => :array(@read_items(node, at), read_sizes(node, at, "minItems", "maxItems"))
+      :object => :object(@read_section(node, at, has_skipped_keys))
+    }
+
     if constants is some(values) {
       allowed = values.filter(value => kind_of(value) == kind).map(canonical_text)
       if not allowed.is_empty() {
@@ -164,24 +200,6 @@ fn Reader.read_plain_forms(edit self, node: Tree, at: Location) -> List<Form> fa
   }
 
   forms
-}
-
-fn Reader.read_rule(
-  edit self,
-  node: Tree,
-  at: Location,
-  kind: Kind,
-  is_whole: Bool,
-  pattern: List<Frozen<Pattern>>,
-) -> Rule fails SchemaError {
-  match kind {
-    :null => :null
-    :boolean => :boolean
-    :number => :number(NumberRule { is_whole, bounds: read_bounds(node, at) })
-    :string => :string(read_sizes(node, at, "minLength", "maxLength"), pattern)
-    :array => :array(@read_items(node, at), read_sizes(node, at, "minItems", "maxItems"))
-    :object => :object(@read_section(node, at))
-  }
 }
 
 // Returns the one pattern that a string has to match, if there is one.
@@ -203,43 +221,8 @@ fn Reader.read_items(edit self, node: Tree, at: Location) -> ShapeId fails Schem
   if items is :list(_) { @skip_unsupported(at.member("items")) }
 
   // Beside `prefixItems`, `items` only describes the later items.
-  if items is :list(_) or node.get("prefixItems") is not none { return anything }
+  if items is :list(_) or node.get("prefixItems") is not none { return unread_value }
   @shape_for(at.member("items"))
-}
-
-fn Reader.read_section(edit self, node: Tree, at: Location) -> SectionId fails SchemaError {
-  var section = Section { required: read_texts(node, at, "required") }
-  if node.get("properties") is some(properties) {
-    :object(fields) = properties else fail :malformed(at.member("properties"))
-    for name in fields.names {
-      section.properties[name] = @shape_for(at.member("properties").member(name))
-    }
-  }
-
-  others = node.get("additionalProperties")
-  section.other_keys = match others {
-    none => if node.get("properties") is none { anything } else { none }
-    some(:bool(is_open)) => if is_open { anything } else { none }
-    some(_) => @shape_for(at.member("additionalProperties"))
-  }
-
-  // A keyword that was skipped may declare more keys, so none can be called unknown.
-  if declaring_keywords.any(keyword => node.get(keyword) is not none) {
-    section.other_keys = anything
-  }
-
-  // A key that's required isn't unknown, even if `properties` leaves it out.
-  if others is not some(:bool(false)) {
-    for name in section.required {
-      if not section.properties.has(name) {
-        section.properties[name] = section.other_keys else anything
-      }
-    }
-  }
-
-  if section == @sections[Int(any_object)] { return any_object }
-  @sections.push(section)
-  SectionId(@sections.size - 1)
 }
 
 fn read_type_names(node: Tree, at: Location) -> List<Text> fails SchemaError {

@@ -1,6 +1,6 @@
 // Holds a schema, and decides whether a value fits a part of it.
 
-part reading, combining, meanings
+part reading, combining, declarations, merging, meanings
 
 import json { Number, Tree }
 import ./locations { Location, Step }
@@ -12,9 +12,18 @@ pub type Schema { shapes: List<Shape>, sections: List<Section>, internal readonl
 internal type ShapeId = distinct Int
 internal type SectionId = distinct Int
 
-// Every schema starts with a shape that accepts any value, and a section that accepts any object.
+// Every schema starts with these shapes. The last is for a value whose rules were skipped.
 const anything = ShapeId(0)
+const nothing = ShapeId(1)
+const unread_value = ShapeId(2)
+
+// It also starts with three sections that accept any object. They only differ as parts: the first
+// says nothing, the second opens the object, and the third has a skipped keyword.
 const any_object = SectionId(0)
+const open_object = SectionId(1)
+const unread_object = SectionId(2)
+
+fn takes_any_object(section: SectionId) -> Bool { Int(section) <= Int(unread_object) }
 
 // What may be at one place in a document. A value has to fit one of the forms. At most one of them
 // is an object and one a list, so there's never a doubt about which describes a value's contents.
@@ -69,7 +78,9 @@ internal fn Schema.section_in(self, shape: ShapeId) -> SectionId? {
   claim result == @section_of(shape)
 
   for form in @shapes[Int(shape)].forms {
-    if form.rule is :object(id) and id != any_object and form.constants is none { return id }
+    if form.rule is :object(id) and not takes_any_object(id) and form.constants is none {
+      return id
+    }
   }
 
   none
@@ -204,6 +215,14 @@ fn Form.kind(self) -> Kind {
 }
 
 fn loosest_forms() -> List<Form> { Kind.all.map(kind => Form { rule: loosest_rule(kind) }) }
+
+fn unread_forms() -> List<Form> { Kind.all.map(kind => Form { rule: unread_rule(kind) }) }
+
+table unread_rule(kind: Kind) -> Rule {
+  :array  => :array(unread_value, SizeRange {})
+  :object => :object(unread_object)
+  else    => loosest_rule(kind)
+}
 
 table loosest_rule(kind: Kind) -> Rule {
   :null    => :null

@@ -116,8 +116,8 @@ test "what can't be checked is refused, unless the caller chooses to skip it" {
   (schema, value) = each(
     (`{"$ref":"other.json"}`, "1"),
     (`{"items":{"$id":"other.json"}}`, "[1]"),
-    (`{"$defs":{"a":{"properties":{"a":{}}}},"$ref":"#/$defs/a","properties":{}}`, `{"a":1}`),
-    (`{"allOf":[{"properties":{"a":{}}},{"properties":{"b":{}}}]}`, `{"a":1,"b":2}`),
+    (`{"anyOf":[{"properties":{"a":{}}}],"properties":{}}`, `{"a":1}`),
+    (`{"anyOf":[{"properties":{"a":{}}}],"allOf":[{"properties":{}}]}`, `{"a":1}`),
     (`{"anyOf":[{"properties":{"a":{}}},{"properties":{"b":{}}}]}`, `{"b":1}`),
     (`{"oneOf":[{"type":"integer"},{"type":"number"}]}`, "1.5"),
     (`{"oneOf":[{"enum":[1,2]},{"enum":[2,3]}]}`, "3"),

@@ -4,7 +4,7 @@
 
 import json { Tree }
 import random { Rng }
-import ./validator
+import ./validator { Parts }
 
 // A schema and its values take their names from one of these. They have names that differ in case,
 // in separators, in composition and by up to three typos, at the lengths where one more typo is
@@ -251,14 +251,24 @@ fn Inventor.typed(edit self, name: Str) -> Tree {
 
 // Mostly follows the rules, but leaves keys out, adds unknown ones and gets some types wrong.
 pub fn Inventor.value(edit self, root: Tree, rules: Tree, depth: Int) -> Tree {
-  if validator.branches(root, rules) is some(branches) {
-    return @value(root, branches[@rng.below(branches.size)], depth)
+  @value_for(root, [rules], depth)
+}
+
+fn Inventor.value_for(edit self, root: Tree, schemas: Parts, depth: Int) -> Tree {
+  var parts = validator.flattened(root, schemas)
+  while validator.branched(root, parts) is some(choices) {
+    parts = choices[@rng.below(choices.size)]
   }
 
+  // A part that only leads to others gives no hint.
+  hints = parts.filter(part => not validator.names_in(part).all(name => name is "$ref" | "allOf"))
   if @one_in(12) {
     return if @one_in(2) { :null } else { @any_value() }
   }
 
+  if hints.is_empty() { return @any_value() }
+
+  rules = hints[@rng.below(hints.size)]
   if rules.get("const") is some(only) and @one_in(2) { return only }
   if rules.list_at("enum") is some(choices) and @one_in(2) and not choices.is_empty() {
     return choices[@rng.below(choices.size)]
@@ -268,25 +278,26 @@ pub fn Inventor.value(edit self, root: Tree, rules: Tree, depth: Int) -> Tree {
   if type_names.contains("number") or type_names.contains("integer") { return @number() }
   if type_names.contains("string") { return @string() }
   if depth <= 0 { return @any_value() }
-  if rules.get("items") is some(item) {
-    return :list(List.filled_by(@rng.below(3), _ => @value(root, item, depth - 1)))
+  if rules.get("items") is not none {
+    item = validator.item_rules(parts)
+    return :list(List.filled_by(@rng.below(3), _ => @value_for(root, item, depth - 1)))
   }
 
-  if (rules.get("properties") else rules.get("additionalProperties")) is none {
+  if parts.all(part => (part.get("properties") else part.get("additionalProperties")) is none) {
     return @any_value()
   }
 
-  @object(root, rules, depth)
+  @object(root, parts, depth)
 }
 
-fn Inventor.object(edit self, root: Tree, rules: Tree, depth: Int) -> Tree {
+fn Inventor.object(edit self, root: Tree, rules: Parts, depth: Int) -> Tree {
   var object = json.from_members([]), order = copy @names
   @rng.shuffle(edit order)
   has_strays = depth > 2 or not @one_in(3)
   for name in order {
     if @one_in(2) { continue }
     if validator.member_rules(rules, name) is some(inner) {
-      member = @value(root, inner, depth - 1)
+      member = @value_for(root, inner, depth - 1)
       if has_strays and member is :object(fields) and @one_in(3) {
         // The wrapper was forgotten.
         for position, key in fields.names { _ = object.put(key, fields.values[position]) }

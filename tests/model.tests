@@ -6,7 +6,7 @@ import misplaced { Location, Move, Obstacle, Reason }
 import unicode
 import /core/samples { slow_distance }
 import ./spots { Spot }
-import ./validator
+import ./validator { Parts }
 
 // What the advice should be. `obstacles` pairs each one with its key. `required` has the keys that
 // each missing section would need.
@@ -159,11 +159,11 @@ fn objection_to(root: Tree, there: Spot, name: Str, value: Tree) -> Reason? {
   }
 
   rules = validator.member_rules(there.rules, name) else panic("the name is known")
-  if validator.fits(root, rules, value) { none } else { :does_not_fit }
+  if validator.fits_all(root, rules, value) { none } else { :does_not_fit }
 }
 
 // Returns the names that a key could have in a section, each with its cost in README.md's table.
-fn names_for(root: Tree, section: Tree, written: Str, value: Tree) -> List<(Text, Int)> {
+fn names_for(root: Tree, section: Parts, written: Str, value: Tree) -> List<(Text, Int)> {
   declared = validator.declared_names(section)
   var found = List<(Text, Int)>()
   for name in declared {
@@ -182,7 +182,7 @@ fn names_for(root: Tree, section: Tree, written: Str, value: Tree) -> List<(Text
       and spots.rules_for_kind(root, rules, "object") is some(record)
       and validator.member_rules(record, "a name that no schema lists") is none
       and not validator.names_in(value).is_empty()
-      and validator.fits(root, rules, value) {
+      and validator.fits_all(root, rules, value) {
     found.push((written, 3))
   }
 

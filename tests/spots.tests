@@ -3,13 +3,13 @@
 
 import json { Tree }
 import misplaced { Step }
-import ./validator
+import ./validator { Parts }
 
 // An object that has room for keys. `item_depths` says which of the steps lead into an item of a
 // list or a map. If the object is missing, `value` is null, and `new_section` leads to the
 // outermost one that is. It `is_blocked` if some other value is there.
 pub data Spot {
-  rules: Tree,
+  rules: Parts,
   value: Tree,
   steps: List<Step> = [],
   item_depths: List<Int> = [],
@@ -25,7 +25,7 @@ pub fn Spot.is_in_item_below(self, depth: Int) -> Bool { @item_depths.any(each =
 
 // Missing objects are listed up to `reach` levels deep, since a recursive schema has no end.
 pub fn all(root: Tree, document: Tree, reach: Int) -> List<Spot> {
-  present_from(root, Spot { rules: root, value: document }, reach)
+  present_from(root, Spot { rules: [root], value: document }, reach)
 }
 
 pub fn unknown_keys(root: Tree, document: Tree) -> List<List<Step>> {
@@ -36,8 +36,8 @@ pub fn unknown_keys(root: Tree, document: Tree) -> List<List<Step>> {
 fn present_from(root: Tree, at: Spot, reach: Int) -> List<Spot> {
   var found = List<Spot>()
   in_item = at.item_depths + [at.steps.size]
-  if at.value is :list(items)
-      and rules_for_kind(root, at.rules, "array")?.get("items") is some(rules) {
+  if at.value is :list(items) and rules_for_kind(root, at.rules, "array") is some(list) {
+    rules = validator.item_rules(list)
     for index, value in items {
       item = Spot { rules, value, steps: at.steps + [:index(index)], item_depths: in_item }
       found.append(present_from(root, item, reach))
@@ -87,27 +87,45 @@ fn by_shortest_ways(root: Tree, first: Spot, reach: Int) -> List<Spot> {
     found.extend(level)
     level = level
       .flat_map(spot => missing_in(root, spot))
-      .filter(spot => found.all(seen => seen.rules.get("title") != spot.rules.get("title")))
+      .filter(spot => found.all(seen => seen.definition() != spot.definition()))
   }
 
   found
 }
 
-// Follows references and unions to the rules that let a value of this kind through. Rules that only
-// allow some constants don't count.
-pub fn rules_for_kind(root: Tree, rules: Tree, kind: Str) -> read Tree? {
-  if validator.branches(root, rules) is some(branches) {
-    for branch in branches {
-      if rules_for_kind(root, branch, kind) is some(found) { return found }
-    }
+// Returns the titles of the parts that say something about keys. Those that only open the object
+// are all alike.
+fn Spot.definition(self) -> Set<Text> {
+  Set.of(@rules.filter_map(part => {
+    others = part.get("additionalProperties")
+    is_nameless = validator.declared_names([part]).is_empty()
+    if is_nameless and others is some(:bool(true)) { return some("open") }
+    if is_nameless and (others else part.get("properties")) is none { return none }
+    part.get("title")?.json()
+  }))
+}
 
-    return none
+// Returns the parts, and the branch of each union, that let a value of this kind through. Rules
+// that only allow some constants don't count.
+pub fn rules_for_kind(root: Tree, schemas: Parts, kind: Str) -> Parts? {
+  parts_for_kind(root, validator.flattened(root, schemas), kind)
+}
+
+fn parts_for_kind(root: Tree, parts: Parts, kind: Str) -> Parts? {
+  if not parts.all(part => lets_through(part, kind)) { return none }
+  choices = validator.branched(root, parts) else return parts
+  for choice in choices {
+    if parts_for_kind(root, choice, kind) is some(found) { return found }
   }
 
+  none
+}
+
+fn lets_through(rules: Tree, kind: Str) -> Bool {
   if rules is :bool(false) or (rules.get("enum") else rules.get("const")) is not none {
-    return none
+    return false
   }
 
-  type_names = rules.get("type") else return rules
-  if type_names.json().replace("integer", "number").contains(kind) { rules } else { none }
+  type_names = rules.get("type") else return true
+  type_names.json().replace("integer", "number").contains(kind)
 }

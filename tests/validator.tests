@@ -5,28 +5,50 @@ import json { Tree }
 
 const anything: Tree = :bool(true)
 
-pub fn fits(root: Tree, rules: Tree, value: Tree) -> Bool {
+// The schemas that one value has to fit.
+pub type Parts = List<Tree>
+
+pub fn fits(root: Tree, rules: Tree, value: Tree) -> Bool { fits_all(root, [rules], value) }
+
+pub fn fits_all(root: Tree, schemas: Parts, value: Tree) -> Bool {
+  fits_parts(root, flattened(root, schemas), value)
+}
+
+fn fits_parts(root: Tree, parts: Parts, value: Tree) -> Bool {
+  if branched(root, parts) is some(choices) {
+    count = choices.count(choice => fits_parts(root, choice, value))
+    union = parts.first_where(is_union) else panic("the choices come from a union")
+    return if union.get("oneOf") is none { count >= 1 } else { count == 1 }
+  }
+
+  parts.all(part => obeys_all(part, value)) and match value {
+    :list(items) => items.all(item => fits_all(root, item_rules(parts), item))
+    :object(fields) => fields.names.all(name => {
+      member_rules(parts, name) is some(inner)
+        and value.get(name) is some(member)
+        and fits_all(root, inner, member)
+    })
+    else => true
+  }
+}
+
+// Checks the keywords that have no other schema in them.
+fn obeys_all(rules: Tree, value: Tree) -> Bool {
   :object(keywords) = rules else return rules == anything
   for position, keyword in keywords.names {
     argument = keywords.values[position]
     if keyword.starts_with("exclusive") and argument is :bool(is_exclusive) {
       limit = rules.get(keyword.replace("exclusiveM", "m")) else panic("a flag is beside its limit")
       if is_exclusive and is_equal(value, limit) { return false }
-    } else if not obeys(root, keyword, argument, value) {
+    } else if not obeys(keyword, argument, value) {
       return false
     }
-  }
-
-  :object(fields) = value else return true
-  for position, name in fields.names {
-    inner = member_rules(rules, name) else return false
-    if not fits(root, inner, fields.values[position]) { return false }
   }
 
   true
 }
 
-fn obeys(root: Tree, keyword: Str, argument: Tree, value: Tree) -> Bool {
+fn obeys(keyword: Str, argument: Tree, value: Tree) -> Bool {
   choices: [Tree] = if argument is :list(items) { items } else { [] }
   match keyword {
     "type" => has_type(value, argument) or choices.any(name => has_type(value, name))
@@ -41,13 +63,8 @@ fn obeys(root: Tree, keyword: Str, argument: Tree, value: Tree) -> Bool {
     "pattern" => not (value is :text(text) and not matches(text_of(argument), text))
     "minItems" => not (value is :list(items) and F64(items.size) < number(argument))
     "maxItems" => not (value is :list(items) and F64(items.size) > number(argument))
-    "items" => not (value is :list(items) and items.any(item => not fits(root, argument, item)))
     "required" =>
       value is not :object(_) or choices.all(name => value.get(text_of(name)) is not none)
-    "$ref" => fits(root, target(root, argument), value)
-    "allOf" => choices.all(branch => fits(root, branch, value))
-    "anyOf" => choices.any(branch => fits(root, branch, value))
-    "oneOf" => choices.count(branch => fits(root, branch, value)) == 1
     else => true
   }
 }
@@ -62,46 +79,71 @@ fn matches(pattern: Str, text: Str) -> Bool {
   }
 }
 
-// Returns the rules for the member `name` of an object, or none if the key is unknown. Unlike in
-// JSON Schema, `properties` alone rules out the keys that are neither listed nor required.
-pub fn member_rules(rules: Tree, name: Str) -> read Tree? {
-  from rules
+pub fn item_rules(parts: Parts) -> Parts { parts.filter_map(part => part.get("items")) }
 
-  if rules.get("properties")?.get(name) is some(inner) { return inner }
-  if rules.get("additionalProperties") is some(others) {
-    return if others is :bool(false) { none } else { others }
+// Returns the rules for the member `name` of an object, or none if the key is unknown. Unlike in
+// JSON Schema, `properties` alone rules out the keys that no part lists or requires.
+pub fn member_rules(parts: Parts, name: Str) -> Parts? {
+  var found: Parts = []
+  for part in parts {
+    if part.get("properties")?.get(name) is some(inner) {
+      found.push(inner)
+    } else if part.get("additionalProperties") is some(others) {
+      if others is :bool(false) { return none }
+      found.push(others)
+    }
   }
 
-  if rules.get("properties") is none or declared_names(rules).has(name) { anything } else { none }
+  is_known = not found.is_empty()
+    or required_names(parts).has(name)
+    or parts.all(part => part.get("properties") is none)
+
+  if is_known { found } else { none }
 }
 
 // Returns the names in `properties` and `required`.
-pub fn declared_names(rules: Tree) -> List<Text> {
-  var names = if rules.get("properties") is some(properties) { names_in(properties) } else { [] }
-  for name in required_names(rules) { names.push_unique(name) }
-  names
+pub fn declared_names(parts: Parts) -> List<Text> {
+  listed = parts.flat_map(part => names_in(part.get("properties") else anything))
+  Set.of(listed + required_names(parts)).keys()
 }
 
-pub fn required_names(rules: Tree) -> List<Text> {
-  (rules.list_at("required") else []).map(name => copy text_of(name))
+pub fn required_names(parts: Parts) -> List<Text> {
+  listed =
+    parts.flat_map(part => (part.list_at("required") else []).map(name => copy text_of(name)))
+  Set.of(listed).keys()
 }
 
 pub fn names_in(value: Tree) -> List<Text> {
   if value is :object(fields) { fields.names } else { [] }
 }
 
-// Returns what a reference or a union stands for, or none if the rules are neither.
-pub fn branches(root: Tree, rules: Tree) -> List<read Tree>? {
-  var found = List<read Tree>()
-  if rules.get("$ref") is some(reference) {
-    found.push(target(root, reference))
-  } else {
-    listed = rules.list_at("allOf") else rules.list_at("anyOf") else rules.list_at("oneOf")
-    for branch in try listed { found.push(branch) }
+// Returns the parts of each schema: those of its reference, those of its `allOf`, and itself.
+pub fn flattened(root: Tree, schemas: Parts) -> Parts {
+  var parts: Parts = []
+  for rules in schemas {
+    var inner: Parts = []
+    if rules.get("$ref") is some(reference) { inner.push(target(root, reference)) }
+    for branch in rules.list_at("allOf") else [] { inner.push(branch) }
+    for part in flattened(root, inner) { parts.push_unique(part) }
+    parts.push_unique(rules)
   }
 
-  found
+  parts
 }
+
+// Returns the parts with each branch in place of the first union, or none if there's no union.
+pub fn branched(root: Tree, parts: Parts) -> List<Parts>? {
+  position = try parts.find_where(is_union)
+  union = parts[position]
+  var choices = List<Parts>()
+  for branch in try (union.list_at("anyOf") else union.list_at("oneOf")) {
+    choices.push(parts[..position] + flattened(root, [branch]) + parts[position + 1..])
+  }
+
+  choices
+}
+
+fn is_union(rules: Tree) -> Bool { (rules.get("anyOf") else rules.get("oneOf")) is not none }
 
 fn target(root: Tree, reference: Tree) -> read Tree {
   from root
