@@ -41,7 +41,7 @@ fn Reader.read_union(edit self, node: Tree, at: Location, keyword: Str) -> List<
 
     for form in branch {
       if form.constants is some(constants) and constants.size <= max_pooled_size {
-        add_to_pool(edit pools, form.rule, constants)
+        @add_to_pool(edit pools, form.rule, constants)
       } else {
         forms.push_unique(form)
       }
@@ -55,7 +55,7 @@ fn Reader.read_union(edit self, node: Tree, at: Location, keyword: Str) -> List<
 
     forms.retain(form => form.kind() != kind)
     first = rivals[0]
-    if rivals.all(form => are_alike(form.rule, first.rule) and form.constants == first.constants) {
+    if rivals.all(form => @are_alike(form.rule, first.rule) and form.constants == first.constants) {
       forms.push(@form_for_all(rivals) else panic("their constants are the same"))
     } else {
       @skip_unsupported(here)
@@ -67,16 +67,20 @@ fn Reader.read_union(edit self, node: Tree, at: Location, keyword: Str) -> List<
 }
 
 // Whether the rules accept the same values, going by how they're made.
-fn are_alike(a: Rule, b: Rule) -> Bool {
+fn Reader.are_alike(self, a: Rule, b: Rule) -> Bool {
   match (a, b) {
     (:object(one), :object(other)) if takes_any_object(one) => takes_any_object(other)
+    (:object(one), :object(other)) =>
+      @merged_sections.definition(one) == @merged_sections.definition(other)
+    (:array(one, sizes), :array(other, other_sizes)) =>
+      @merged_shapes.definition(one) == @merged_shapes.definition(other) and sizes == other_sizes
     else => a == b
   }
 }
 
-fn add_to_pool(edit pools: List<Form>, rule: Rule, constants: Frozen<Set<Text>>) {
+fn Reader.add_to_pool(self, edit pools: List<Form>, rule: Rule, constants: Frozen<Set<Text>>) {
   for edit pool in pools {
-    if are_alike(pool.rule, rule) and edit pool.constants is some(pooled) {
+    if @are_alike(pool.rule, rule) and edit pool.constants is some(pooled) {
       pooled.edit_value(set => set.add_all(constants))
       return
     }

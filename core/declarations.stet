@@ -40,10 +40,13 @@ fn Reader.read_section(edit self, node: Tree, at: Location, has_skipped_keys: Bo
   id
 }
 
-// Returns the section of an object that has to fit all of the parts.
-fn Reader.section_from(edit self, ids: [SectionId]) -> Section {
-  parts = ids.map(id => @declarations[id])
-  var section = Section { required: parts.flat_map(part => part.required) }
+// Returns the section of an object that has to fit all of the id's parts.
+fn Reader.merged_section(edit self, id: SectionId) -> Section {
+  parts = @merged_sections.parts_of([id], any_object).map(part => @declarations[part])
+  var section = Section {
+    required: parts.flat_map(part => part.required),
+    definition: @merged_sections.definition(id),
+  }
 
   var named = Map<Text, List<ShapeId>>()
   for part in parts {

@@ -4,9 +4,10 @@ part of schemas
 
 // The shapes, or the sections, that stand for several parts. None of those parts is merged itself,
 // and each list of them has one id, so merging a recursive schema comes to an end.
-type Merged<Id: Key + Copy + Owned> {
+type Merged<Id: Key + Copy + Owned + Ordered> {
   parts: Map<Id, List<Id>> = Map(),
   ids: Map<List<Id>, Id> = Map(),
+  first_ids: Map<List<Id>, Id> = Map(),  // By their sorted parts.
 }
 
 // A merge is left for later, since its parts may not have been read yet.
@@ -25,6 +26,12 @@ fn Merged.parts_of(self, ids: [Id], loosest: Id) -> List<Id> {
 fn Merged.add(edit self, id: Id, parts: List<Id>) {
   @parts[id] = parts
   @ids[parts] = id
+  _ = @first_ids.get_or_insert(parts.sorted(), id)
+}
+
+// Returns the same id for the same parts in any order. Their order only decides that of `required`.
+fn Merged.definition(self, id: Id) -> Id {
+  if @parts.get(id) is some(parts) { @first_ids[parts.sorted()] } else { id }
 }
 
 // Returns the shape of a value that has to fit all of the shapes.
@@ -55,10 +62,10 @@ fn Reader.section_for_all(edit self, sections: [SectionId]) -> SectionId {
 
 // Fills in the sections and the merged shapes, once the whole schema has been read.
 fn Reader.merge_all(edit self) {
-  for id in @declarations.keys() { @sections[Int(id)] = @section_from([id]) }
+  for id in @declarations.keys() { @sections[Int(id)] = @merged_section(id) }
   while @unmerged.pop() is some(merge) {
     match merge {
-      :section(id) => @sections[Int(id)] = @section_from(@merged_sections.parts[id])
+      :section(id) => @sections[Int(id)] = @merged_section(id)
       :shape(id) => {
         parts = @merged_shapes.parts[id].map(part => @shapes[Int(part)].forms)
         @shapes[Int(id)].forms = @forms_for_all(parts)

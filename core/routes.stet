@@ -24,7 +24,9 @@ internal fn Chart.new(schema: Schema, start: SectionId, max_steps: Int) -> Chart
   claim result.start == start and result.is_of(schema)
 
   var arrivals = Map<SectionId, Arrival>(), queue = Deque<(SectionId, Size)>()
+  var definition_depths = Map<SectionId, Int>()
   arrivals[start] = Arrival { depth: 0 }
+  definition_depths[schema.section(start).definition] = 0
   queue.push_back((start, 0))
   while queue.pop_front() is some((outer, depth)) and depth < max_steps {
     invariant are_of(schema, arrivals)
@@ -32,9 +34,11 @@ internal fn Chart.new(schema: Schema, start: SectionId, max_steps: Int) -> Chart
     for position, (name, inner) in schema.subsections(outer) {
       invariant are_of(schema, arrivals)
 
+      definition = schema.section(inner).definition
+      if definition_depths.get_or_insert(definition, depth + 1) <= depth { continue }
       if not arrivals.has(inner) { queue.push_back((inner, depth + 1)) }
       edit arrival = arrivals.get_or_insert(inner, Arrival { depth: depth + 1 })
-      if arrival.depth > depth { arrival.entrances.push(Entrance { outer, name, position }) }
+      arrival.entrances.push(Entrance { outer, name, position })
     }
   }
 

@@ -55,6 +55,7 @@ internal data Section {
   properties: Map<Text, ShapeId> = Map(),
   required: List<Text> = [],
   other_keys: ShapeId? = none,
+  definition: SectionId = any_object,  // Sections share this if they have the same parts.
 }
 
 // Returns none if the key is unknown here.

@@ -56,7 +56,9 @@ pub fn Inventor.schema(edit self, is_small: Bool = false) -> Tree {
   @names = vocabularies[@rng.below(vocabularies.size)]
   @properties.clear()
   var root = if is_small { @one_wrapper() } else { @section(3) }
-  _ = root.put("$defs", json.from_members([("part", @section(2)), ("plain", @plain_rules())]))
+  if @one_in(6) { _ = root.put("$ref", json.from_text("#/$defs/part")) }
+  part = if @one_in(4) { all_of([@section(2), @section(1)]) } else { @section(2) }
+  _ = root.put("$defs", json.from_members([("part", part), ("plain", @plain_rules())]))
   root
 }
 
@@ -110,19 +112,38 @@ pub fn Inventor.wild_union(edit self) -> Tree {
 fn Inventor.rules(edit self, depth: Int) -> Tree {
   if depth <= 0 { return @plain_rules() }
 
-  match @rng.below(24) {
+  match @rng.below(28) {
     0..=6 => @plain_rules()
     7 => reference("#/$defs/plain")
     8 | 9 => reference(@pick(references))
     10 | 11 => @list_of(@record(depth))
     12 | 13 => @map_of(if @one_in(4) { @rules(depth - 1) } else { @record(depth) })
     14 => @union(depth)
+    15 | 16 | 17 => @section_of_parts(depth)
+    18 => all_of([@list_of(@record(depth)), @list_of(@record(depth - 1))])
     else => @section(depth)
   }
 }
 
 fn Inventor.record(edit self, depth: Int) -> Tree {
   if @one_in(6) { reference(@pick(references)) } else { @section(depth) }
+}
+
+fn Inventor.section_of_parts(edit self, depth: Int) -> Tree {
+  var rules = if @one_in(2) { @section(depth) } else { json.from_members([]) }
+  _ = rules.put("allOf", :list(List.filled_by(1 + @rng.below(3), _ => @object_part(depth))))
+  if @one_in(3) { _ = rules.put("$ref", json.from_text(@pick(references))) }
+  rules
+}
+
+fn Inventor.object_part(edit self, depth: Int) -> Tree {
+  match @rng.below(12) {
+    0 | 1 => @object_rules()
+    2 => @map_of(if @one_in(2) { :bool(@one_in(2)) } else { @rules(depth - 1) })
+    3 => @union(depth)
+    4 | 5 => reference(@pick(references))
+    else => @section(depth)
+  }
 }
 
 fn Inventor.section(edit self, depth: Int) -> Tree {
@@ -196,6 +217,11 @@ fn Inventor.union(edit self, depth: Int) -> Tree {
 
 // Returns rules that name no keys.
 pub fn Inventor.plain_rules(edit self) -> Tree {
+  if @one_in(10) {
+    union = json.from_members([("anyOf", :list([@number_rules(), @string_rules()]))])
+    return all_of([@plain_rules(), if @one_in(2) { union } else { @plain_rules() }])
+  }
+
   var rules = match @rng.below(12) {
     0..=5 => @number_rules()
     6 | 7 => @string_rules()
@@ -350,6 +376,8 @@ fn with_type(take rules: Tree, name: Str) -> Tree {
   _ = rules.put("type", json.from_text(name))
   rules
 }
+
+fn all_of(take parts: List<Tree>) -> Tree { json.from_members([("allOf", :list(parts))]) }
 
 fn reference(target: Str) -> Tree { json.from_members([("$ref", json.from_text(target))]) }
 

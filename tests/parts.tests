@@ -126,3 +126,27 @@ test "the other parts still say what fits there" {
 
   expect not schema.accepts(tree(`{"db":{"port":1}}`))
 }
+
+const a_and_b = `{"$ref":"#/$defs/a"},{"$ref":"#/$defs/b"}`
+const b_and_a = `{"$ref":"#/$defs/b"},{"$ref":"#/$defs/a"}`
+
+fn with_a_and_b(rules: Str) -> Text {
+  `{"$defs":{"a":{"type":"object","properties":{"port":{}},"required":["a"]},`
+    + `"b":{"required":["b"]}},`
+    + rules
+    + "}"
+}
+
+test "the same parts in another order are one definition, which only the shortest way leads to" {
+  far = `{"properties":{"inner":{"allOf":[` + each(a_and_b, b_and_a) + "]}}}"
+  outer = `{"properties":{"near":{"allOf":[` + b_and_a + `]},"far":` + far + "}}"
+  advice = advised(with_a_and_b(`"properties":{"db":` + outer + "}"), `{"port":1}`)
+  expect advice.suggestions.map(each => "{each}")
+    == ["add the section db, and move port to db.near.port; it still needs db.near.b, db.near.a"]
+}
+
+test "they're also one kind of object in a union" {
+  union = `"anyOf":[{"allOf":[` + a_and_b + `]},{"allOf":[` + each(a_and_b, b_and_a) + "]}]"
+  expect advised(with_a_and_b(union), `{"prot":1}`).suggestions.map(each => "{each}")
+    == ["rename prot to port"]
+}

@@ -2,7 +2,7 @@
 
 import json { Tree }
 import misplaced { Location, Move, Schema, Suggestion }
-import random
+import random { Rng }
 import ./model { Model, Ranked, clashes }
 import ./spots
 import ./validator
@@ -173,6 +173,32 @@ test "a value in the way of a key's best section never goes unmentioned" (seed: 
         expect key.obstacles.any(each => each.reason == :blocked_by(section) or earlier.has(each))
       }
     }
+  }
+}
+
+// Returns the schema with the branches of each `allOf` in another order.
+fn reordered(edit rng: Rng, rules: Tree) -> Tree {
+  if rules is :list(items) { return :list(items.map(item => reordered(edit rng, item))) }
+  :object(fields) = rules else return rules
+  var changed = json.from_members([])
+  for position, keyword in fields.names {
+    var argument = reordered(edit rng, fields.values[position])
+    if keyword == "allOf" and edit argument is :list(parts) { rng.shuffle(edit parts) }
+    _ = changed.put(keyword, argument)
+  }
+
+  changed
+}
+
+test "the order of parts changes no unknown key, destination or rank" (seed: u32) {
+  var rng = random.new(seed)
+  for World { root, document, max_distance, advice } in worlds_for(seed) {
+    other = misplaced.advise(Schema.of(reordered(edit rng, root)), document, max_distance)
+    expect other.unknown_keys.map(key => (key.location, Set.of(key.obstacles)))
+      == advice.unknown_keys.map(key => (key.location, Set.of(key.obstacles)))
+
+    expect Set.of(other.suggestions.flat_map(ranked_moves))
+      == Set.of(advice.suggestions.flat_map(ranked_moves))
   }
 }
 
