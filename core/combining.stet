@@ -56,7 +56,7 @@ fn Reader.read_union(edit self, node: Tree, at: Location, keyword: Str) -> List<
     forms.retain(form => form.kind() != kind)
     first = rivals[0]
     if rivals.all(form => @are_alike(form.rule, first.rule) and form.constants == first.constants) {
-      forms.push(@form_for_all(rivals) else panic("their constants are the same"))
+      forms.push(@form_for_all(rivals, here) else panic("their constants are the same"))
     } else {
       @skip_unsupported(here)
       forms.push(Form { rule: unread_rule(kind) })

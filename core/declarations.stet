@@ -41,7 +41,8 @@ fn Reader.read_section(edit self, node: Tree, at: Location, has_skipped_keys: Bo
 }
 
 // Returns the section of an object that has to fit all of the id's parts.
-fn Reader.merged_section(edit self, id: SectionId) -> Section {
+fn Reader.merged_section(edit self, id: SectionId, origin: Location) -> Section
+    fails TooMuchEffort {
   parts = @merged_sections.parts_of([id], any_object).map(part => @declarations[part])
   var section = Section {
     required: parts.flat_map(part => part.required),
@@ -53,6 +54,14 @@ fn Reader.merged_section(edit self, id: SectionId) -> Section {
     for name in part.names() { named[name] = [] }
   }
 
+  if parts.size > 1 {
+    @spend(parts.sum(part => {
+      1
+        + part.required.size
+        + if part.other_shape() is none { part.properties.size } else { named.size }
+    }))
+  }
+
   for part in parts {
     if part.other_shape() is some(other) {
       for name, edit shapes in named { shapes.push(part.properties.get(name) else other) }
@@ -62,13 +71,13 @@ fn Reader.merged_section(edit self, id: SectionId) -> Section {
   }
 
   for name, shapes in named {
-    if not shapes.has(nothing) { section.properties[name] = @shape_for_all(shapes) }
+    if not shapes.has(nothing) { section.properties[name] = @shape_for_all(shapes, origin) }
   }
 
   others = parts.filter_map(part => part.other_shape())
   is_closed = others.has(nothing) or others.is_empty() and parts.any(part => part.has_properties)
   if not is_closed or parts.any(part => part.has_skipped_keys) {
-    section.other_keys = @shape_for_all(others)
+    section.other_keys = @shape_for_all(others, origin)
   }
 
   section

@@ -2,6 +2,15 @@
 
 part of schemas
 
+// Recursive parts can combine in exponentially many ways. This limits the work of merging them, in
+// which each key, form and constant that's looked at or made counts as one.
+const max_effort = 1_000_000
+
+// How many ways there may be to pick a branch of each part's union, for one kind of value.
+const max_ways = 1_000
+
+type TooMuchEffort {}
+
 // The shapes, or the sections, that stand for several parts. None of those parts is merged itself,
 // and each list of them has one id, so merging a recursive schema comes to an end.
 type Merged<Id: Key + Copy + Owned + Ordered> {
@@ -10,8 +19,10 @@ type Merged<Id: Key + Copy + Owned + Ordered> {
   first_ids: Map<List<Id>, Id> = Map(),  // By their sorted parts.
 }
 
-// A merge is left for later, since its parts may not have been read yet.
-type Merge = shape(ShapeId) | section(SectionId)
+// A merge is left for later, since its parts may not have been read yet. `origin` is the keyword
+// that first brought them, or the sections around them, together.
+type Merge { target: Target, origin: Location }
+type Target = shape(ShapeId) | section(SectionId)
 
 // Returns the parts of all the ids, once each, leaving out the one that asks for nothing.
 fn Merged.parts_of(self, ids: [Id], loosest: Id) -> List<Id> {
@@ -35,7 +46,7 @@ fn Merged.definition(self, id: Id) -> Id {
 }
 
 // Returns the shape of a value that has to fit all of the shapes.
-fn Reader.shape_for_all(edit self, shapes: [ShapeId]) -> ShapeId {
+fn Reader.shape_for_all(edit self, shapes: [ShapeId], origin: Location) -> ShapeId {
   if shapes is [only] { return only }
   parts = @merged_shapes.parts_of(shapes, anything)
   if parts.size <= 1 { return parts.first() else anything }
@@ -44,11 +55,11 @@ fn Reader.shape_for_all(edit self, shapes: [ShapeId]) -> ShapeId {
   id = ShapeId(@shapes.size)
   @shapes.push(Shape { forms: [] })
   @merged_shapes.add(id, parts)
-  @unmerged.push(:shape(id))
+  @unmerged.push(Merge { target: :shape(id), origin })
   id
 }
 
-fn Reader.section_for_all(edit self, sections: [SectionId]) -> SectionId {
+fn Reader.section_for_all(edit self, sections: [SectionId], origin: Location) -> SectionId {
   parts = @merged_sections.parts_of(sections, any_object)
   if parts.size <= 1 { return parts.first() else any_object }
   if @merged_sections.ids.get(parts) is some(id) { return id }
@@ -56,46 +67,107 @@ fn Reader.section_for_all(edit self, sections: [SectionId]) -> SectionId {
   id = SectionId(@sections.size)
   @sections.push(Section {})
   @merged_sections.add(id, parts)
-  @unmerged.push(:section(id))
+  @unmerged.push(Merge { target: :section(id), origin })
   id
 }
 
 // Fills in the sections and the merged shapes, once the whole schema has been read.
-fn Reader.merge_all(edit self) {
-  for id in @declarations.keys() { @sections[Int(id)] = @merged_section(id) }
-  while @unmerged.pop() is some(merge) {
-    match merge {
-      :section(id) => @sections[Int(id)] = @merged_section(id)
-      :shape(id) => {
-        parts = @merged_shapes.parts[id].map(part => @shapes[Int(part)].forms)
-        @shapes[Int(id)].forms = @forms_for_all(parts)
+fn Reader.merge_all(edit self) fails SchemaError {
+  for id in @declarations.keys() {
+    @sections[Int(id)] = @merged_section(id, Location {}) catch TooMuchEffort(_) {
+      panic("a section with one part isn't counted")
+    }
+  }
+
+  // Each round goes a level deeper. If it's too much, all of it is given up, so that what's lost
+  // doesn't depend on the order of the parts.
+  while not @unmerged.is_empty() {
+    round = replace(edit @unmerged, [])
+    for merge in round {
+      @make(merge) catch TooMuchEffort(_) {
+        @skip_unsupported(merge.origin)
+        for lost in round + @unmerged { @leave_unread(lost.target) }
+        return
       }
     }
   }
 }
 
-// Returns the forms of a value that has to fit one form of each part.
-fn Reader.forms_for_all(edit self, parts: [List<Form>]) -> List<Form> {
-  if parts is [only] { return only }
+fn Reader.make(edit self, merge: Merge) fails SchemaError | TooMuchEffort {
+  match merge.target {
+    :section(id) => @sections[Int(id)] = @merged_section(id, merge.origin)
+    :shape(id) => {
+      parts = @merged_shapes.parts[id].map(part => @shapes[Int(part)].forms)
+      forms = @forms_for_all(parts, merge.origin)
+      @spend(parts.sum(part => part.size) + forms.size)
+      @shapes[Int(id)].forms = forms
+    }
+  }
+}
 
+fn Reader.spend(edit self, effort: Int) fails TooMuchEffort {
+  @effort += effort
+  if @effort > max_effort { fail TooMuchEffort {} }
+}
+
+fn Reader.leave_unread(edit self, target: Target) {
+  match target {
+    :section(id) => @sections[Int(id)] = copy @sections[Int(unread_object)]
+    :shape(id) => @shapes[Int(id)] = copy @shapes[Int(unread_value)]
+  }
+}
+
+// Returns the forms of a value that has to fit one form of each part.
+fn Reader.forms_for_all(edit self, parts: [List<Form>], origin: Location) -> List<Form>
+    fails SchemaError {
   var forms = List<Form>()
   for kind in Kind.all {
-    choices = parts.map(part => part.filter(form => form.kind() == kind))
-    if choices.any(own => own.is_empty()) { continue }
+    // A union that two parts share doesn't multiply, and nor does one that's the only rule.
+    loosest = Form { rule: loosest_rule(kind) }
+    var choices = List<List<Form>>()
+    for part in parts {
+      own = part.filter(form => form.kind() == kind)
+      if own.size > 1 { choices.push_unique(own) } else if own != [loosest] { choices.push(own) }
+    }
 
-    var ways: List<List<Form>> = [[]]
-    for own in choices { ways = ways.flat_map(way => own.map(form => way + [form])) }
-    for way in ways {
-      if @form_for_all(way) is some(form) { forms.push_unique(form) }
+    if choices.is_empty() {
+      forms.push(loosest)
+    } else if choices is [only] {
+      forms.extend(only)
+    } else if ways_to_pick(choices) is some(ways) {
+      for way in ways {
+        if @form_for_all(way, origin) is some(form) { forms.push_unique(form) }
+      }
+    } else {
+      @skip_unsupported(origin)
+      forms.push(loosest)
     }
   }
 
   forms
 }
 
+// Returns each way to pick one form from each list, or none if there are too many.
+fn ways_to_pick(choices: [List<Form>]) -> List<List<Form>>? {
+  if choices.any(own => own.is_empty()) { return [] }
+
+  var ways: List<List<Form>> = [[]]
+  for own in choices {
+    if ways.size * own.size > max_ways { return none }
+    earlier = ways.size
+    for form in own[1..] {
+      for way in 0..earlier { ways.push(ways[way] + [form]) }
+    }
+
+    for way in 0..earlier { ways[way].push(own[0]) }
+  }
+
+  ways
+}
+
 // The forms are all of one kind. Returns none if they have no constant in common.
-fn Reader.form_for_all(edit self, forms: [Form]) -> Form? {
-  constants = common_constants(forms.filter_map(form => form.constants))
+fn Reader.form_for_all(edit self, forms: [Form], origin: Location) -> Form? {
+  constants = @common_constants(forms.filter_map(form => form.constants))
   if constants?.is_empty() == true { return none }
 
   var numbers = NumberRule {}, sizes = SizeRange {}, wanted = List<Frozen<Pattern>>()
@@ -124,17 +196,18 @@ fn Reader.form_for_all(edit self, forms: [Form]) -> Form? {
     :boolean => :boolean
     :number => :number(numbers)
     :string => :string(sizes, wanted)
-    :array => :array(@shape_for_all(items), sizes)
-    :object => :object(@section_for_all(sections))
+    :array => :array(@shape_for_all(items, origin), sizes)
+    :object => :object(@section_for_all(sections, origin))
   }
 
   Form { rule, constants }
 }
 
 // A set that loses nothing is shared, and not copied.
-fn common_constants(sets: [Frozen<Set<Text>>]) -> Frozen<Set<Text>>? {
+fn Reader.common_constants(edit self, sets: [Frozen<Set<Text>>]) -> Frozen<Set<Text>>? {
   smallest = try sets.min_by(set => set.size)
   if sets.size == 1 or sets.all(set => set.has_all(smallest)) { return smallest }
+  @effort += smallest.size
   Frozen.of(smallest.filter(constant => sets.all(set => set.has(constant))))
 }
 

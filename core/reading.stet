@@ -99,6 +99,7 @@ type Reader {
   merged_shapes: Merged<ShapeId> = Merged {},
   merged_sections: Merged<SectionId> = Merged {},
   unmerged: List<Merge> = [],
+  effort: Int = 0,
   unread: Deque<(ShapeId, Location)> = Deque(),
   finished: Map<Location, List<Form>> = Map(),
   compiled: Map<Text, Frozen<Pattern>?> = Map(),
@@ -164,7 +165,8 @@ fn Reader.read_forms(edit self, node: Tree, at: Location) -> List<Form>
     parts.push(@read_plain_forms(node, at, has_skipped_keys))
   }
 
-  @forms_for_all(parts)
+  if parts.size == 1 { return parts.remove(0) }
+  @forms_for_all(parts, at.member(if declaring.has("allOf") { "allOf" } else { "$ref" }))
 }
 
 fn Reader.read_plain_forms(

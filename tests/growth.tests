@@ -1,6 +1,6 @@
 // Checks that small input with a small answer doesn't take a lot of memory.
 
-import misplaced { Advice, Schema }
+import misplaced { Advice, Schema, SchemaError }
 import random
 import tasks
 import /core/samples { tree }
@@ -111,9 +111,63 @@ test "so can any long list of constants, however it's written and referred to" {
   usage = each(
     reference(1),
     listed("allOf", [reference(1)]),
+    listed("allOf", [reference(1), `{"minLength":1}`]),
     listed("anyOf", [reference(1), `{"type":"null"}`]),
     listed("oneOf", [`{"const":"auto"}`, reference(1)]),
   )
 
   expect_cheap_to_share(listed(each("anyOf", "oneOf"), enums), usage)
+}
+
+test "a part that's reached in a great many ways counts once" {
+  levels = List.filled_by(60, n => listed("allOf", [reference(n + 1), reference(n + 1)]))
+  last = `{"minimum":0,"pattern":"a","items":{},"properties":{"debug":{}}}`
+  advice = advised_in_little_memory(schema_with(levels + [last]), `{"debgu":1}`)
+  expect advice.suggestions.map(each => "{each}") == ["rename debgu to debug"]
+}
+
+// An object's parts depend on which of the last `memory` keys on the way to it were `a`.
+fn remembering_schema(memory: Size) -> Text {
+  first = section([
+    ("a", listed("allOf", [reference(0), reference(1)])),
+    ("b", reference(0)),
+    ("debug", "true"),
+  ])
+
+  later = List.filled_by(memory, n => section([("a", reference(n + 2)), ("b", reference(n + 2))]))
+  schema_with([first] + later + [section([])])
+}
+
+test "parts that combine in too many ways are refused, or left unread far down" {
+  run_as_written()
+  set_time_limit(120s)
+
+  expect Schema.parse(remembering_schema(8)) succeeds
+  source = remembering_schema(40)
+  expect Schema.parse(source) fails SchemaError.unsupported(_)
+
+  schema = Schema.parse_lossy(source)
+  for (depth, unknown) in [(3, 1), (40, 0)] {
+    document = `{"a":`.repeat(depth) + `{"debgu":1}` + "}".repeat(depth)
+    expect misplaced.advise(schema, tree(document)).unknown_keys.size == unknown
+  }
+}
+
+test "so are unions whose branches can be picked in over a thousand ways" {
+  run_as_written()
+
+  count = each(3, 4)
+  unions = List.filled_by(count, part => {
+    listed("anyOf", List.filled_by(10, n => `{"type":"string","pattern":"` + "{part}{n}\"}"))
+  })
+
+  source = listed("allOf", unions)
+  if count == 3 {
+    schema = Schema.parse(source)
+    expect schema.accepts(tree(`"05 17 29"`)) and not schema.accepts(tree(`"05 17"`))
+  } else {
+    expect Schema.parse(source) fails SchemaError.unsupported(_)
+    schema = Schema.parse_lossy(source)
+    expect schema.accepts(tree(`"05 17 29 30"`)) and not schema.accepts(tree("1"))
+  }
 }
