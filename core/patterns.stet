@@ -1,7 +1,7 @@
 // Matches the regular expressions of JSON Schema. It follows every way through a pattern at once,
 // and never backtracks, so each character takes at most one visit to each instruction.
 
-part compiling
+part compiling, matchsets
 
 internal type Pattern { pub readonly source: Text, code: List<Instruction> }
 
@@ -44,6 +44,11 @@ fn Threads.add(edit self, position: Int) {
   if @is_at[position] { return }
   @is_at[position] = true
   @positions.push(position)
+}
+
+fn Threads.clear(edit self) {
+  for position in @positions { @is_at[position] = false }
+  @positions.clear()
 }
 
 // Adds the instructions that can be reached without reading a character.

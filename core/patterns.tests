@@ -165,3 +165,39 @@ test "a made-up pattern matches just when some stretch of the text does" (seed: 
     expect matches("^{source}$", text) == spans.has((0, text.size))
   }
 }
+
+fn all_parsed(sources: [Text]) -> List<Frozen<Pattern>> {
+  sources.map(source => Frozen.of(Pattern.parse(source) else panic("a sample is supported")))
+}
+
+fn match_sets(sources: [Text]) -> List<List<Int>>? { MatchSets(all_parsed(sources)).sets?.sorted() }
+
+test "only the patterns that can match the same text make a set" {
+  expect match_sets([]) == [[]]
+  expect match_sets(["^x-", "^/"]) == [[], [0], [1]]
+  expect match_sets(["^a$", "^[a-z]"]) == [[], [0, 1], [1]]
+  expect match_sets(["^$", "[^]"]) == [[0], [1]]
+  expect match_sets(List.filled_by(200, n => "^key{n}-"))?.size == 201
+  expect match_sets(List.filled_by(40, n => "\\.type{n}$"))?.size == 41
+}
+
+test "any twelve patterns have their sets listed, but more may not" {
+  set_time_limit(120s)
+
+  expect match_sets([`a.{30}$`, "^b"])?.size == 4
+  expect match_sets(List.filled_by(12, n => "<{n}>"))?.size == 4096
+  expect match_sets(List.filled_by(13, n => "<{n}>")) is none
+}
+
+test "the patterns that match a text are always one of the sets" (seed: u32) {
+  var rng = random.new(seed)
+  patterns = all_parsed(List.filled_by(rng.below(5), _ => {
+    ["", "^"][rng.below(2)] + made_up(edit rng, "", rng.below(4)).source + ["", "$"][rng.below(2)]
+  }))
+
+  sets = MatchSets(patterns).sets else []
+  for _ in 0..100 {
+    text = List.filled_by(rng.below(6), _ => ["a", "b", "c", "\n"][rng.below(4)]).join("")
+    expect sets.has(matching(patterns, text))
+  }
+}
