@@ -20,7 +20,7 @@ internal spec fn Schema.section_at(self, steps: [Step]) -> SectionId? {
 
 internal spec fn Schema.member_shape(self, id: SectionId, name: Str) -> ShapeId? {
   section = @sections.get(Int(id)) else return none
-  if section.properties.get(name) is some(shape) { some(shape) } else { section.other_keys }
+  if section.properties.get(name) is some(shape) { some(shape) } else { section.entry_shape(name) }
 }
 
 internal spec fn Schema.subsection(self, id: SectionId, name: Str) -> SectionId? {

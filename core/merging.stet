@@ -5,6 +5,7 @@ part of schemas
 // Recursive parts can combine in exponentially many ways. This limits the work of merging them, in
 // which each key, form and constant that's looked at or made counts as one.
 const max_effort = 1_000_000
+const search_steps_per_effort = 100
 
 // How many ways there may be to pick a branch of each part's union, for one kind of value.
 const max_ways = 1_000
@@ -74,7 +75,8 @@ fn Reader.section_for_all(edit self, sections: [SectionId], origin: Location) ->
 // Fills in the sections and the merged shapes, once the whole schema has been read.
 fn Reader.merge_all(edit self) fails SchemaError {
   for id in @declarations.keys() {
-    @sections[Int(id)] = @merged_section(id, Location {}) catch TooMuchEffort(_) {
+    origin = copy @declarations[id].patterns_at else Location {}
+    @sections[Int(id)] = @merged_section(id, origin) catch TooMuchEffort(_) {
       panic("a section with one part isn't counted")
     }
   }

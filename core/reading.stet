@@ -31,10 +31,10 @@ const narrowing_keywords: List<Text> = [
   "dependentRequired", "not", "unevaluatedItems", "prefixItems",
 ]
 
-// These can also declare keys. The last four are supported, but a union has to stand alone.
+// These can also declare keys. The last five are supported, but a union has to stand alone.
 const declaring_keywords: List<Text> = [
-  "patternProperties", "unevaluatedProperties", "dependencies", "dependentSchemas", "if",
-  "$dynamicRef", "$recursiveRef", "$ref", "allOf", "anyOf", "oneOf",
+  "unevaluatedProperties", "dependencies", "dependentSchemas", "if", "$dynamicRef", "$recursiveRef",
+  "patternProperties", "$ref", "allOf", "anyOf", "oneOf",
 ]
 
 const plain_keywords: List<Text> = [
@@ -103,6 +103,7 @@ type Reader {
   unread: Deque<(ShapeId, Location)> = Deque(),
   finished: Map<Location, List<Form>> = Map(),
   compiled: Map<Text, Frozen<Pattern>?> = Map(),
+  known_sets: Map<List<Text>, List<List<Int>>?> = Map(),
 }
 
 // Fails, unless the caller has agreed to do without what can't be checked.
@@ -152,8 +153,11 @@ fn Reader.read_forms(edit self, node: Tree, at: Location) -> List<Form>
   }
 
   var parts = List<List<Form>>(), has_skipped_keys = false
+  var has_own_rules = has_plain_rules or has_pattern
   for keyword in declaring.sorted_by(keyword => keyword != "$ref") {
-    if @read_parts(node, at, keyword) is some(found) {
+    if keyword == "patternProperties" and @key_patterns(node) is not none {
+      has_own_rules = true
+    } else if @read_parts(node, at, keyword) is some(found) {
       parts.append(found)
     } else {
       @skip_unsupported(at.member(keyword))
@@ -161,7 +165,7 @@ fn Reader.read_forms(edit self, node: Tree, at: Location) -> List<Form>
     }
   }
 
-  if parts.is_empty() or has_plain_rules or has_pattern or has_skipped_keys {
+  if parts.is_empty() or has_own_rules or has_skipped_keys {
     parts.push(@read_plain_forms(node, at, has_skipped_keys))
   }
 

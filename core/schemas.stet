@@ -4,7 +4,7 @@ part reading, combining, declarations, merging, meanings
 
 import json { Number, Tree }
 import ./locations { Location, Step }
-import ./patterns { Pattern }
+import ./patterns { MatchSets, Pattern }
 
 // The parts refer to each other by id, so that a schema can be recursive.
 pub type Schema { shapes: List<Shape>, sections: List<Section>, internal readonly root: ShapeId }
@@ -51,15 +51,29 @@ type Bound { limit: Number, side: Int, is_inclusive: Bool }
 type SizeRange { least: Int = 0, most: Int? = none }
 
 // The keys that an object may have. With `other_keys` it's a map, which takes any other name too.
+// With `patterns` it's a map of the names that match. `entries` has a shape for each set of them
+// that a name can match, or none if a part forbids such a key.
 internal data Section {
   properties: Map<Text, ShapeId> = Map(),
   required: List<Text> = [],
+  patterns: List<Frozen<Pattern>> = [],
+  entries: Map<List<Int>, ShapeId?> = Map(),
   other_keys: ShapeId? = none,
+  is_record: Bool = false,             // It's closed, and has the keyword `properties`.
   definition: SectionId = any_object,  // Sections share this if they have the same parts.
 }
 
 // Returns none if the key is unknown here.
-internal fn Section.shape_of(self, name: Str) -> ShapeId? { @properties.get(name) else @other_keys }
+internal fn Section.shape_of(self, name: Str) -> ShapeId? {
+  @properties.get(name) else @entry_shape(name)
+}
+
+// Like `shape_of`, for a name that isn't a property.
+fn Section.entry_shape(self, name: Str) -> ShapeId? {
+  if @patterns.is_empty() { return @other_keys }
+  matched = patterns.matching(@patterns, name)
+  if matched.is_empty() { @other_keys } else { @entries[matched] }
+}
 
 internal fn Schema.section(self, id: SectionId) -> read Section { @sections[Int(id)] }
 

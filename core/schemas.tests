@@ -121,7 +121,7 @@ test "what can't be checked is refused, unless the caller chooses to skip it" {
     (`{"anyOf":[{"properties":{"a":{}}},{"properties":{"b":{}}}]}`, `{"b":1}`),
     (`{"oneOf":[{"type":"integer"},{"type":"number"}]}`, "1.5"),
     (`{"oneOf":[{"enum":[1,2]},{"enum":[2,3]}]}`, "3"),
-    (`{"patternProperties":{"^x-":{}},"additionalProperties":false}`, `{"x-a":1}`),
+    (`{"patternProperties":{"^(?=x)":{}},"additionalProperties":false}`, `{"x-a":1}`),
     (`{"prefixItems":[{"type":"string"}],"items":{"type":"number"}}`, `["a",1]`),
     (`{"items":[{"type":"string"}]}`, `["a",1]`),
   )

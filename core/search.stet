@@ -97,10 +97,14 @@ internal fn find_all(schema: Schema, document: Tree, max_distance: Size) -> List
 }
 
 // Almost any key would fit a map of plain values, so only one whose values have known keys counts.
-fn is_map_of_records(schema: Schema, section: SectionId) -> Bool {
-  schema.section(section).other_keys is some(shape)
-    and schema.section_in(shape) is some(record)
-    and schema.section(record).other_keys is none
+fn is_map_of_records(schema: Schema, map: SectionId) -> Bool {
+  section = schema.section(map)
+  is_record(schema, section.other_keys)
+    or section.entries.any((_, shape) => is_record(schema, shape))
+}
+
+fn is_record(schema: Schema, shape: ShapeId?) -> Bool {
+  shape is some(known) and schema.section_in(known) is some(id) and schema.section(id).is_record
 }
 
 // Whether the key could be an entry of the map, going by the keys inside its value.
@@ -111,7 +115,8 @@ fn is_entry_of(schema: Schema, map: SectionId, stray: Stray) -> Bool {
   stray.value is :object(fields)
     and not fields.names.is_empty()
     and not section.properties.has(stray.name)
-    and section.other_keys is some(shape)
+    and section.shape_of(stray.name) is some(shape)
+    and is_record(schema, shape)
     and schema.fits(stray.value, shape)
 }
 
