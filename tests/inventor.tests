@@ -24,6 +24,7 @@ const numbers: List<Text> = ["-1", "0", "-0.0", "1", "1.0", "1.5", "15e-1", "2",
 const sizes: List<Text> = ["0", "1", "2", "-0.0", "1.0", "0.2E1", "18446744073709551615"]
 const strings: List<Text> = [`""`, `"a"`, `"é"`, `"1"`, `"aé"`, `"abc"`]
 const string_patterns: List<Text> = ["^a", "é|1$", "^.?$"]
+const key_patterns: List<Text> = ["^[pms]", "t$", "[ei]", "^[a-z]*$"]
 
 const others: List<Text> = [
   "null",
@@ -39,7 +40,7 @@ const others: List<Text> = [
 
 const references: List<Text> = ["#", "#/$defs/part", "#/$defs/part"]
 
-// `properties` has the rules of each property that has been made up so far.
+// `properties` has the rules of each property or pattern that has been made up so far.
 pub type Inventor {
   rng: Rng,
   names: List<Text>,
@@ -82,6 +83,23 @@ pub fn Inventor.crowd(edit self) -> (Tree, Tree) {
   }
 
   (@crowded_section(2), document)
+}
+
+// Returns a schema with a map, and a document whose records have slipped out of it.
+pub fn Inventor.loose_records(edit self) -> (Tree, Tree) {
+  var root = @schema(is_small: true), document = json.from_members([])
+  record = @section(1)
+  var map = @map_of(record)
+  if @one_in(3) { map = all_of([map, @object_part(1)]) }
+  _ = root.put_at(["properties", "map"], map)
+  for name in copy @names {
+    attempts = List.filled_by(4, _ => @value(root, record, 1))
+    value = attempts.first_where(each => validator.fits(root, record, each)) else attempts[0]
+    if not @one_in(3) { _ = document.put(name, value) }
+  }
+
+  if @one_in(3) { _ = document.put("map", @value(root, map, 2)) }
+  (root, document)
 }
 
 fn Inventor.crowded_section(edit self, depth: Int) -> Tree {
@@ -157,6 +175,7 @@ fn Inventor.section(edit self, depth: Int) -> Tree {
 
   var rules = @object_rules()
   _ = rules.put("properties", properties)
+  if @one_in(6) { @add_patterns(edit rules, @rules(depth - 1)) }
   if @one_in(5) {
     extra: Tree = match @rng.below(4) {
       0 => :bool(false)
@@ -173,8 +192,24 @@ fn Inventor.section(edit self, depth: Int) -> Tree {
 
 fn Inventor.map_of(edit self, take entry: Tree) -> Tree {
   var rules = @object_rules()
-  _ = rules.put("additionalProperties", entry)
+  if entry is not :bool(_) and @one_in(2) {
+    @add_patterns(edit rules, entry)
+  } else {
+    _ = rules.put("additionalProperties", entry)
+  }
+
   rules
+}
+
+// The patterns overlap with each other, and with the names.
+fn Inventor.add_patterns(edit self, edit rules: Tree, take entry: Tree) {
+  @properties.push(entry)
+  var patterns = json.from_members([(@pick(key_patterns), entry)])
+  while @one_in(3) {
+    _ = patterns.put(@pick(key_patterns), if @one_in(3) { @plain_rules() } else { @section(1) })
+  }
+
+  _ = rules.put("patternProperties", patterns)
 }
 
 // Each gets its own title, by which the model tells one definition from another.
@@ -309,7 +344,9 @@ fn Inventor.value_for(edit self, root: Tree, schemas: Parts, depth: Int) -> Tree
     return :list(List.filled_by(@rng.below(3), _ => @value_for(root, item, depth - 1)))
   }
 
-  if parts.all(part => (part.get("properties") else part.get("additionalProperties")) is none) {
+  if not parts.any(
+    part => validator.lists_keys(part) or part.get("additionalProperties") is not none
+  ) {
     return @any_value()
   }
 

@@ -180,7 +180,7 @@ fn names_for(root: Tree, section: Parts, written: Str, value: Tree) -> List<(Tex
   if not declared.has(written)
       and validator.member_rules(section, written) is some(rules)
       and spots.rules_for_kind(root, rules, "object") is some(record)
-      and validator.member_rules(record, "a name that no schema lists") is none
+      and validator.is_record(record)
       and not validator.names_in(value).is_empty()
       and validator.fits_all(root, rules, value) {
     found.push((written, 3))

@@ -176,7 +176,7 @@ test "a value in the way of a key's best section never goes unmentioned" (seed: 
   }
 }
 
-// Returns the schema with the branches of each `allOf` in another order.
+// Returns the schema with each `allOf` and `patternProperties` in another order.
 fn reordered(edit rng: Rng, rules: Tree) -> Tree {
   if rules is :list(items) { return :list(items.map(item => reordered(edit rng, item))) }
   :object(fields) = rules else return rules
@@ -184,13 +184,21 @@ fn reordered(edit rng: Rng, rules: Tree) -> Tree {
   for position, keyword in fields.names {
     var argument = reordered(edit rng, fields.values[position])
     if keyword == "allOf" and edit argument is :list(parts) { rng.shuffle(edit parts) }
+    if keyword == "patternProperties" {
+      var patterns = validator.names_in(argument)
+      rng.shuffle(edit patterns)
+      for pattern in patterns {
+        _ = argument.put(pattern, argument.remove(pattern) else panic("it's one of its names"))
+      }
+    }
+
     _ = changed.put(keyword, argument)
   }
 
   changed
 }
 
-test "the order of parts changes no unknown key, destination or rank" (seed: u32) {
+test "the order of parts or patterns changes no unknown key, destination or rank" (seed: u32) {
   var rng = random.new(seed)
   for World { root, document, max_distance, advice } in worlds_for(seed) {
     other = misplaced.advise(Schema.of(reordered(edit rng, root)), document, max_distance)
@@ -254,4 +262,30 @@ test "they also have each kind of obstacle, and best suggestions that are and ar
   lacked = all.flat_map(advice => advice.suggestions.map(each => each.missing_keys))
   expect lacked.count(keys => keys.size == 1) >= 5
   expect lacked.count(keys => keys.any(key => key.parent() != keys[0].parent())) >= 5
+}
+
+// Whether the key is in an object with patterns, and is only known by those.
+fn is_known_by_pattern(parts: validator.Parts, name: Str) -> Bool {
+  not validator.declared_names(parts).has(name)
+    and parts.all(part => part.get("additionalProperties") is none)
+}
+
+test "and moves to new entries, to keys with several parts, and to objects with several" {
+  var entries = 0, shared_keys = 0, shared_objects = 0
+  for World { root, document, advice, .. } in List
+      .filled_by(50, seed => u32(seed))
+      .flat_map(worlds_for) {
+    for suggestion in advice.suggestions {
+      move = suggestion.moves[0]
+      :key(name) = move.destination.steps[move.destination.steps.size - 1] else panic("it's a key")
+      for spot in spots.all(root, suggestion.applied_to(document), 0) {
+        if spot.steps != move.destination.parent().steps { continue }
+        if is_known_by_pattern(spot.rules, name) { entries += 1 }
+        if (validator.member_rules(spot.rules, name) else []).size > 1 { shared_keys += 1 }
+        if spot.rules.count(validator.lists_keys) > 1 { shared_objects += 1 }
+      }
+    }
+  }
+
+  expect entries >= 5 and shared_keys >= 5 and shared_objects >= 5
 }

@@ -98,7 +98,8 @@ fn by_shortest_ways(root: Tree, first: Spot, reach: Int) -> List<Spot> {
 fn Spot.definition(self) -> Set<Text> {
   Set.of(@rules.filter_map(part => {
     others = part.get("additionalProperties")
-    is_nameless = validator.declared_names([part]).is_empty()
+    is_nameless =
+      validator.declared_names([part]).is_empty() and part.get("patternProperties") is none
     if is_nameless and others is some(:bool(true)) { return some("open") }
     if is_nameless and (others else part.get("properties")) is none { return none }
     part.get("title")?.json()

@@ -75,6 +75,10 @@ fn matches(pattern: Str, text: Str) -> Bool {
     "^a" => text.starts_with("a")
     "é|1$" => text.contains("é") or text.ends_with("1")
     "^.?$" => text.char_count() <= 1
+    "^[pms]" => ["p", "m", "s"].any(letter => text.starts_with(letter))
+    "t$" => text.ends_with("t")
+    "[ei]" => text.contains("e") or text.contains("i")
+    "^[a-z]*$" => text.bytes.all(byte => byte is 'a'..='z')
     else => panic("the pattern is a made-up one")
   }
 }
@@ -82,23 +86,38 @@ fn matches(pattern: Str, text: Str) -> Bool {
 pub fn item_rules(parts: Parts) -> Parts { parts.filter_map(part => part.get("items")) }
 
 // Returns the rules for the member `name` of an object, or none if the key is unknown. Unlike in
-// JSON Schema, `properties` alone rules out the keys that no part lists or requires.
+// JSON Schema, `properties` or `patternProperties` alone rules out the keys that no part lists,
+// matches or requires.
 pub fn member_rules(parts: Parts, name: Str) -> Parts? {
   var found: Parts = []
   for part in parts {
-    if part.get("properties")?.get(name) is some(inner) {
-      found.push(inner)
-    } else if part.get("additionalProperties") is some(others) {
+    before = found.size
+    if part.get("properties")?.get(name) is some(inner) { found.push(inner) }
+    if part.get("patternProperties") is some(:object(fields)) {
+      for position, pattern in fields.names {
+        if matches(pattern, name) { found.push(fields.values[position]) }
+      }
+    }
+
+    if found.size == before and part.get("additionalProperties") is some(others) {
       if others is :bool(false) { return none }
       found.push(others)
     }
   }
 
-  is_known = not found.is_empty()
-    or required_names(parts).has(name)
-    or parts.all(part => part.get("properties") is none)
+  is_known = not found.is_empty() or required_names(parts).has(name) or not parts.any(lists_keys)
 
   if is_known { found } else { none }
+}
+
+pub fn lists_keys(rules: Tree) -> Bool {
+  (rules.get("properties") else rules.get("patternProperties")) is not none
+}
+
+// Whether the object has `properties`, and no key that neither a name nor a pattern declares.
+pub fn is_record(parts: Parts) -> Bool {
+  parts.any(part => part.get("properties") is not none)
+    and member_rules(parts, "Not a known word") is none
 }
 
 // Returns the names in `properties` and `required`.

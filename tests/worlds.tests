@@ -10,12 +10,14 @@ pub data World { root: Tree, document: Tree, max_distance: Size, advice: Advice 
 // One world seldom has the rarer cases, so each seed makes many.
 pub fn worlds_for(seed: u32) -> List<World> {
   var maker = Inventor(seed)
-  List.filled_by(45, index => {
+  List.filled_by(49, index => {
     (root, document) = if index < 42 {
       rules = maker.schema(is_small: index >= 30)
       (rules, maker.value(rules, rules, 4))
-    } else {
+    } else if index < 45 {
       maker.crowd()
+    } else {
+      maker.loose_records()
     }
 
     max_distance = if index < 42 { index % 6 } else { 2 }
