@@ -13,9 +13,6 @@ type Declaration {
   has_skipped_keys: Bool = false,  // A keyword that was skipped may declare more keys.
 }
 
-// What the part at this position asks of some key.
-type Demand { part: Int, shape: ShapeId }
-
 fn Reader.read_section(edit self, node: Tree, at: Location, has_skipped_keys: Bool) -> SectionId
     fails SchemaError {
   var declaration = Declaration { required: read_texts(node, at, "required"), has_skipped_keys }
@@ -66,25 +63,17 @@ fn Reader.merged_section(edit self, id: SectionId, origin: Location) -> Section
   var parts = @merged_sections.parts_of([id], any_object).map(part => @declarations[part])
   if @match_sets(parts) is none {
     @skip_unsupported(origin)
-    for edit part in parts {
-      if not part.patterns.is_empty() {
-        part = Frozen.of(Declaration { ..part.value, patterns: [], has_skipped_keys: true })
-      }
-    }
+    for edit part in parts { part.edit_value(declaration => declaration.skip_patterns()) }
   }
 
-  var named = Map<Text, List<Demand>>(), by_pattern = List<Demand>(), others = List<Demand>()
-  for part, own in parts {
-    for name, shape in own.properties { named.get_or_insert(name, []).push(Demand { part, shape }) }
-    for (_, shape) in own.patterns { by_pattern.push(Demand { part, shape }) }
-    if own.others is some(shape) and not own.has_skipped_keys {
-      others.push(Demand { part, shape })
-    }
-
-    // A key that's required isn't unknown, even if `properties` leaves it out.
-    if own.others != nothing or not own.has_skipped_keys {
-      for name in own.required { _ = named.get_or_insert(name, []) }
-    }
+  sets = @match_sets(parts) else panic("if there were too many patterns, they've been skipped")
+  demands = Demands(parts)
+  if parts.size > 1 {
+    @spend(
+      parts.sum(part => 1 + part.properties.size + part.patterns.size + part.required.size)
+        + sets.sum(set => set.size)
+        + (demands.by_name.size + sets.size) * demands.of_others.size
+    )
   }
 
   var section = Section {
@@ -93,50 +82,83 @@ fn Reader.merged_section(edit self, id: SectionId, origin: Location) -> Section
     definition: @merged_sections.definition(id),
   }
 
-  sets = @match_sets(parts) else panic("too many patterns were skipped")
-  if parts.size > 1 {
-    @spend(
-      parts.sum(part => 1 + part.properties.size + part.patterns.size + part.required.size)
-        + sets.sum(set => set.size)
-        + (named.size + sets.size) * others.size
-    )
-  }
-
-  for name, declared in named {
-    matched = patterns.matching(section.patterns, name).map(position => by_pattern[position])
-    shapes = shapes_of_key(declared + matched, others)
+  for name, own in demands.by_name {
+    shapes = demands.shapes_for(own, patterns.matching(section.patterns, name))
     if not shapes.has(nothing) { section.properties[name] = @shape_for_all(shapes, origin) }
   }
 
-  has_no_unknown_keys = parts.any(part => part.has_skipped_keys)
+  knows_every_key = parts.any(part => part.has_skipped_keys)
   for set in sets.filter(set => not set.is_empty()) {
-    shapes = shapes_of_key(set.map(position => by_pattern[position]), others)
-    is_known = has_no_unknown_keys or not shapes.has(nothing)
+    shapes = demands.shapes_for([], set)
+    is_known = knows_every_key or not shapes.has(nothing)
     section.entries[set] = if is_known { @shape_for_all(shapes, origin) } else { none }
   }
 
-  has_properties = parts.any(part => part.has_properties)
-  is_closed = others.any(each => each.shape == nothing)
-    or others.is_empty() and (has_properties or parts.any(part => part.patterns_at is not none))
-
-  if is_closed and not has_no_unknown_keys {
-    section.is_record = has_properties
+  if knows_every_key or not is_closed(parts) {
+    section.other_keys = @shape_for_all(demands.shapes_for([], []), origin)
   } else {
-    section.other_keys = @shape_for_all(others.map(each => each.shape), origin)
+    section.is_record = parts.any(part => part.has_properties)
   }
 
   section
 }
 
-// Returns a key's parts, in order. Each part that doesn't declare it counts it among its `others`.
-fn shapes_of_key(take declared: List<Demand>, others: [Demand]) -> List<ShapeId> {
-  if not others.is_empty() {
-    declaring = Set.of(declared.map(each => each.part))
-    declared.append(others.filter(each => not declaring.has(each.part)))
+fn Declaration.skip_patterns(edit self) {
+  if not @patterns.is_empty() { @has_skipped_keys = true }
+  @patterns.clear()
+}
+
+// Whether a key that no part declares is unknown.
+fn is_closed(parts: [Frozen<Declaration>]) -> Bool {
+  parts.any(part => part.others == nothing)
+    or parts.all(part => part.others is none)
+      and parts.any(part => part.has_properties or part.patterns_at is not none)
+}
+
+// What the parts ask of an object's keys. `by_pattern` is in the order of the section's patterns.
+type Demands {
+  by_name: Map<Text, List<Demand>> = Map(),
+  by_pattern: List<Demand> = [],
+  of_others: List<Demand> = [],
+}
+
+// `part` is the position of the part that asks for the shape.
+type Demand { part: Int, shape: ShapeId }
+
+fn Demands.new(parts: [Frozen<Declaration>]) -> Demands {
+  var demands = Demands {}
+  for part, own in parts {
+    for name, shape in own.properties {
+      demands.by_name.get_or_insert(name, []).push(Demand { part, shape })
+    }
+
+    for (_, shape) in own.patterns { demands.by_pattern.push(Demand { part, shape }) }
+
+    // After a skipped keyword, there's no telling which keys are the others.
+    if own.others is some(shape) and not own.has_skipped_keys {
+      demands.of_others.push(Demand { part, shape })
+    }
+
+    // A key that's required isn't unknown, even if `properties` leaves it out. But if its part may
+    // forbid it, it's no destination.
+    if not (own.others == nothing and own.has_skipped_keys) {
+      for name in own.required { _ = demands.by_name.get_or_insert(name, []) }
+    }
   }
 
-  declared.sort_by(each => each.part)
-  declared.map(each => each.shape)
+  demands
+}
+
+// Returns the parts, in order, of a key with these demands on its name and these matching patterns.
+fn Demands.shapes_for(self, on_name: [Demand], matched: [Int]) -> List<ShapeId> {
+  var found = on_name + matched.map(position => @by_pattern[position])
+  if not @of_others.is_empty() {
+    declaring = Set.of(found.map(each => each.part))
+    found.append(@of_others.filter(each => not declaring.has(each.part)))
+  }
+
+  found.sort_by(each => each.part)
+  found.map(each => each.shape)
 }
 
 fn patterns_of(parts: [Frozen<Declaration>]) -> List<Frozen<Pattern>> {

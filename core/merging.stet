@@ -125,15 +125,15 @@ fn Reader.forms_for_all(edit self, parts: [List<Form>], origin: Location) -> Lis
   var forms = List<Form>()
   for kind in Kind.all {
     // A union that two parts share doesn't multiply, and nor does one that's the only rule.
-    loosest = Form { rule: loosest_rule(kind) }
+    loosest = [Form { rule: loosest_rule(kind) }]
     var choices = List<List<Form>>()
     for part in parts {
       own = part.filter(form => form.kind() == kind)
-      if own.size > 1 { choices.push_unique(own) } else if own != [loosest] { choices.push(own) }
+      if own.size > 1 { choices.push_unique(own) } else if own != loosest { choices.push(own) }
     }
 
     if choices.is_empty() {
-      forms.push(loosest)
+      forms.extend(loosest)
     } else if choices is [only] {
       forms.extend(only)
     } else if ways_to_pick(choices) is some(ways) {
@@ -142,7 +142,7 @@ fn Reader.forms_for_all(edit self, parts: [List<Form>], origin: Location) -> Lis
       }
     } else {
       @skip_unsupported(origin)
-      forms.push(loosest)
+      forms.extend(loosest)
     }
   }
 
