@@ -20,8 +20,15 @@ internal spec fn Schema.section_at(self, steps: [Step]) -> SectionId? {
 
 internal spec fn Schema.member_shape(self, id: SectionId, name: Str) -> ShapeId? {
   section = @sections.get(Int(id)) else return none
-  if section.properties.get(name) is some(shape) { some(shape) } else { section.entry_shape(name) }
+  if section.properties.get(name) is some(shape) { return some(shape) }
+  if section.patterns.is_empty() { return section.other_keys }
+  matched = section.patterns_matching(name) else return none
+  if matched.is_empty() { return section.other_keys }
+  if section.entries.get(matched) is some(entry) { entry } else { none }
 }
+
+// What the matcher says, for claims. To a proof, this is none if that call doesn't return.
+fn Section.patterns_matching(self, name: Str) -> List<Int>? { patterns.matching(@patterns, name) }
 
 internal spec fn Schema.subsection(self, id: SectionId, name: Str) -> SectionId? {
   shape = @member_shape(id, name) else return none

@@ -7,14 +7,19 @@ import ./gaps
 import ./locations { Step }
 import ./schemas { Schema }
 
+pub data Outcome { clear: List<Suggestion>, mended: Tree }
+
 // Once the clear suggestions have been applied, every section that they created has each of its
 // required keys. The values that they moved aren't new, and had to fit as they were.
-pub fn following_clear_advice(
-  schema: Schema,
-  document: Tree,
-  max_distance: Size,
-) -> ProofOnly<Bool> {
-  claim if succeeds { result }
+pub fn following_clear_advice(schema: Schema, document: Tree, max_distance: Size) -> Outcome {
+  claim if succeeds {
+    every section: List<Step> {
+      is_new = value_at(document, section) is none and value_at(result.mended, section) is not none
+      not is_new
+        or is_moved(result.clear, section)
+        or has_required_keys(schema, result.mended, section)
+    }
+  }
 
   clear = advice.advise(schema, document, max_distance).clear_suggestions()
   var mended = copy document
@@ -40,12 +45,7 @@ pub fn following_clear_advice(
     complete_moves_fill(schema, document, mended, made.moves, move, section)
   }
 
-  proof_only(
-    every section: List<Step> {
-      is_new = value_at(document, section) is none and value_at(mended, section) is not none
-      not is_new or is_moved(clear, section) or has_required_keys(schema, mended, section)
-    }
-  )
+  Outcome { clear, mended }
 }
 
 spec fn has_required_keys(schema: Schema, document: Tree, section: [Step]) -> Bool {

@@ -65,11 +65,7 @@ internal data Section {
 
 // Returns none if the key is unknown here.
 internal fn Section.shape_of(self, name: Str) -> ShapeId? {
-  @properties.get(name) else @entry_shape(name)
-}
-
-// Like `shape_of`, for a name that isn't a property.
-fn Section.entry_shape(self, name: Str) -> ShapeId? {
+  if @properties.get(name) is some(shape) { return shape }
   if @patterns.is_empty() { return @other_keys }
   matched = patterns.matching(@patterns, name)
   if matched.is_empty() { @other_keys } else { @entries[matched] }
