@@ -51,6 +51,39 @@ fn tangled_schema(size: Size) -> Text {
   object(`"$ref":"#/$defs/0","$defs":` + object(sections))
 }
 
+const patterns_source = `
+  {"$defs":{"base":{"properties":{"image":{"type":"string","pattern":"^(a+)+$"}}}},
+   "properties":{"services":{"patternProperties":{
+     "^[a-z0-9_-]{1,63}$":{"$ref":"#/$defs/base","patternProperties":{"^x-":true}},
+     "7$":{"properties":{"port":{"type":"integer"}}}
+   }}},
+   "patternProperties":{"^(a+)+$":true}}
+  `
+
+// Each of its sections adds a key of its own to the 200 of a shared part.
+fn extended_schema(size: Size) -> Text {
+  base = object(`"properties":` + object(repeated(200, n => "\"base{n}\":true")))
+  sections = repeated(size, n => {
+    "\"s{n}\":" + object(`"$ref":"#/base","properties":` + object("\"{n}-{n}-{n}-{n}\":true"))
+  })
+
+  object("\"base\":{base},\"properties\":" + object(sections))
+}
+
+fn try_patterns_and_parts() {
+  schema = Schema.parse(patterns_source)
+  typos = repeated(count, n => "\"web-{n}\":" + `{"imgae":"aaa","x-note":1}`)
+  try_case("a typo in each entry", schema, object(`"services":` + object(typos)), count)
+
+  services = repeated(count / 10, n => "\"web-{n}\":" + `{"image":"aaa"}`)
+  try_case("entries that match a pattern", schema, object(services), 1)
+
+  long = "\"" + "a".repeat(10 * count) + "!\""
+  try_case("a long key", schema, object("{long}:1"), 0)
+  try_case("a long value", schema, `{"services":{"web":{"imgae":` + long + "}}}", 0)
+  try_case("a shared part", Schema.parse(extended_schema(4_000)), `{"357-357-357-357":1}`, 1)
+}
+
 fn main() {
   schema = Schema.parse(schema_source)
   try_case("a typo in each item", schema, object(routes(`{"pth":"/"}`)), count)
@@ -75,4 +108,5 @@ fn main() {
   try_case("a deep key", schema, nest + `{"debgu":true}` + "}".repeat(9_990), 1)
   try_case("a deep value", schema, `{"iner":` + nest + `{}` + "}".repeat(9_991), 1)
   try_case("a tangled schema", Schema.parse(tangled_schema(100)), `{"57-57-57-57":1}`, 1)
+  try_patterns_and_parts()
 }
