@@ -1,7 +1,9 @@
 # Notes
 
 ## Open questions about the spec
-None.
+- Can rule 10 give way at the limit on merging? The same parts in two orders are merged twice, since
+  they name lacking keys in different orders. So for a schema at that limit, order can decide
+  whether it's refused, or how deep lossy reading gets. Within the limit, order changes nothing.
 
 ## Rules that must always hold
 1. A suggestion never overwrites a value that is already present, even if the document has changed
@@ -32,7 +34,8 @@ None.
   or pattern. If it's false, such a key is unknown, and is never a destination or an obstacle.
   Otherwise it opens the object.
 - A key that several parts or patterns declare is one destination, and their schemas are its parts.
-- A key that's only known by pattern is an entry of a map. One that's in `required` is known by name.
+- A key that's only known by pattern is an entry of a map. One that's in `required` is known by
+  name.
 - An unknown key can become an entry if its own name matches, and its value is a nonempty record
   that fits. A record is a closed object with `properties`. No name is made up or changed to suit a
   pattern.
@@ -58,12 +61,16 @@ None.
   advice is given, and not again when it's applied.
 - An incomplete suggestion names the keys that it lacks by section, in the order that its moves
   create them, outer before inner, and then in the order of the parts and of their `required`. Each
-  is named once, even if it's listed twice. A lacking section is named itself, and nothing inside it.
+  is named once, even if it's listed twice. A lacking section is named itself, and nothing inside
+  it.
 - Lists and their items are never created, and a key that leaves an item of a list or a map never
   enters another item.
 - Within a missing section, a definition that can be reached in several ways is only suggested by
   the shortest ones. Sections with the same parts are one definition, whatever their order.
 - A moved or renamed key goes last in its object. A section that a move leaves empty stays.
+- A `pattern` that isn't a string, or a `patternProperties` that isn't an object, is unsupported
+  rather than malformed. Lossy reading skips a `pattern` beside a union, and keeps the union.
+- An empty `allOf` asks for nothing.
 - Variation selectors and fillers print raw.
 - A nested `$id` isn't supported, and nor is any reference inside one, or inside draft 4's `id`.
 - A schema may be refused if over 200 references, parts or unions lead one to the next, with no
