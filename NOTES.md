@@ -1,9 +1,7 @@
 # Notes
 
 ## Open questions about the spec
-- Can rule 10 give way at the limit on merging? The same parts in two orders are merged twice, since
-  they name lacking keys in different orders. So for a schema at that limit, order can decide
-  whether it's refused, or how deep lossy reading gets. Within the limit, order changes nothing.
+None.
 
 ## Rules that must always hold
 1. A suggestion never overwrites a value that is already present, even if the document has changed
@@ -17,8 +15,8 @@
 8. No line appears twice under one key, and the report shows every destination of every key.
 9. A printed location has no raw control or format character, and each quoted key in it reads back,
    as JSON, to the exact key.
-10. The order of parts or patterns never changes which keys are unknown, their destinations or their
-    ranks.
+10. Within the limit on merging, the order of parts or patterns never changes which keys are
+    unknown, their destinations or their ranks.
 11. No pattern makes advice hang: for a given pattern, the time to match grows only in proportion to
     the text's length.
 
