@@ -1,7 +1,12 @@
 # Notes
 
 ## Open questions about the spec
-None.
+- Should a count be able to cut through a tie? Rule 5 says no, so a key keeps every suggestion that's
+  as good as its last, even past the count. Hiding one of two best would also make the other look
+  clear.
+- What if a shared suggestion is within one key's count, and past another's? The first key has to
+  keep it, with all its moves (rule 13), so it can't be left out of the list and the report. The
+  other key then keeps it too (rule 8), along with its own that are as good (rule 5).
 
 ## Rules that must always hold
 1. A suggestion never overwrites a value that is already present, even if the document has changed
@@ -12,13 +17,16 @@ None.
 5. Equally good destinations are all shown, with the same rank.
 6. Every unknown key is reported, and no other key is ever moved.
 7. Applying the clear suggestions never creates a section that lacks a required key.
-8. No line appears twice under one key, and the report shows every destination of every key.
+8. No line appears twice under one key, and the report shows every destination that the advice has
+   for that key.
 9. A printed location has no raw control or format character, and each quoted key in it reads back,
    as JSON, to the exact key.
 10. Within the limit on merging, the order of parts or patterns never changes which keys are
     unknown, their destinations or their ranks.
 11. No pattern makes advice hang: for a given pattern, the time to match grows only in proportion to
     the text's length.
+12. Without a count, nothing is left out.
+13. A suggestion that's kept has the same rank, moves and lacking keys as it has without a count.
 
 ## Other rules
 - Null is a value that's present. YAML reads a heading with nothing under it as null, so keys that
@@ -43,7 +51,8 @@ None.
   `workers: {debug: true}` gets no advice. An unknown `settings: {debug: true}` is only reported.
 - Neighbors don't back each other up at different depths of a missing section. Beside `host`, which
   goes to `db.host`, `size` is still renamed to `sizes` ahead of `db.pool.size`.
-- Lesser suggestions are listed, however many there are.
+- A count is of a key's suggestions, and so is `and 2 more`, though several of them may give the key
+  the same line. A shared one counts for each of its keys.
 - A known key whose value has the wrong type isn't reported, and nor is any key inside it or inside
   an unknown key. In a map every name is known.
 - A key's value moves whole. It's never merged into a section that's there, or split up.
