@@ -18,7 +18,13 @@ pub data Advice { unknown_keys: List<UnknownKey>, suggestions: List<Suggestion> 
 
 // `choices` has the positions in `Advice.suggestions` of those that move this key, best first.
 // `obstacles` has any of the key's likeliest places that had to be ruled out.
-pub data UnknownKey { location: Location, choices: List<Size>, obstacles: List<Obstacle> }
+// `left_out` is how many lesser suggestions it would also have without a count.
+pub data UnknownKey {
+  location: Location,
+  choices: List<Size>,
+  obstacles: List<Obstacle>,
+  left_out: Size = 0,
+}
 
 // A rank of 1 means that no destination explains the key better, 2 that it's next best, and so on.
 // Suggestions that move the same key, or fill the same place, are alternatives.

@@ -27,6 +27,7 @@ pub Advice is Shown {
 
       lines.push("unknown key {key.location}")
       lines.append(own.into_list())
+      if key.left_out > 0 { lines.push("  and {key.left_out} more") }
     }
 
     lines.join("\n")

@@ -1,0 +1,51 @@
+// Shortens advice to each key's best few suggestions.
+
+import ./advice { Advice, Suggestion, UnknownKey }
+
+// Leaves out the suggestions that no key needs to have its best `count`. The rest are unchanged,
+// apart from their positions.
+pub fn shortened(take full: Advice, count: Size) -> Advice {
+  is_kept = which_are_kept(full, count)
+  Advice { unknown_keys, suggestions } = take full
+
+  var kept = List<Suggestion>(), new_positions = List<Size?>()
+  for position, suggestion in take suggestions {
+    new_positions.push(if is_kept[position] { kept.size } else { none })
+    if is_kept[position] { kept.push(suggestion) }
+  }
+
+  keys = unknown_keys.map(key => {
+    choices = key.choices.filter_map(position => new_positions[position])
+    UnknownKey { ..key, choices, left_out: key.choices.size - choices.size }
+  })
+
+  Advice { unknown_keys: keys, suggestions: kept }
+}
+
+// Starts from each key's best few. Every key that a kept suggestion moves then keeps all of its own
+// that are as good, so that no tie is split. Those may be shared with other keys in turn.
+fn which_are_kept(full: Advice, count: Size) -> List<Bool> {
+  var keys_moved = List.filled(full.suggestions.size, List<Size>()), pending = List<Size>()
+  for index, key in full.unknown_keys {
+    for position in key.choices { keys_moved[position].push(index) }
+    pending.extend(key.choices.first_items(max(count, 1)))
+  }
+
+  var is_kept = List.filled(full.suggestions.size, false)
+  var last_ranks = List.filled(full.unknown_keys.size, 0)
+  while pending.pop() is some(position) {
+    if is_kept[position] { continue }
+
+    is_kept[position] = true
+    rank = full.suggestions[position].rank
+    for index in keys_moved[position] {
+      if rank <= last_ranks[index] { continue }
+
+      last_ranks[index] = rank
+      choices = full.unknown_keys[index].choices
+      pending.extend(choices.filter(other => full.suggestions[other].rank <= rank))
+    }
+  }
+
+  is_kept
+}
