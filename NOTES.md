@@ -7,6 +7,10 @@
 - What if a shared suggestion is within one key's count, and past another's? The first key has to
   keep it, with all its moves (rule 13), so it can't be left out of the list and the report. The
   other key then keeps it too (rule 8), along with its own that are as good (rule 5).
+- May the order of parts decide what a count leaves out? Rule 10 says no, but order can change how
+  many alternatives a shared suggestion has, and which keys are in each. So they're kept together,
+  and only as many count for a key as it's sure to have in any order. It may then get more than the
+  count. If rule 10 can give way here, core/alternatives.stet can go.
 
 ## Rules that must always hold
 1. A suggestion never overwrites a value that is already present, even if the document has changed

@@ -223,7 +223,11 @@ type Draft { rank: Int, proposals: List<Proposal>, new_section: Location? }
 
 // The keys that a missing section explains best share it wherever they were written. As a lesser
 // choice it's only shared by neighbors, who have the same `owner`, since nothing else ties them.
-type Group { new_section: Location, rank: Int, owner: Location? }
+internal type Group { new_section: Location, rank: Int, owner: Location? }
+
+internal fn Group.new(take new_section: Location, rank: Int, key: Location) -> Group {
+  Group { new_section, rank, owner: if rank > 1 { key.parent() } else { none } }
+}
 
 fn ranked_drafts(findings: [Finding]) -> List<Draft> {
   claim every draft in result {
@@ -246,8 +250,8 @@ fn ranked_drafts(findings: [Finding]) -> List<Draft> {
       candidate = finding.candidates[position]
       move = Move { source: finding.source, destination: candidate.destination }
       if candidate.new_section is some(new_section) {
-        owner = if rank > 1 { finding.source.parent() } else { none }
-        groups.get_or_insert(Group { new_section, rank, owner }, []).push(Proposal { key, move })
+        group = Group(new_section, rank, finding.source)
+        groups.get_or_insert(group, []).push(Proposal { key, move })
       } else {
         drafts.push(Draft { rank, proposals: [Proposal { key, move }], new_section: none })
       }

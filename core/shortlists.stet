@@ -1,6 +1,7 @@
 // Shortens advice to each key's best few suggestions.
 
 import ./advice { Advice, Suggestion, UnknownKey }
+import ./alternatives { Alternatives }
 
 // Leaves out the suggestions that no key needs to have its best `count`. The rest are unchanged,
 // apart from their positions.
@@ -25,10 +26,11 @@ pub fn shortened(take full: Advice, count: Size) -> Advice {
 // Starts from each key's best few. Every key that a kept suggestion moves then keeps all of its own
 // that are as good, so that no tie is split. Those may be shared with other keys in turn.
 fn which_are_kept(full: Advice, count: Size) -> List<Bool> {
+  others = Alternatives(full.suggestions)
   var keys_moved = List.filled(full.suggestions.size, List<Size>()), pending = List<Size>()
   for index, key in full.unknown_keys {
     for position in key.choices { keys_moved[position].push(index) }
-    pending.extend(key.choices.first_items(max(count, 1)))
+    pending.extend(best_few(key, max(count, 1), others))
   }
 
   var is_kept = List.filled(full.suggestions.size, false)
@@ -37,6 +39,8 @@ fn which_are_kept(full: Advice, count: Size) -> List<Bool> {
     if is_kept[position] { continue }
 
     is_kept[position] = true
+    if others.next.get(position) is some(next) { pending.push(next) }
+
     rank = full.suggestions[position].rank
     for index in keys_moved[position] {
       if rank <= last_ranks[index] { continue }
@@ -48,4 +52,14 @@ fn which_are_kept(full: Advice, count: Size) -> List<Bool> {
   }
 
   is_kept
+}
+
+fn best_few(key: UnknownKey, count: Size, others: Alternatives) -> [Size] {
+  var counted = 0
+  for done, position in key.choices {
+    if counted == count { return key.choices[..done] }
+    if not others.surplus.has((key.location, position)) { counted += 1 }
+  }
+
+  key.choices
 }

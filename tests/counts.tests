@@ -154,3 +154,44 @@ test "a key that's brought along keeps its own tie too, which can bring along an
   expect advised(schema, document, 2) == advised(schema, document, none)
   expect left_out(advised(schema, document, 1)) == [1, 2, 1]
 }
+
+test "alternatives that only differ in another key's move each count" {
+  schema = `{"properties":{"db":{"properties":{"name":{},"names":{},`
+    + `"main":{"properties":{"host":{}}},"spare":{"properties":{"host":{}}}}}}}`
+
+  expect "{advised(schema, `{"name": "n", "host": "h"}`, 2)}" == """
+    unknown key name
+      1. add the section db, and move name to db.name, host to db.main.host
+      1. add the section db, and move name to db.name, host to db.spare.host
+      and 1 more
+    unknown key host
+      1. move it to db.main.host, as suggested for name
+      1. move it to db.spare.host, as suggested for name
+    """
+}
+
+test "but not if the order of parts could decide how many a key has" {
+  // `xat` is in one of the best suggestions for the first order, and in two for the second.
+  names = each(["cot", "bat", "bot", "cab"], ["cot", "bot", "cab", "bat"])
+  parts = names.map(name => `{"properties":{"` + name + `":{}}}`).join(",")
+  schema = `{"properties":{"db":{"allOf":[`
+    + parts
+    + `],`
+    + `"properties":{"in":{"properties":{"cut":{},"bat":{}}}}}}}`
+
+  advice = advised(schema, `{"bit": 1, "cob": 2, "xat": 3}`, 2)
+  expect left_out(advice) == [1, 0, 0]
+  expect "{advice}".ends_with("  2. add the section db, and move xat to db.in.bat")
+}
+
+test "order can also decide which keys share one, so those alternatives are kept together" {
+  schema = `{"properties":{"cat":{},"cot":{},"port":{},"host":{},`
+    + `"db":{"properties":{"cat":{"properties":{"port":{},"host":{}}}}}}}`
+
+  document = `{"cut": {}, "prot": 1, "hots": 2}`
+  expect left_out(advised(schema, document, 1)) == [1, 1, 1]
+  expect left_out(advised(schema, document, 2)) == [0, 0, 0]
+
+  // An alternative to a suggestion that isn't shared is on its own.
+  expect left_out(advised(schema, `{"cut": {}, "prot": 1}`, 2)) == [1, 0]
+}
