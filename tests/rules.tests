@@ -1,7 +1,7 @@
 // Checks the rules in NOTES.md on made-up schemas and documents.
 
 import json { Tree }
-import misplaced { Location, Move, Schema, Suggestion }
+import misplaced { Advice, Location, Move, Schema, Suggestion }
 import random { Rng }
 import ./model { Model, Ranked, clashes }
 import ./spots
@@ -21,7 +21,7 @@ fn leaves(tree: Tree) -> List<Text> {
   }
 }
 
-fn ranked_moves(suggestion: Suggestion) -> List<Ranked> {
+pub fn ranked_moves(suggestion: Suggestion) -> List<Ranked> {
   Suggestion { rank, moves, new_section, .. } = suggestion
   moves.map(move => Ranked { move, rank, new_section })
 }
@@ -177,7 +177,7 @@ test "a value in the way of a key's best section never goes unmentioned" (seed: 
 }
 
 // Returns the schema with each `allOf` and `patternProperties` in another order.
-fn reordered(edit rng: Rng, rules: Tree) -> Tree {
+pub fn reordered(edit rng: Rng, rules: Tree) -> Tree {
   if rules is :list(items) { return :list(items.map(item => reordered(edit rng, item))) }
   :object(fields) = rules else return rules
   var changed = json.from_members([])
@@ -217,24 +217,25 @@ fn shows(line: Str, rank: Int, move: Move) -> Bool {
     and ["it", "{move.source}"].any(key => clauses.contains(" {key} to {move.destination},"))
 }
 
-test "under each key, the report has every destination and no line twice" (seed: u32) {
-  for World { advice, .. } in worlds_for(seed) {
-    paragraphs = "\n{advice}".split_text("\nunknown key ").list()[1..].map(each => each.lines())
-    expect paragraphs.map(lines => copy lines[0])
-      == advice.unknown_keys.map(key => "{key.location}")
-    for position, key in advice.unknown_keys {
-      lines = paragraphs[position]
-      expect Set.of(lines).size == lines.size
+pub fn expect_full_report(advice: Advice) {
+  paragraphs = "\n{advice}".split_text("\nunknown key ").list()[1..].map(each => each.lines())
+  expect paragraphs.map(lines => copy lines[0]) == advice.unknown_keys.map(key => "{key.location}")
+  for position, key in advice.unknown_keys {
+    var lines = copy paragraphs[position]
+    expect Set.of(lines).size == lines.size
+    if key.left_out > 0 { expect lines.pop() == "  and {key.left_out} more" }
 
-      own = advice.suggestions.flat_map(ranked_moves)
-        .filter(each => each.move.source == key.location)
-      expect own.all(each => lines.any(line => shows(line, each.rank, each.move)))
+    own = advice.suggestions.flat_map(ranked_moves).filter(each => each.move.source == key.location)
+    expect own.all(each => lines.any(line => shows(line, each.rank, each.move)))
 
-      // Every other line is for an obstacle.
-      expect lines.count(line => own.any(each => shows(line, each.rank, each.move)))
-        == lines.size - 1 - key.obstacles.size
-    }
+    // Every other line is for an obstacle.
+    expect lines.count(line => own.any(each => shows(line, each.rank, each.move)))
+      == lines.size - 1 - key.obstacles.size
   }
+}
+
+test "under each key, the report has every destination and no line twice" (seed: u32) {
+  for world in worlds_for(seed) { expect_full_report(world.advice) }
 }
 
 test "the made-up documents have shared suggestions, ties, lesser choices and obstacles" {
