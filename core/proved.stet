@@ -1,6 +1,7 @@
 // Rules that take more than one call to state, in terms that only this folder can use.
 
 import json { Tree }
+import /misplaced
 import ./advice { Suggestion }
 import ./edits { Move, leads_to, value_at }
 import ./gaps
@@ -11,7 +12,12 @@ pub data Outcome { clear: List<Suggestion>, mended: Tree }
 
 // Once the clear suggestions have been applied, every section that they created has each of its
 // required keys. The values that they moved aren't new, and had to fit as they were.
-pub fn following_clear_advice(schema: Schema, document: Tree, max_distance: Size) -> Outcome {
+pub fn following_clear_advice(
+  schema: Schema,
+  document: Tree,
+  max_distance: Size,
+  max_suggestions: Size?,
+) -> Outcome {
   claim if succeeds {
     every section: List<Step> {
       is_new = value_at(document, section) is none and value_at(result.mended, section) is not none
@@ -21,7 +27,7 @@ pub fn following_clear_advice(schema: Schema, document: Tree, max_distance: Size
     }
   }
 
-  clear = advice.advise(schema, document, max_distance).clear_suggestions()
+  clear = misplaced.advise(schema, document, max_distance, max_suggestions).clear_suggestions()
   var mended = copy document
   for done, suggestion in clear {
     invariant every made in clear[..done], move in made.moves {
