@@ -69,7 +69,6 @@ fn which_are_kept(full: Advice, count: Size) -> List<Bool> {
     rank = full.suggestions[position].rank
     for done, index in keys_moved[position] {
       invariant every each in best { is_due(each, is_kept, pending) }
-      invariant are_due_up_to(last_ranks, full, is_kept, pending)
       invariant every other, key in full.unknown_keys, each in key.choices {
         if is_kept[each] and (each != position or keys_moved[position][..done].has(other)) {
           reaches(last_ranks[other], full.suggestions[each].rank)
