@@ -84,6 +84,40 @@ fn try_patterns_and_parts() {
   try_case("a shared part", Schema.parse(extended_schema(4_000)), `{"357-357-357-357":1}`, 1)
 }
 
+const ties_source = `
+  {"properties":{"routes":{"items":{"properties":{
+    "cat":{},"cot":{},"port":{},
+    "db":{"properties":{"cat":{},"port":{},"pool":{"properties":{"cat":{},"port":{}}}}}
+  }}}}}
+  `
+
+// Fails unless the keys have the `expected` totals of suggestions kept and left out by a count
+// of 2.
+fn try_count(title: Str, schema: Schema, source: Str, expected: (Int, Int)) {
+  document = json.parse(source).tree()
+  start = Clock.monotonic()
+  advice = misplaced.advise(schema, document, max_suggestions: 2)
+  Console.print("{title}: {"{advice}".size} bytes of advice in {Clock.monotonic() - start}")
+
+  kept = advice.unknown_keys.sum(key => key.choices.size)
+  if kept != expected.0 { fail WrongCount { title, found: kept } }
+
+  left_out = advice.unknown_keys.sum(key => key.left_out)
+  if left_out != expected.1 { fail WrongCount { title, found: left_out } }
+}
+
+fn try_counts(schema: Schema) {
+  tie = object(`"path":"/",` + routes(`{}`))
+  try_count("a count, and a tie among all items", schema, tie, (count, 0))
+
+  rivals = object(routes(`{"level":1,"file":2}`))
+  try_count("a count, and rivals for a section", schema, rivals, (4 * count, 0))
+
+  typos = object(routes(`{"cut":1,"prot":2}`))
+  ties = Schema.parse(ties_source)
+  try_count("a count, and shared lesser choices", ties, typos, (5 * count, 2 * count))
+}
+
 fn main() {
   schema = Schema.parse(schema_source)
   try_case("a typo in each item", schema, object(routes(`{"pth":"/"}`)), count)
@@ -109,4 +143,5 @@ fn main() {
   try_case("a deep value", schema, `{"iner":` + nest + `{}` + "}".repeat(9_991), 1)
   try_case("a tangled schema", Schema.parse(tangled_schema(100)), `{"57-57-57-57":1}`, 1)
   try_patterns_and_parts()
+  try_counts(schema)
 }
