@@ -1,9 +1,8 @@
 # Notes
 
 ## Open questions about the spec
-- Should a count be able to cut through a tie? Rule 5 says no, so a key keeps every suggestion that's
-  as good as its last, even past the count. Hiding one of two best would also make the other look
-  clear.
+- May a count cut through a tie? Rule 5 says no, so a key keeps every suggestion that's as good as
+  its last, even past the count. Hiding one of two best would also make the other look clear.
 - What if a shared suggestion is within one key's count, and past another's? The first key has to
   keep it, with all its moves (rule 13), so it can't be left out of the list and the report. The
   other key then keeps it too (rule 8), along with its own that are as good (rule 5).
