@@ -72,3 +72,83 @@ README.md or NOTES.md allows each of these, but they could hurt a user.
   there's only an obstacle. `workers: {debug: true}`, in a map of records, gets no advice at all.
 - **An old suggestion can move a value that no longer fits.** One made for `{"prot": 1}` turns
   `{"prot": "x"}` into `{"port": "x"}`, where `port` is an integer.
+
+## 2027-01-07, of 8345ee7
+
+### What was tried
+The review above mostly used random schemas, so this one used real ones and known answers. All of it
+went through a caller that isn't committed. The code is the same, so the two bugs above are open
+too.
+
+- 2,262 published schemas, for CloudFormation, OpenAPI and JSON Schema itself, read both ways. None
+  panicked or took over 10 ms. Lossy reading took all but three, and strict reading 671.
+- 21,000 documents for the CloudFormation ones, either valid by Python's `jsonschema` or with one
+  known slip: a typo, a level up or down, or a missing wrapper. Wherever the right place was
+  offered, the clear suggestions restored the document (11,110) or left it alone (214). Another 727
+  slips left a key that isn't called unknown, and weren't followed up. The 43 slips that were
+  reported without their right place, and the 9 valid documents that `accepts` refused, come from
+  the first two gaps below.
+- `max_distance` from 0 to 1,000 on 179 of the largest. Raising it never lost a destination.
+- Constants against odd numbers and deep values, skipped keywords that aren't thought to declare
+  keys, and times as the schema and the document grow together.
+
+### Bugs
+
+**1. Lossy reading moves away a key that `dependentRequired` or `contains` requires.** Read this
+with `Schema.parse_lossy`, and ask for advice on `{"tls": {"key": "k", "cert": "c"}}`.
+
+```json
+{"properties": {"cert": {"type": "string"},
+  "tls": {"properties": {"key": {"type": "string"}}, "dependentRequired": {"key": ["cert"]}}}}
+```
+
+- Right: no unknown keys. The document is valid, and has to have `tls.cert`. A required key is known
+  (NOTES.md), and an object has no unknown keys if a skipped keyword might declare some (README.md).
+  The advice is empty if the same rule is spelled `dependencies`, as in draft 7.
+- Seen: `unknown key tls.cert` and `1. move tls.cert to cert`, which is clear. Applying it gives
+  `{"tls":{"key":"k"},"cert":"c"}`, which a validator rejects, so a working file is broken with no
+  warning. Unlike in the earlier bug 1, the keyword is on the key's own object.
+- It's the same with `contains`. For the valid `{"servers": [{"host": "a", "primary": true}]}`, this
+  gives the clear `move servers[0].primary to primary`, and a validator rejects the result:
+  ```json
+  {"properties": {"primary": {"type": "boolean"}, "servers": {
+    "items": {"properties": {"host": {"type": "string"}}},
+    "contains": {"properties": {"primary": {"const": true}}, "required": ["primary"]}}}}
+  ```
+
+**2. One typo, repeated down a list, takes minutes because of sections that are out of reach.** In
+this schema, `kind0` goes on to `kind1999`, each with an `opt` of its own number, for 170 KB in all.
+
+```json
+{"$defs": {"base": {"properties": {"labels":
+   {"additionalProperties": {"type": "string", "pattern": "^[a-z0-9.-]{1,63}$"}}}}},
+ "properties": {"hosts": {"items": {"$ref": "#/$defs/base"}},
+   "jobs": {"items": {"properties": {
+     "kind0": {"$ref": "#/$defs/base", "properties": {"opt0": {"type": "integer"}}}}}}}}
+```
+
+The document is `{"hosts": […]}`, with 10,000 copies of `{"lables": {…}}`, for 4 MB. Each has
+`label0` to `label9`, all set to `"eu-west-1.prod.example.com"`.
+
+- Right: 10,000 renames, in seconds at most. Each key has just one place, since the document has no
+  `jobs`, and lists are never created. With no kinds, as many renames take 0.08 s. README.md's
+  limits don't cover it: there's one unknown name and no rival, and it allows for 4,000 sections
+  that extend one part.
+- Seen: `advise` took 156 s, and just as long with `max_distance` 0 and a count of 1. With 200 kinds
+  it took 15 s. The advice itself was right.
+
+### For the owner to decide
+README.md or NOTES.md allows each of these, but they could hurt a user.
+
+- **Keywords beside a `$ref` apply even in draft 7, which says to ignore them.** If `server` is a
+  `$ref` with `"additionalProperties": false` beside it, the valid `server.port` is unknown, and is
+  clearly moved to a top-level `port`. Four of the published schemas refused valid documents because
+  of other keywords beside a `$ref`.
+- **Lossy reading never suggests a place inside a `oneOf` of objects, so a wrong place can be
+  clear.** If `auth` takes either `token` or `user`, and `proxy` has a `user` too, then
+  `{"auth": {}, "user": "u"}` becomes `{"auth": {}, "proxy": {"user": "u"}}`.
+- **An editor's `"$schema"` line is an unknown key like any other.** If the schema has `db.schema`,
+  then `"$schema": "./app.schema.json"` is clearly moved there, and becomes the database's schema.
+- **Only a literal `false` closes an object.** With `additionalProperties` as a `$ref` to `false`,
+  or in lossy reading as `{"not": {}}`, `{"prot": 1}` gets empty advice, though a validator rejects
+  it.
