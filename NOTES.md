@@ -1,15 +1,7 @@
 # Notes
 
 ## Open questions about the spec
-- May a count cut through a tie? Rule 5 says no, so a key keeps every suggestion that's as good as
-  its last, even past the count. Hiding one of two best would also make the other look clear.
-- What if a shared suggestion is within one key's count, and past another's? The first key has to
-  keep it, with all its moves (rule 13), so it can't be left out of the list and the report. The
-  other key then keeps it too (rule 8), along with its own that are as good (rule 5).
-- May the order of parts decide what a count leaves out? Rule 10 says no, but order can change how
-  many alternatives a shared suggestion has, and which keys are in each. So they're kept together,
-  and only as many count for a key as it's sure to have in any order. It may then get more than the
-  count. If rule 10 can give way here, core/alternatives.stet can go.
+None.
 
 ## Rules that must always hold
 1. A suggestion never overwrites a value that is already present, even if the document has changed
@@ -17,7 +9,7 @@
 2. Applying a suggestion loses nothing: the moved values arrive unchanged, and the rest stay put.
 3. A moved value fits its destination: every pattern and every part that applies there.
 4. Keys that belong under the same missing section get one shared suggestion.
-5. Equally good destinations are all shown, with the same rank.
+5. Equally good destinations are all shown, with the same rank. A count never cuts a tie.
 6. Every unknown key is reported, and no other key is ever moved.
 7. Applying the clear suggestions never creates a section that lacks a required key.
 8. No line appears twice under one key, and the report shows every destination that the advice has
@@ -25,11 +17,12 @@
 9. A printed location has no raw control or format character, and each quoted key in it reads back,
    as JSON, to the exact key.
 10. Within the limit on merging, the order of parts or patterns never changes which keys are
-    unknown, their destinations or their ranks.
+    unknown, their destinations or their ranks, or what a count leaves out.
 11. No pattern makes advice hang: for a given pattern, the time to match grows only in proportion to
     the text's length.
 12. Without a count, nothing is left out.
-13. A suggestion that's kept has the same rank, moves and lacking keys as it has without a count.
+13. A suggestion that's kept has the same rank, moves and lacking keys as it has without a count. A
+    shared one stays whole for all its keys.
 
 ## Other rules
 - Null is a value that's present. YAML reads a heading with nothing under it as null, so keys that
