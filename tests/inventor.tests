@@ -127,7 +127,7 @@ pub fn Inventor.wild_union(edit self) -> Tree {
   json.from_members([(@pick(["allOf", "anyOf", "oneOf"]), :list(branches))])
 }
 
-fn Inventor.rules(edit self, depth: Int) -> Tree {
+pub fn Inventor.rules(edit self, depth: Int) -> Tree {
   if depth <= 0 { return @plain_rules() }
 
   match @rng.below(28) {
