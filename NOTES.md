@@ -23,6 +23,8 @@ None.
 12. Without a count, nothing is left out.
 13. A suggestion that's kept has the same rank, moves and lacking keys as it has without a count. A
     shared one stays whole for all its keys.
+14. After lossy reading, a key that a skipped rule declares or requires is never called unknown, and
+    never moved.
 
 ## Other rules
 - Null is a value that's present. YAML reads a heading with nothing under it as null, so keys that
@@ -41,8 +43,13 @@ None.
 - An unknown key can become an entry if its own name matches, and its value is a nonempty record
   that fits. A record is a closed object with `properties`. No name is made up or changed to suit a
   pattern.
-- In lossy reading, an object has no unknown keys if any part has a skipped keyword that might
-  declare some. A key that another part forbids is then not reported, but it still doesn't fit.
+- An object that a skipped rule opens isn't a record. A key that one of its parts forbids is not
+  reported, but it still doesn't fit.
+- A skipped `if`, union, `patternProperties`, `unevaluatedProperties`, `dependencies` or
+  `dependentSchemas` opens its own object, whatever it holds. The `additionalProperties` beside it
+  is skipped too.
+- What's malformed inside a skipped rule is no error, and a reference there that leads nowhere is
+  one that can't be followed.
 - A key that slipped into a map or a needless wrapper gets no suggestion. In a map of records,
   `workers: {debug: true}` gets no advice. An unknown `settings: {debug: true}` is only reported.
 - Neighbors don't back each other up at different depths of a missing section. Beside `host`, which

@@ -12,8 +12,7 @@ fn Reader.read_parts(edit self, node: Tree, at: Location, keyword: Str) -> List<
   here = at.member(keyword)
   if keyword == "$ref" {
     reference = node.get(keyword)?.as_text() else fail :malformed(here)
-    if reference != "#" and not reference.starts_with("#/") { return none }
-    if is_in_bundled_schema(at, @source) { return none }
+    if not is_local(reference, at, @source) { return none }
     return [@forms_at(target_of(reference, @source) else fail :broken_reference(here))]
   }
 
@@ -59,7 +58,7 @@ fn Reader.read_union(edit self, node: Tree, at: Location, keyword: Str) -> List<
       forms.push(@form_for_all(rivals, here) else panic("their constants are the same"))
     } else {
       @skip_unsupported(here)
-      forms.push(Form { rule: unread_rule(kind) })
+      forms.push(Form { rule: unread_rule(kind), skipped: [@skipped_keywords(at, [keyword])] })
     }
   }
 
@@ -96,6 +95,11 @@ fn any_overlap(these: [Form], those: [Form]) -> Bool {
 fn may_overlap(a: Form, b: Form) -> Bool {
   if a.constants is some(these) and b.constants is some(those) { return these.has_any(those) }
   a.kind() == b.kind()
+}
+
+// Whether the reference at `at` is a pointer into the whole schema.
+fn is_local(reference: Str, at: Location, source: Tree) -> Bool {
+  (reference == "#" or reference.starts_with("#/")) and not is_in_bundled_schema(at, source)
 }
 
 // Whether the place is at or inside a schema with an id of its own, where "#" means that schema and

@@ -61,9 +61,15 @@ fn Reader.key_patterns(edit self, node: Tree) -> List<Frozen<Pattern>>? {
 fn Reader.merged_section(edit self, id: SectionId, origin: Location) -> Section
     fails SchemaError | TooMuchEffort {
   var parts = @merged_sections.parts_of([id], any_object).map(part => @declarations[part])
+  var skipped = List<SkippedId>()
   if @match_sets(parts) is none {
     @skip_unsupported(origin)
-    for edit part in parts { part.edit_value(declaration => declaration.skip_patterns()) }
+    for edit part in parts {
+      if part.patterns_at is some(at) and not part.patterns.is_empty() {
+        skipped.push(@skipped_keywords(at.parent(), ["patternProperties", "additionalProperties"]))
+        part.edit_value(declaration => declaration.skip_patterns())
+      }
+    }
   }
 
   sets = @match_sets(parts) else panic("if there were too many patterns, they've been skipped")
@@ -79,6 +85,8 @@ fn Reader.merged_section(edit self, id: SectionId, origin: Location) -> Section
   var section = Section {
     required: parts.flat_map(part => part.required),
     patterns: patterns_of(parts),
+    forbids_others: parts.any(part => part.others == nothing),
+    skipped,
     definition: @merged_sections.definition(id),
   }
 
@@ -104,7 +112,7 @@ fn Reader.merged_section(edit self, id: SectionId, origin: Location) -> Section
 }
 
 fn Declaration.skip_patterns(edit self) {
-  if not @patterns.is_empty() { @has_skipped_keys = true }
+  @has_skipped_keys = true
   @patterns.clear()
 }
 

@@ -21,6 +21,7 @@ internal spec fn Schema.section_at(self, steps: [Step]) -> SectionId? {
 internal spec fn Schema.member_shape(self, id: SectionId, name: Str) -> ShapeId? {
   section = @sections.get(Int(id)) else return none
   if section.properties.get(name) is some(shape) { return some(shape) }
+  if section.named_entries.get(name) is some(shape) { return some(shape) }
   if section.patterns.is_empty() { return section.other_keys }
   matched = section.patterns_matching(name) else return none
   if matched.is_empty() { return section.other_keys }

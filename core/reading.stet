@@ -57,7 +57,8 @@ pub fn Schema.parse(source: Str) -> Schema fails SchemaError | json.Error {
 pub fn Schema.of(source: Tree) -> Schema fails SchemaError { read_schema(source, is_lossy: false) }
 
 // Like `parse`, but skips what it can't check. A suggested value may then break a skipped rule, and
-// an object whose keys a skipped keyword might declare is taken to have no unknown ones.
+// an object has no unknown keys if a skipped rule, at it or above it, might declare or require
+// some.
 pub fn Schema.parse_lossy(source: Str) -> Schema fails SchemaError | json.Error {
   Schema.of_lossy(json.parse(source).tree())
 }
@@ -73,6 +74,7 @@ fn read_schema(source: Tree, is_lossy: Bool) -> Schema fails SchemaError {
     is_lossy,
     shapes: [loosest_forms(), [], unread_forms()].map(forms => Shape { forms }),
     sections: List.filled(3, Section {}),
+    skipped: SkippedRules(),
     declarations: Map.of_pairs([
       (any_object, Frozen.of(Declaration {})),
       (open_object, Frozen.of(Declaration { others: anything })),
@@ -87,7 +89,9 @@ fn read_schema(source: Tree, is_lossy: Bool) -> Schema fails SchemaError {
   }
 
   reader.merge_all()
-  Schema { shapes: reader.shapes, sections: reader.sections, root }
+  reader.read_skipped()
+  schema = Schema { shapes: reader.shapes, sections: reader.sections, root }
+  if is_lossy { loosened(schema, reader.skipped.all) } else { schema }
 }
 
 type Reader {
@@ -95,6 +99,7 @@ type Reader {
   is_lossy: Bool,
   shapes: List<Shape>,
   sections: List<Section>,
+  skipped: SkippedRules,
   declarations: Map<SectionId, Frozen<Declaration>>,
   merged_shapes: Merged<ShapeId> = Merged {},
   merged_sections: Merged<SectionId> = Merged {},
@@ -123,10 +128,15 @@ fn Reader.forms_at(edit self, at: Location) -> List<Form> fails SchemaError | To
   max_depth max_indirection + 1  // The schema at the end takes a call too.
 
   if @finished.get(at) is some(forms) { return forms }
-  node = at.value_in(@source) else panic("a location is only read once it has been found")
-  forms = @read_forms(node, at)
+  forms = @read_forms(found_at(at, @source), at)
   @finished[at] = forms
   forms
+}
+
+fn found_at(at: Location, source: Tree) -> read Tree {
+  from source
+
+  at.value_in(source) else panic("a location is only read once it has been found")
 }
 
 fn Reader.read_forms(edit self, node: Tree, at: Location) -> List<Form>
@@ -152,7 +162,7 @@ fn Reader.read_forms(edit self, node: Tree, at: Location) -> List<Form>
     return @read_union(node, at, keyword)
   }
 
-  var parts = List<List<Form>>(), has_skipped_keys = false
+  var parts = List<List<Form>>(), skipped = List<Text>()
   var has_own_rules = has_plain_rules or has_pattern
   for keyword in declaring.sorted_by(keyword => keyword != "$ref") {
     if keyword == "patternProperties" and @key_patterns(node) is not none {
@@ -161,16 +171,37 @@ fn Reader.read_forms(edit self, node: Tree, at: Location) -> List<Form>
       parts.append(found)
     } else {
       @skip_unsupported(at.member(keyword))
-      has_skipped_keys = true
+      skipped.push(keyword)
     }
   }
 
+  // `additionalProperties` isn't applied beside such a keyword, so it's skipped too.
+  has_skipped_keys = not skipped.is_empty()
+  if has_skipped_keys { skipped.push("additionalProperties") }
   if parts.is_empty() or has_own_rules or has_skipped_keys {
-    parts.push(@read_plain_forms(node, at, has_skipped_keys))
+    own = @read_plain_forms(node, at, has_skipped_keys)
+    parts.push(@with_skipped(own, at, skipped))
   }
 
   if parts.size == 1 { return parts.remove(0) }
   @forms_for_all(parts, at.member(if declaring.has("allOf") { "allOf" } else { "$ref" }))
+}
+
+// Returns the forms, marked with the keywords that were skipped in the schema at `at`.
+fn Reader.with_skipped(
+  edit self,
+  take forms: List<Form>,
+  at: Location,
+  keywords: [Text],
+) -> List<Form> {
+  if keywords.is_empty() { return forms }
+
+  rule = @skipped_keywords(at, keywords)
+  for edit form in forms {
+    if form.kind() is :array | :object { form.skipped.push(rule) }
+  }
+
+  forms
 }
 
 fn Reader.read_plain_forms(

@@ -1,6 +1,6 @@
 // Holds a schema, and decides whether a value fits a part of it.
 
-part reading, combining, declarations, merging, meanings
+part reading, combining, declarations, merging, skipping, loosening, meanings
 
 import json { Number, Tree }
 import ./locations { Location, Step }
@@ -30,8 +30,8 @@ fn takes_any_object(section: SectionId) -> Bool { Int(section) <= Int(unread_obj
 type Shape { forms: List<Form> }
 
 // If there are `constants`, the value's canonical text also has to be one of those. They're shared
-// by all the references to their definition.
-type Form { rule: Rule, constants: Frozen<Set<Text>>? = none }
+// by all the references to their definition. `skipped` has the rules that lossy reading left out.
+type Form { rule: Rule, constants: Frozen<Set<Text>>? = none, skipped: List<SkippedId> = [] }
 
 type Rule =
   | null
@@ -52,13 +52,17 @@ type SizeRange { least: Int = 0, most: Int? = none }
 
 // The keys that an object may have. With `other_keys` it's a map, which takes any other name too.
 // With `patterns` it's a map of the names that match. `entries` has a shape for each set of them
-// that a name can match, or none if a part forbids such a key.
+// that a name can match, or none if a part forbids such a key. `named_entries` has those entries
+// that a skipped rule singles out by name.
 internal data Section {
   properties: Map<Text, ShapeId> = Map(),
   required: List<Text> = [],
   patterns: List<Frozen<Pattern>> = [],
   entries: Map<List<Int>, ShapeId?> = Map(),
+  named_entries: Map<Text, ShapeId> = Map(),
   other_keys: ShapeId? = none,
+  forbids_others: Bool = false,        // A part's `additionalProperties` is false.
+  skipped: List<SkippedId> = [],       // The rules that were left out when its parts were merged.
   is_record: Bool = false,             // It's closed, and has the keyword `properties`.
   definition: SectionId = any_object,  // Sections share this if they have the same parts.
 }
@@ -66,6 +70,7 @@ internal data Section {
 // Returns none if the key is unknown here.
 internal fn Section.shape_of(self, name: Str) -> ShapeId? {
   if @properties.get(name) is some(shape) { return shape }
+  if @named_entries.get(name) is some(shape) { return shape }
   if @patterns.is_empty() { return @other_keys }
   matched = patterns.matching(@patterns, name)
   if matched.is_empty() { @other_keys } else { @entries[matched] }

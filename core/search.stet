@@ -101,6 +101,7 @@ fn is_map_of_records(schema: Schema, map: SectionId) -> Bool {
   section = schema.section(map)
   is_record(schema, section.other_keys)
     or section.entries.any((_, shape) => is_record(schema, shape))
+    or section.named_entries.any((_, shape) => is_record(schema, shape))
 }
 
 fn is_record(schema: Schema, shape: ShapeId?) -> Bool {

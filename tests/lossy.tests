@@ -58,3 +58,86 @@ test "an unsupported key pattern might match any key" {
   schema = settings_with(`"patternProperties":{"^(?=s)":CERT}`)
   expect_left_alone(schema, `{"server":{"port":443,"cert":"a.pem"},"log":{"levle":"info"}}`)
 }
+
+test "a skipped rule is followed through its own references, conditions and constants" {
+  expect_only_server_is_open(
+    each(
+      `"if":{},"then":{"$ref":"#/$defs/a"},"$defs":{"a":{"anyOf":[{"$ref":"#/$defs/a"},RULE]}}`,
+      `"if":{},"else":{"if":{},"then":RULE}`,
+      `"if":{},"then":{"const":{"server":{"port":443,"cert":"a.pem"}}}`,
+      `"if":{},"then":{"properties":{"server":{"$ref":"#/nowhere"}}}`,
+      `"allOf":[{"oneOf":[RULE,{"required":["cert"]}]}]`,
+    )
+  )
+}
+
+test "it only leads to the keys that its patterns match, or that it has left over" {
+  expect_only_server_is_open(
+    each(
+      `"if":{},"then":{"patternProperties":{"^s":CERT}}`,
+      `"if":{},"then":{"properties":{"log":{"type":"object"}},"additionalProperties":CERT}`,
+      `"if":{},"then":{"patternProperties":{"^l":true},"additionalProperties":CERT}`,
+      `"allOf":[{"allOf":[{"properties":{"log":true}}],"unevaluatedProperties":CERT}]`,
+      `"allOf":[{"if":{},"properties":{"log":true},"additionalProperties":CERT}]`,
+    )
+  )
+}
+
+test "patterns that are skipped for being too many still declare keys" {
+  run_as_written()
+  set_time_limit(120s)
+
+  overlapping = List.filled_by(13, n => "\"<{n}>\":true").join(",")
+  expect_only_server_is_open(`"patternProperties":{"^s":CERT,` + overlapping + "}")
+}
+
+test "what's malformed inside a skipped rule is no error" {
+  rule = `{"properties":{"server":CERT,"log":1},"required":2,"allOf":3,"patternProperties":[4]}`
+  expect_only_server_is_open(`"if":5,"then":` + rule)
+}
+
+test "a rule can single out an entry of a map, and a definition stays closed elsewhere" {
+  map = each(`{"additionalProperties":JOB}`, `{"patternProperties":{"^[a-z]+$":JOB}}`)
+  rule = each(
+    `{"properties":{"web":CERT}}`,
+    `{"patternProperties":{"^w":CERT}}`,
+    `{"properties":{"db":true},"additionalProperties":CERT}`,
+  )
+
+  schema = `{"$defs":{"job":{"properties":{"image":{}}}},"properties":{"main":JOB,"jobs":MAP},`
+    + `"if":{},"then":{"properties":{"jobs":RULE}}}`
+
+  filled = schema.replace("MAP", map).replace("JOB", `{"$ref":"#/$defs/job"}`)
+  document = `{"main":{"cert":1},"jobs":{"web":{"cert":1},"db":{"cert":1}}}`
+  expect report(filled.replace("RULE", rule).replace("CERT", needs_cert), document)
+    == "unknown key main.cert\nunknown key jobs.db.cert"
+}
+
+test "an opened object keeps its destinations, and gets none from the skipped rule" {
+  schema = settings_with(`"if":{},"then":RULE`)
+  expect report(schema, `{"server":{},"log":{"port":1,"cert":"c"}}`) == """
+    unknown key log.port
+      1. move log.port to server.port
+    unknown key log.cert
+      1. move log.cert to cert
+    """
+
+  expect report(schema, `{"log":{"server":{"port":1,"cert":"c"}}}`)
+    == "unknown key log.server\n  1. move log.server to server"
+}
+
+test "a key that a part forbids isn't reported there, but it still doesn't fit" {
+  schema = settings_with(`"if":{},"then":RULE`).replace(
+    `"server":{"properties":{"port"`,
+    `"server":{"additionalProperties":false,"properties":{"port"`,
+  )
+
+  expect report(schema, `{"server":{"cert":"c"}}`) == ""
+  expect not Schema.parse_lossy(schema).accepts(tree(`{"server":{"cert":"c"}}`))
+}
+
+test "a union that's only skipped for other types keeps its object's advice" {
+  other = each(`{"type":"number"},{"type":"integer"}`, `{"type":"string","$ref":"other.json"}`)
+  schema = `{"oneOf":[{"type":"object","properties":{"port":{}}},` + other + "]}"
+  expect report(schema, `{"prot":1}`) == "unknown key prot\n  1. rename prot to port"
+}

@@ -1,0 +1,175 @@
+// Opens the objects in which a skipped rule might declare or require keys. A definition can be used
+// both where such a rule leads and where it doesn't, so it's a copy that's opened.
+
+part of schemas
+
+// Each copy is of an original, for one sorted list of rules, so a recursive schema comes to an end.
+type Loosener {
+  original: read Schema,
+  rules: [Skipped],
+  shapes: List<Shape>,
+  sections: List<Section>,
+  shape_copies: Map<(ShapeId, List<SkippedId>), ShapeId> = Map(),
+  section_copies: Map<(SectionId, List<SkippedId>), SectionId> = Map(),
+  unfinished: Deque<(ShapeId, ShapeId, List<SkippedId>)> = Deque(),
+  known_sets: Map<List<Text>, List<List<Int>>?> = Map(),
+}
+
+fn loosened(original: Schema, rules: [Skipped]) -> Schema {
+  var loosener = Loosener { original, rules, shapes: original.shapes, sections: original.sections }
+  for index in 0..original.shapes.size { loosener.fill(ShapeId(index), ShapeId(index), []) }
+  while loosener.unfinished.pop_front() is some((id, base, from_above)) {
+    loosener.fill(id, base, from_above)
+  }
+
+  Schema { shapes: loosener.shapes, sections: loosener.sections, root: original.root }
+}
+
+// Returns the shape of a value that the rules lead to. Any copy is filled in later.
+fn Loosener.shape_for(edit self, base: ShapeId, rules: [SkippedId]) -> ShapeId {
+  if rules.is_empty() or not @original.looks_inside(base) { return base }
+  key = (base, Set.of(rules).into_list().sorted())
+  if @shape_copies.get(key) is some(id) { return id }
+
+  id = ShapeId(@shapes.size)
+  @shapes.push(@original.shapes[Int(base)])
+  @shape_copies[key] = id
+  @unfinished.push_back((id, base, key.1))
+  id
+}
+
+// Whether the schema describes what's inside a value of this shape.
+fn Schema.looks_inside(self, shape: ShapeId) -> Bool {
+  @section_in(shape) is not none or @items_in(shape) is not none
+}
+
+// Makes the shape `id` what `base` becomes under its own skipped rules, and those from above.
+fn Loosener.fill(edit self, id: ShapeId, base: ShapeId, from_above: [SkippedId]) {
+  for position, form in @original.shapes[Int(base)].forms {
+    rule: Rule = match form.rule {
+      :array(items, sizes) => {
+        rules = @with_all_alongside(from_above + form.skipped)
+        :array(@shape_for(items, rules.flat_map(each => @rules[Int(each)].items)), sizes)
+      }
+      :object(section) if not takes_any_object(section) => {
+        rules = @with_all_alongside(from_above + form.skipped + @original.section(section).skipped)
+        :object(@section_for(section, rules.filter(each => @rules[Int(each)].declares_keys)))
+      }
+      else => continue
+    }
+
+    @shapes[Int(id)].forms[position].rule = rule
+  }
+}
+
+// Returns the rules, and all those that they apply to the same value, in order.
+fn Loosener.with_all_alongside(self, rules: [SkippedId]) -> List<SkippedId> {
+  var found = Set.of(rules), done = 0
+  while done < found.size {
+    found.extend(@rules[Int(found.key_at(done))].alongside)
+    done += 1
+  }
+
+  if found.has(any_key_anywhere) { [any_key_anywhere] } else { found.into_list().sorted() }
+}
+
+// Returns the section of an object in which each of the rules declares keys. Those keys don't
+// become properties, since there's no telling whether a value would fit one.
+fn Loosener.section_for(edit self, id: SectionId, rules: List<SkippedId>) -> SectionId {
+  if rules.is_empty() { return id }
+  if @section_copies.get((id, rules)) is some(made) { return made }
+
+  base = @original.section(id)
+  var section = Section { ..base, is_record: false }, leads = Leads {}
+  for rule in rules { leads.add(@rules[Int(rule)]) }
+  for name, shape in base.properties {
+    section.properties[name] = @shape_for(shape, leads.for_name(name))
+  }
+
+  for name, _ in leads.by_name {
+    if base.properties.has(name) { continue }
+    if base.shape_of(name) is some(shape) and @original.looks_inside(shape) {
+      section.named_entries[name] = @shape_for(shape, leads.for_name(name))
+    }
+  }
+
+  @loosen_entries(edit section, base, leads)
+  made = SectionId(@sections.size)
+  @sections.push(section)
+  @section_copies[(id, rules)] = made
+  made
+}
+
+// Gives a shape to every key that isn't known by name. One that a part forbids still doesn't fit.
+fn Loosener.loosen_entries(edit self, edit section: Section, base: Section, take leads: Leads) {
+  var sets = base.entries.keys()
+
+  // The rules' patterns join the section's own, if it has entries that they could tell apart.
+  entries = base.entries.values() + [base.other_keys]
+  if not leads.patterns.is_empty()
+      and entries.any(entry => entry is some(shape) and @original.looks_inside(shape))
+      and @match_sets(base.patterns + leads.patterns.values()) is some(found) {
+    section.patterns.append(leads.patterns.values())
+    sets = found.filter(set => not set.is_empty())
+  } else {
+    leads.forget_patterns()
+  }
+
+  unknown = if base.forbids_others { nothing } else { anything }
+  section.other_keys = @shape_for(base.other_keys else unknown, leads.for_key(none, Set()))
+  for set in sets {
+    own = set.filter(position => position < base.patterns.size)
+
+    // If the section lacks its own part of the set, no key can match it.
+    entry = if own.is_empty() { base.other_keys } else { base.entries.get(own) else continue }
+    matched = Set.of(set.map(position => section.patterns[position].source))
+    section.entries[set] = @shape_for(entry else unknown, leads.for_key(none, matched))
+  }
+}
+
+fn Loosener.match_sets(edit self, all: [Frozen<Pattern>]) -> List<List<Int>>? {
+  @known_sets.get_or_insert_by(all.map(pattern => pattern.source), () => MatchSets(all).sets)
+}
+
+// Where some skipped rules lead from an object. `by_name` has each name that they single out, even
+// as an exception, and `patterns` has each of theirs, by its source.
+type Leads {
+  by_name: Map<Text, List<SkippedId>> = Map(),
+  selections: List<Selection> = [],
+  patterns: Map<Text, Frozen<Pattern>> = Map(),
+}
+
+fn Leads.add(edit self, rule: Skipped) {
+  for name, inner in rule.properties { @by_name.get_or_insert(name, []).push(inner) }
+  for selection in rule.selections {
+    @selections.push(selection)
+    for name in selection.except_names { _ = @by_name.get_or_insert(name, []) }
+    for pattern in selection.except_patterns { @patterns[pattern.source] = pattern }
+    if selection.pattern is some(pattern) { @patterns[pattern.source] = pattern }
+  }
+}
+
+// Afterward, each rule leads to every key that it might.
+fn Leads.forget_patterns(edit self) {
+  @patterns.clear()
+  for edit selection in @selections {
+    selection.pattern = none
+    selection.except_patterns.clear()
+  }
+}
+
+fn Leads.for_name(self, name: Str) -> List<SkippedId> {
+  matched = @patterns.filter((_, pattern) => pattern.matches(name)).keys()
+  (@by_name.get(name) else []) + @for_key(name, Set.of(matched))
+}
+
+// Returns the rules that select a key, which matches the patterns that have these sources.
+fn Leads.for_key(self, name: Str?, matched: Set<Text>) -> List<SkippedId> {
+  @selections.filter_map(selection => {
+    is_selected = (selection.pattern.map(pattern => matched.has(pattern.source)) else true)
+      and not (name is some(known) and selection.except_names.has(known))
+      and not selection.except_patterns.any(pattern => matched.has(pattern.source))
+
+    if is_selected { selection.rule } else { none }
+  })
+}
