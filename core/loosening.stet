@@ -13,6 +13,7 @@ type Loosener {
   section_copies: Map<(SectionId, List<SkippedId>), SectionId> = Map(),
   unfinished: Deque<(ShapeId, ShapeId, List<SkippedId>)> = Deque(),
   known_sets: Map<List<Text>, List<List<Int>>?> = Map(),
+  effort: Int = 0,
 }
 
 fn loosened(original: Schema, rules: [Skipped]) -> Schema {
@@ -32,6 +33,7 @@ fn Loosener.shape_for(edit self, base: ShapeId, rules: [SkippedId]) -> ShapeId {
   if @shape_copies.get(key) is some(id) { return id }
 
   id = ShapeId(@shapes.size)
+  @effort += @original.shapes[Int(base)].forms.size
   @shapes.push(@original.shapes[Int(base)])
   @shape_copies[key] = id
   @unfinished.push_back((id, base, key.1))
@@ -47,12 +49,12 @@ fn Schema.looks_inside(self, shape: ShapeId) -> Bool {
 fn Loosener.fill(edit self, id: ShapeId, base: ShapeId, from_above: [SkippedId]) {
   for position, form in @original.shapes[Int(base)].forms {
     rule: Rule = match form.rule {
-      :array(items, sizes) => {
-        rules = @with_all_alongside(from_above + form.skipped)
+      :array(items, sizes) if @original.looks_inside(items) => {
+        rules = @all_rules(from_above, form.skipped)
         :array(@shape_for(items, rules.flat_map(each => @rules[Int(each)].items)), sizes)
       }
       :object(section) if not takes_any_object(section) => {
-        rules = @with_all_alongside(from_above + form.skipped + @original.section(section).skipped)
+        rules = @all_rules(from_above, form.skipped + @original.section(section).skipped)
         :object(@section_for(section, rules.filter(each => @rules[Int(each)].declares_keys)))
       }
       else => continue
@@ -62,14 +64,20 @@ fn Loosener.fill(edit self, id: ShapeId, base: ShapeId, from_above: [SkippedId])
   }
 }
 
-// Returns the rules, and all those that they apply to the same value, in order.
-fn Loosener.with_all_alongside(self, rules: [SkippedId]) -> List<SkippedId> {
-  var found = Set.of(rules), done = 0
+// Returns the rules, and all those that they apply to the same value, in order. Recursive rules can
+// combine in exponentially many ways, so once the effort is spent, any rule might declare anything.
+fn Loosener.all_rules(edit self, from_above: [SkippedId], own: [SkippedId]) -> List<SkippedId> {
+  if from_above.is_empty() and own.is_empty() { return [] }
+  if @effort > max_effort { return [any_key_anywhere] }
+
+  var found = Set.of(from_above + own), done = 0
   while done < found.size {
     found.extend(@rules[Int(found.key_at(done))].alongside)
     done += 1
   }
 
+  // Only copies can multiply, so it costs nothing to refer to one large rule from many places.
+  if not from_above.is_empty() { @effort += found.size }
   if found.has(any_key_anywhere) { [any_key_anywhere] } else { found.into_list().sorted() }
 }
 
@@ -94,6 +102,10 @@ fn Loosener.section_for(edit self, id: SectionId, rules: List<SkippedId>) -> Sec
   }
 
   @loosen_entries(edit section, base, leads)
+  @effort += leads.by_name.size
+    + (section.properties.size + section.named_entries.size + section.entries.size)
+      * (1 + leads.selections.size)
+
   made = SectionId(@sections.size)
   @sections.push(section)
   @section_copies[(id, rules)] = made
@@ -128,7 +140,14 @@ fn Loosener.loosen_entries(edit self, edit section: Section, base: Section, take
 }
 
 fn Loosener.match_sets(edit self, all: [Frozen<Pattern>]) -> List<List<Int>>? {
-  @known_sets.get_or_insert_by(all.map(pattern => pattern.source), () => MatchSets(all).sets)
+  sources = all.map(pattern => pattern.source)
+  if not @known_sets.has(sources) {
+    MatchSets { sets, steps } = MatchSets(all)
+    @effort += steps / search_steps_per_effort
+    @known_sets[sources] = sets
+  }
+
+  @known_sets[sources]
 }
 
 // Where some skipped rules lead from an object. `by_name` has each name that they single out, even

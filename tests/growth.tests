@@ -171,3 +171,21 @@ test "so are unions whose branches can be picked in over a thousand ways" {
     expect schema.accepts(tree(`"05 17 29 30"`)) and not schema.accepts(tree("1"))
   }
 }
+
+test "skipped rules that combine in too many ways open everything far down" {
+  run_as_written()
+  set_time_limit(120s)
+
+  // Every level has an `a`, a `b` and a `log`. The rules never lead to a `log`.
+  rules = remembering_schema(40).replace("#/", "#/if/")
+  levels = section([("a", reference(0)), ("b", reference(0)), ("log", section([]))])
+  schema = Schema.parse_lossy(object([
+    ("$defs", object([("0", levels)])),
+    ("$ref", `"#/$defs/0"`),
+    ("if", rules),
+  ]))
+  for (depth, unknown) in [(0, 1), (3, 1), (40, 0)] {
+    document = `{"a":`.repeat(depth) + `{"x":1,"log":{"x":1}}` + "}".repeat(depth)
+    expect misplaced.advise(schema, tree(document)).unknown_keys.size == unknown
+  }
+}
