@@ -141,3 +141,22 @@ test "a union that's only skipped for other types keeps its object's advice" {
   schema = `{"oneOf":[{"type":"object","properties":{"port":{}}},` + other + "]}"
   expect report(schema, `{"prot":1}`) == "unknown key prot\n  1. rename prot to port"
 }
+
+test "a key that dependentRequired requires isn't unknown" {
+  schema = `
+    {"properties": {"cert": {"type": "string"},
+      "tls": {"properties": {"key": {"type": "string"}}, "dependentRequired": {"key": ["cert"]}}}}
+    `
+
+  expect_left_alone(schema, `{"tls":{"key":"k","cert":"c"}}`)
+}
+
+test "nor is one that contains requires of an item" {
+  schema = `
+    {"properties": {"primary": {"type": "boolean"}, "servers": {
+      "items": {"properties": {"host": {"type": "string"}}},
+      "contains": {"properties": {"primary": {"const": true}}, "required": ["primary"]}}}}
+    `
+
+  expect_left_alone(schema, `{"servers":[{"host":"a","primary":true}]}`)
+}
