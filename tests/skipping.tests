@@ -8,6 +8,8 @@ import ./inventor { Inventor }
 import ./spots
 import ./validator { Parts }
 
+const each_item = `{"items":{"required":["x"],"allOf":[RULE]}}`
+
 // Each has a part that's skipped, and then one with plain keywords that declares keys in the same
 // objects. RULE stands for any schema.
 const spellings: List<(Text, Text)> = [
@@ -26,6 +28,18 @@ const spellings: List<(Text, Text)> = [
   ),
   (`{"$ref":"other.json"}`, `{"$ref":"#/$defs/everything"}`),
   (`{"$dynamicRef":"#node"}`, `{"$ref":"#/$defs/everything"}`),
+  (`{"$recursiveRef":"#"}`, `{"$ref":"#/$defs/everything"}`),
+  (`{"dependentRequired":{"y":["x"]}}`, `{"required":["x"]}`),
+  (`{"not":{"not":RULE}}`, "RULE"),
+  (`{"propertyNames":{"anyOf":[{"enum":["x","y"]}]}}`, `{"required":["x"]}`),
+  (`{"contains":RULE}`, `{"items":RULE}`),
+  (`{"unevaluatedItems":RULE}`, `{"items":RULE}`),
+  (`{"prefixItems":[RULE,{"required":["x"]}]}`, each_item),
+  (`{"prefixItems":[{"required":["x"]}],"items":RULE}`, each_item),
+  (`{"items":[RULE,{"required":["x"]}]}`, each_item),
+  (`{"items":[{"required":["x"]}],"additionalItems":RULE}`, each_item),
+  (`{"not":{"anyOf":[{"required":["x"]}]},"propertyNames":{"not":{"const":"x"}}}`, "true"),
+  (`{"multipleOf":2,"uniqueItems":true,"maxProperties":9,"propertyNames":{"maxLength":9}}`, "true"),
 ]
 
 const everything = `
