@@ -1,7 +1,10 @@
 # Notes
 
 ## Open questions about the spec
-None.
+- Does a skipped rule that names no key "require some"? `minProperties` is taken to do so only if
+  it asks for more keys than the object declares, since a typo under the common `"minProperties": 1`
+  would otherwise go unreported. So moving a key out can still leave an object with too few, as it
+  can make two items equal under `uniqueItems`.
 
 ## Rules that must always hold
 1. A suggestion never overwrites a value that is already present, even if the document has changed
@@ -48,6 +51,8 @@ None.
 - A skipped `if`, union, `patternProperties`, `unevaluatedProperties`, `dependencies` or
   `dependentSchemas` opens its own object, whatever it holds. The `additionalProperties` beside it
   is skipped too.
+- A `required` under a `not` forbids its keys, so it opens nothing. `propertyNames` only declares
+  keys if it lists them by `enum` or `const`.
 - What's malformed inside a skipped rule is no error, and a reference there that leads nowhere is
   one that can't be followed.
 - A key that slipped into a map or a needless wrapper gets no suggestion. In a map of records,

@@ -54,14 +54,20 @@ fn Loosener.fill(edit self, id: ShapeId, base: ShapeId, from_above: [SkippedId])
         :array(@shape_for(items, rules.flat_map(each => @rules[Int(each)].items)), sizes)
       }
       :object(section) if not takes_any_object(section) => {
-        rules = @all_rules(from_above, form.skipped + @original.section(section).skipped)
-        :object(@section_for(section, rules.filter(each => @rules[Int(each)].declares_keys)))
+        own = @original.section(section)
+        rules = @all_rules(from_above, form.skipped + own.skipped)
+        :object(@section_for(section, rules.filter(each => @rules[Int(each)].opens(own))))
       }
       else => continue
     }
 
     @shapes[Int(id)].forms[position].rule = rule
   }
+}
+
+// Whether the rule declares keys, or asks for more of them than the section has.
+fn Skipped.opens(self, section: Section) -> Bool {
+  @declares_keys or section.patterns.is_empty() and @least_keys > section.properties.size
 }
 
 // Returns the rules, and all those that they apply to the same value, in order. Recursive rules can
@@ -81,7 +87,7 @@ fn Loosener.all_rules(edit self, from_above: [SkippedId], own: [SkippedId]) -> L
   if found.has(any_key_anywhere) { [any_key_anywhere] } else { found.into_list().sorted() }
 }
 
-// Returns the section of an object in which each of the rules declares keys. Those keys don't
+// Returns the section of an object that each of the rules opens. Their keys don't
 // become properties, since there's no telling whether a value would fit one.
 fn Loosener.section_for(edit self, id: SectionId, rules: List<SkippedId>) -> SectionId {
   if rules.is_empty() { return id }

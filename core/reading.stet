@@ -24,14 +24,15 @@ pub SchemaError is Shown {
 // them. They're followed by recursion, so the stack sets a limit.
 const max_indirection = 200
 
-// These unsupported keywords only rule out some values. A keyword that's neither read nor in one of
-// these lists is an annotation, as JSON Schema says.
+// These unsupported keywords only add to the rules beside them, though they may require keys. A
+// keyword that's neither read nor in one of these lists is an annotation, as JSON Schema says.
 const narrowing_keywords: List<Text> = [
   "multipleOf", "uniqueItems", "contains", "minProperties", "maxProperties", "propertyNames",
   "dependentRequired", "not", "unevaluatedItems", "prefixItems",
 ]
 
-// These can also declare keys. The last five are supported, but a union has to stand alone.
+// These can also change which keys an object may have. The last five are supported, but a union has
+// to stand alone.
 const declaring_keywords: List<Text> = [
   "unevaluatedProperties", "dependencies", "dependentSchemas", "if", "$dynamicRef", "$recursiveRef",
   "patternProperties", "$ref", "allOf", "anyOf", "oneOf",
@@ -128,9 +129,16 @@ fn Reader.forms_at(edit self, at: Location) -> List<Form> fails SchemaError | To
   max_depth max_indirection + 1  // The schema at the end takes a call too.
 
   if @finished.get(at) is some(forms) { return forms }
-  forms = @read_forms(found_at(at, @source), at)
+  node = found_at(at, @source)
+  unmarked = @read_forms(node, at)
+  forms = @with_skipped(unmarked, at, skipped_narrowing_keywords(node))
   @finished[at] = forms
   forms
+}
+
+fn skipped_narrowing_keywords(node: Tree) -> List<Text> {
+  found = names_in(node).filter(keyword => narrowing_keywords.has(keyword))
+  if has_positional_items(node) { found + ["items", "additionalItems"] } else { found }
 }
 
 fn found_at(at: Location, source: Tree) -> read Tree {
@@ -257,9 +265,12 @@ fn Reader.read_items(edit self, node: Tree, at: Location) -> ShapeId fails Schem
   items = node.get("items") else return anything
   if items is :list(_) { @skip_unsupported(at.member("items")) }
 
-  // Beside `prefixItems`, `items` only describes the later items.
-  if items is :list(_) or node.get("prefixItems") is not none { return unread_value }
-  @shape_for(at.member("items"))
+  if has_positional_items(node) { unread_value } else { @shape_for(at.member("items")) }
+}
+
+// Beside `prefixItems`, `items` only describes the later items.
+fn has_positional_items(node: Tree) -> Bool {
+  node.get("items") is some(:list(_)) or node.get("prefixItems") is not none
 }
 
 fn read_type_names(node: Tree, at: Location) -> List<Text> fails SchemaError {

@@ -11,6 +11,7 @@ const any_key_anywhere = SkippedId(0)
 // What a skipped schema says about the keys of one value, and which others it leads to.
 type Skipped {
   declares_keys: Bool = false,
+  least_keys: Int = 0,
   alongside: List<SkippedId> = [],  // These apply to the same value.
   properties: Map<Text, SkippedId> = Map(),
   selections: List<Selection> = [],
@@ -25,8 +26,20 @@ type Selection {
   except_patterns: List<Frozen<Pattern>> = [],
 }
 
-// A constant has keys too, and a value has to have them to equal it.
-type Role = schema | constant
+// How a skipped schema is used. A value has to fit one that's `asserted`, mustn't fit one that's
+// `denied`, and may be asked to do either with one that's `tested`. A `key_name` is a schema for
+// the names of keys. A `constant` isn't a schema, but a value has to have its keys to equal it.
+type Role = asserted | denied | tested | key_name | constant
+
+// Returns the role of a schema that's under the keyword.
+table role_under(keyword: Str, outer: Role) -> Role {
+  _                             | :key_name => :key_name
+  "propertyNames"               | _         => :key_name
+  "if" or "oneOf" or "contains" | _         => :tested
+  "not"                         | :asserted => :denied
+  "not"                         | :denied   => :asserted
+  _                             | _         => outer
+}
 
 // The skipped rules that have been met so far. Those in `unread` are still empty.
 type SkippedRules {
@@ -57,7 +70,7 @@ fn SkippedRules.id_for(edit self, at: Location, role: Role) -> SkippedId {
 
 // Returns the rule for the keywords that were skipped in the schema at `at`.
 fn Reader.skipped_keywords(edit self, at: Location, keywords: [Text]) -> SkippedId {
-  rule = @read_keywords(found_at(at, @source), at, keywords, :schema)
+  rule = @read_keywords(found_at(at, @source), at, keywords, :asserted)
   @skipped.add(rule)
 }
 
@@ -80,14 +93,18 @@ fn Reader.read_keywords(
   node: Tree,
   at: Location,
   keywords: [Text],
-  role: Role,
+  outer: Role,
 ) -> Skipped {
   var rule = Skipped {}
   for keyword in keywords {
     value = node.get(keyword) else continue
     here = at.member(keyword)
+    role = role_under(keyword, outer)
     match keyword {
-      "required" => if value is :list([_, ..]) { rule.declares_keys = true }
+      "required" => if role != :denied and value is :list([_, ..]) { rule.declares_keys = true }
+      "minProperties" => if role != :denied and value.as_float() is some(least) {
+        rule.least_keys = least.to_int_clamped()
+      }
       "properties" => for name in names_in(value) {
         rule.properties[name] = @skipped.id_for(here.member(name), role)
       }
@@ -99,14 +116,16 @@ fn Reader.read_keywords(
       "additionalProperties" | "unevaluatedProperties" => if value is not :bool(false) {
         if @other_keys(at, keyword, role) is some(others) { rule.selections.push(others) }
       }
-      "dependencies" | "dependentSchemas" => for name in names_in(value) {
+      "dependencies" | "dependentRequired" | "dependentSchemas" => for name in names_in(value) {
         rule.declares_keys = true
         rule.alongside.push(@skipped.id_for(here.member(name), role))
       }
-      "allOf" | "anyOf" | "oneOf" => rule.alongside.append(@skipped.each_in(value, here, role))
+      "allOf" | "anyOf" | "oneOf" | "propertyNames" =>
+        rule.alongside.append(@skipped.each_in(value, here, role))
+      "not" => if role != :key_name { rule.alongside.push(@skipped.id_for(here, role)) }
       "if" => for branch in ["if", "then", "else"] {
         if node.get(branch) is not none {
-          rule.alongside.push(@skipped.id_for(at.member(branch), role))
+          rule.alongside.push(@skipped.id_for(at.member(branch), role_under(branch, outer)))
         }
       }
       "$ref" => {
@@ -114,7 +133,14 @@ fn Reader.read_keywords(
         rule.alongside.push(target.map(it => @skipped.id_for(it, role)) else any_key_anywhere)
       }
       "$dynamicRef" | "$recursiveRef" => rule.alongside.push(any_key_anywhere)
-      "items" => rule.items.append(@skipped.each_in(value, here, role))
+      "items" | "prefixItems" | "contains" => rule.items.append(@skipped.each_in(value, here, role))
+      "additionalItems" => if node.get("items") is some(:list(_)) {
+        rule.items.push(@skipped.id_for(here, role))
+      }
+      "unevaluatedItems" => if not @evaluates_every_item(at) {
+        rule.items.push(@skipped.id_for(here, role))
+      }
+      "const" | "enum" if role == :key_name => rule.declares_keys = true
       "const" => rule.alongside.push(@skipped.id_for(here, :constant))
       "enum" => rule.alongside.append(@skipped.each_in(value, here, :constant))
       else => {}
@@ -159,6 +185,10 @@ fn Reader.other_keys(edit self, at: Location, keyword: Str, role: Role) -> Selec
   }
 
   others
+}
+
+fn Reader.evaluates_every_item(self, at: Location) -> Bool {
+  @parts_at(at).any(part => found_at(part, @source).get("items") is some(:object(_) | :bool(_)))
 }
 
 // Returns the schema at `at`, and those that its references and `allOf` are sure to bring with it.

@@ -160,3 +160,35 @@ test "nor is one that contains requires of an item" {
 
   expect_left_alone(schema, `{"servers":[{"host":"a","primary":true}]}`)
 }
+
+test "any skipped keyword can require a key" {
+  rule = each(
+    `{"not":{"not":CERT}}`,
+    `{"not":{"if":{"required":["cert"]},"then":false}}`,
+    `{"not":{"oneOf":[{"required":["cert"]},true]}}`,
+    `{"propertyNames":{"enum":["port","cert"]}}`,
+    `{"minProperties":2}`,
+    `{"anyOf":[{"type":"object"},{"type":"null"}],"dependentRequired":{"port":["cert"]}}`,
+  )
+
+  expect_only_server_is_open(`"allOf":[{"properties":{"server":` + rule + "}}]")
+}
+
+test "one that declares and requires none leaves the advice as it is" {
+  rule = each(
+    `"not":{"required":["x"]}`,
+    `"minProperties":1`,
+    `"dependentRequired":{}`,
+    `"contains":{"required":["x"]}`,
+    `"propertyNames":{"pattern":"^[a-z]+$"}`,
+  )
+
+  expect report(`{"properties":{"port":{}},` + rule + "}", `{"prot":1}`)
+    == "unknown key prot\n  1. rename prot to port"
+}
+
+test "so does one that has no item left to apply to" {
+  rule = each(`"unevaluatedItems":`, `"additionalItems":`) + needs_cert
+  expect report(`{"items":{"properties":{"port":{}}},` + rule + "}", `[{"prot":1}]`)
+    == "unknown key [0].prot\n  1. rename [0].prot to [0].port"
+}
