@@ -433,3 +433,34 @@ test "errors print those escapes too" {
   expect "{EditError.nothing_to_move(key)}" == `there's no key to move at "a\u202eb"`
   expect "{EditError.blocked_by(key)}" == `the value at "a\u202eb" is in the way`
 }
+
+const db_schema =
+  `{"properties":{"db":{"properties":{"schema":{"type":"string"},` + `"host":{"type":"string"}}}}}`
+
+test "an editor's $schema line is reported, and left where it is" {
+  document = `{"$schema":"./app.schema.json","db":{"host":"h"}}`
+  expect "{advice_by(db_schema, document)}" == `unknown key "$schema"`
+  expect not Schema.parse(db_schema).accepts(tree(document))
+}
+
+test "it doesn't go along with its neighbors" {
+  var document = tree(`{"$schema":"./app.schema.json","host":"h"}`)
+  given = advise(Schema.parse(db_schema), document)
+  expect "{given}" == `
+    unknown key "$schema"
+    unknown key host
+      1. add the section db, and move host to db.host
+    `
+
+  for suggestion in given.clear_suggestions() { document = suggestion.applied_to(document) }
+  expect document.json() == `{"$schema":"./app.schema.json","db":{"host":"h"}}`
+}
+
+test "anywhere else, or with another type of value, $schema is an ordinary key" {
+  expect "{advice_by(db_schema, `{"db":{"$schema":"public"}}`)}" == `
+    unknown key db."$schema"
+      1. rename db."$schema" to db.schema
+    `
+
+  expect advised_by(`{"properties":{"schema":{}}}`, `{"$schema":1}`) == `1 "$schema">schema`
+}
