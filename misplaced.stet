@@ -40,7 +40,7 @@ pub fn advise(
 ) -> Advice {
   // Only unknown keys are reported or moved, and each goes to a vacant place that its value fits.
   // The moves of a suggestion can all be made together, and it names any required key that its
-  // new sections would lack.
+  // new sections would lack. An editor's `$schema` line is never moved.
   claim result.is_sound(schema, document)
   claim result.misses_no_key(schema, document)
 

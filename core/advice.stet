@@ -286,13 +286,15 @@ pub spec fn Advice.misses_no_key(self, schema: Schema, document: Tree) -> Bool {
   }
 }
 
-// Whether it only moves unknown keys, each to a vacant place that its value fits, its moves can
-// all be made together, and it names every required key that its new sections would lack.
+// Whether it only moves unknown keys, and never an editor's `$schema` line, each to a vacant place
+// that its value fits, its moves can all be made together, and it names every required key that its
+// new sections would lack.
 pub spec fn Suggestion.is_sound(self, schema: Schema, document: Tree) -> Bool {
   are_independent(@moves)
     and gaps.leave_no_gap(schema, document, @moves, @missing_keys)
     and every move in @moves {
       is_unknown_key(schema, document, move.source.steps)
+        and not search.is_schema_line(document, move.source.steps)
         and is_possible(move, document)
         and search.can_go(schema, document, move.source.steps, move.destination.steps)
     }

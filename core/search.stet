@@ -258,6 +258,11 @@ internal spec fn can_go(
     and schema.verdict(value, shape) == some(true)
 }
 
+// Whether the steps lead to a string that's named `$schema`, at the top of the document.
+internal spec fn is_schema_line(document: Tree, steps: [Step]) -> Bool {
+  steps == [:key("$schema")] and value_at(document, steps) is some(:text(_))
+}
+
 internal spec fn is_sound(schema: Schema, document: Tree, finding: Finding) -> Bool {
   is_unknown_key(schema, document, finding.source.steps) and every candidate in finding.candidates {
     can_go(schema, document, finding.source.steps, candidate.destination.steps)

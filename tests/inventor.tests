@@ -16,6 +16,7 @@ const vocabularies: List<List<Text>> = [
   ["id", "ip", "ids", "i_d", "0", ""],
   ["größe", "GRÖSSE", "große", "timeout_ms", "tmieot_ms", "tmeot_m"],
   ["caf\u{e9}", "cafe\u{301}", "CAFE\u{301}", "cafe", "fe\u{301}", "fe"],
+  ["$schema", "schema", "$Schema", "host", "db"],
   ["host", "db", "net", "user", "level", "file"],  // These leave less doubt, so more is clear.
 ]
 

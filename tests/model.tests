@@ -118,6 +118,7 @@ fn trials_between(root: Tree, here: Spot, there: Spot, max_distance: Int) -> Lis
   var trials = List<Trial>()
   for written in here.unknown_names() {
     value = here.value.get(written) else panic("an unknown key has a value")
+    if here.steps.is_empty() and written == "$schema" and value is :text(_) { continue }
     for (name, name_cost) in names_for(root, there.rules, written, value) {
       source = Location { steps: here.steps + [:key(written)] }
       move = Move { source, destination: Location { steps: there.steps + [:key(name)] } }
@@ -199,5 +200,5 @@ fn spelling_cost(a: Str, b: Str) -> Int? {
 }
 
 fn letters(name: Str) -> List<Char> {
-  unicode.lower(unicode.nfc(name)).char_list().filter(c => unicode.is_letter(c) or c.is_digit())
+  unicode.lower(unicode.nfc(name)).char_list().filter(c => c is not '_' | '-' | ' ' | '.')
 }
