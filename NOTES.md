@@ -28,6 +28,7 @@
     shared one stays whole for all its keys.
 14. After lossy reading, a key that a skipped rule declares or requires is never called unknown, and
     never moved.
+15. No suggestion moves a document's top-level `"$schema"` string.
 
 ## Other rules
 - Null is a value that's present. YAML reads a heading with nothing under it as null, so keys that

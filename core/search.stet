@@ -48,7 +48,10 @@ internal fn find_all(schema: Schema, document: Tree, max_distance: Size) -> List
   var dictionary = Dictionary(schema), finder = Finder(schema, outline, max_distance)
 
   maps = schema.section_ids().filter(section => is_map_of_records(schema, section))
-  keys = List.filled_by(outline.strays.size, key => key)
+  keys = List
+    .filled_by(outline.strays.size, key => key)
+    .filter(key => not stays_put(findings[key].source, outline.strays[key].value))
+
   for owner, neighbors in keys.group_by(key => outline.strays[key].owner) {
     invariant are_right(schema, document, outline, findings)
     invariant dictionary.is_of(schema)
@@ -94,6 +97,11 @@ internal fn find_all(schema: Schema, document: Tree, max_distance: Size) -> List
   }
 
   findings
+}
+
+// An editor's line that says where the schema is isn't a setting, so it has no place among them.
+fn stays_put(key: Location, value: Tree) -> Bool {
+  key.steps is [:key("$schema")] and value is :text(_)
 }
 
 // Almost any key would fit a map of plain values, so only one whose values have known keys counts.
@@ -265,6 +273,7 @@ internal spec fn is_schema_line(document: Tree, steps: [Step]) -> Bool {
 
 internal spec fn is_sound(schema: Schema, document: Tree, finding: Finding) -> Bool {
   is_unknown_key(schema, document, finding.source.steps) and every candidate in finding.candidates {
-    can_go(schema, document, finding.source.steps, candidate.destination.steps)
+    not is_schema_line(document, finding.source.steps)
+      and can_go(schema, document, finding.source.steps, candidate.destination.steps)
   }
 }
