@@ -42,4 +42,57 @@ fn try_one_typo_in_each_item() {
   }
 }
 
-fn main() { try_one_typo_in_each_item() }
+// Each keeps KINDS from the hosts' keys, and comes with what the document has for `jobs`, if
+// anything. They're in a missing list or entry, too far down, or in an item of another list.
+const hiding_places: List<(Text, Text)> = [
+  (`{"items":KINDS}`, ""),
+  (`{"additionalProperties":KINDS}`, `"jobs":{},`),
+  (`{"properties":{"deep":KINDS}}`, ""),
+  (`{"items":KINDS}`, `"jobs":[{}],`),
+]
+
+// A host, and each kind of job, has a map of strings and a map of records.
+const host_source = `
+  {"properties": {
+    "labels": {"additionalProperties": {"pattern": "^[a-z.]{1,63}$"}},
+    "disks": {"additionalProperties": {"properties": {"path": {"pattern": "^[a-z.]{1,63}$"}}}}}}
+  `
+
+// Each host has one of these unknown keys. DASHES makes its spelling different from all the others.
+const slips: List<Text> = [
+  `"lables":{"a":"prod.example.com"}`,
+  `"lables":{"a":"prod.example.com!"}`,
+  `"labelsDASHES":{"a":"prod.example.com"}`,
+  `"boot":{"path":"prod.example.com"}`,
+  `"boot":{"path":"prod.example.com!"}`,
+]
+
+fn schema_with_kinds(count: Size, hiding_place: Str) -> Schema {
+  kinds = object(`"properties":` + object(repeated(count, n => "\"kind{n}\":{host_source}")))
+  hosts = object("\"items\":{host_source}")
+  jobs = hiding_place.replace("KINDS", kinds)
+  Schema.parse(object(`"properties":` + object("\"hosts\":{hosts},\"jobs\":{jobs}")))
+}
+
+// The hidden sections may change neither the advice nor, by much, the time that it takes.
+fn try_slip(slip: Str, hiding_place: Str, jobs: Str) {
+  hosts = repeated(2 * item_count, n => {
+    object(slip.replace("DASHES", n.to_radix(2, 1).replace("0", "_").replace("1", "-")))
+  })
+
+  document = json.parse(object("{jobs}\"hosts\":[{hosts}]")).tree()
+  (small, large) = (schema_with_kinds(0, hiding_place), schema_with_kinds(kind_count, hiding_place))
+  start = Clock.monotonic()
+  expected = misplaced.advise(small, document)
+  limit = 1s + (Clock.monotonic() - start) * 10
+  Console.print("{slip} beside {hiding_place}, within {limit}")
+  if advised_within(limit, large, document) != expected { fail WrongAdvice { title: slip } }
+}
+
+fn main() {
+  for (hiding_place, jobs) in hiding_places {
+    for slip in slips { try_slip(slip, hiding_place, jobs) }
+  }
+
+  try_one_typo_in_each_item()
+}
