@@ -123,9 +123,8 @@ fn Loosener.loosen_entries(edit self, edit section: Section, base: Section, take
   var sets = base.entries.keys()
 
   // The rules' patterns join the section's own, if it has entries that they could tell apart.
-  entries = base.entries.values() + [base.other_keys]
   if not leads.patterns.is_empty()
-      and entries.any(entry => entry is some(shape) and @original.looks_inside(shape))
+      and base.entry_shapes().any(shape => @original.looks_inside(shape))
       and @match_sets(base.patterns + leads.patterns.values()) is some(found) {
     section.patterns.append(leads.patterns.values())
     sets = found.filter(set => not set.is_empty())

@@ -27,8 +27,8 @@ internal fn Finder.new(schema: Schema, outline: Outline, max_distance: Size) -> 
   Finder { schema, outline, max_distance }
 }
 
-// Returns the places within reach of `start` that have one of the `wanted` sections.
-internal fn Finder.near(edit self, start: NodeId, wanted: Set<SectionId>) -> List<Place> {
+// Returns the places within reach of `start` whose sections are wanted.
+internal fn Finder.near(edit self, start: NodeId, is_wanted: fn(SectionId) -> Bool) -> List<Place> {
   proved require every node in @outline.nodes {
     node.section is none or @schema.section_at(node.steps) == node.section
   }
@@ -44,7 +44,7 @@ internal fn Finder.near(edit self, start: NodeId, wanted: Set<SectionId>) -> Lis
 
     node = @outline.nodes[id]
     section = node.section else continue
-    if wanted.has(section) {
+    if is_wanted(section) {
       places.push(Place { location: @outline.location(id), section, distance })
     }
 
@@ -59,8 +59,9 @@ internal fn Finder.near(edit self, start: NodeId, wanted: Set<SectionId>) -> Lis
         @charts[wrapper] = Chart(@schema, wrapper, @max_distance - 1)
       }
 
-      steps_left = @max_distance - distance - 1
-      for route in @charts[wrapper].routes_to(wanted, steps_left, proof_only(@schema)) {
+      chart = @charts[wrapper]
+      ends = chart.ends(@max_distance - distance - 1, is_wanted)
+      for route in chart.routes_to(ends, proof_only(@schema)) {
         invariant are_in(@schema, places)
 
         new_section = @outline.location(id).member(name)

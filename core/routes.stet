@@ -45,23 +45,25 @@ internal fn Chart.new(schema: Schema, start: SectionId, max_steps: Int) -> Chart
   Chart { start, arrivals }
 }
 
-// Returns the routes to the `wanted` sections, shortest first, and then in the schema's order.
-internal fn Chart.routes_to(
-  self,
-  wanted: Set<SectionId>,
-  max_steps: Int,
-  schema: ProofOnly<Schema>,
-) -> List<Route> {
+// Returns the sections that are wanted and at most `max_steps` away.
+internal fn Chart.ends(self, max_steps: Int, is_wanted: fn(SectionId) -> Bool) -> List<SectionId> {
+  var found = List<SectionId>()
+  for section, arrival in @arrivals {
+    if arrival.depth > max_steps { break }
+    if is_wanted(section) { found.push(section) }
+  }
+
+  found
+}
+
+// Returns the routes to some of the chart's sections, shortest first, and then in the schema's
+// order.
+internal fn Chart.routes_to(self, ends: [SectionId], schema: ProofOnly<Schema>) -> List<Route> {
   proved require @is_of(schema)
   claim every route in result { route.start == @start and route.is_in(schema) }
 
   // Each route is traced back from its end.
-  var partial = List<Route>(), found = List<Route>()
-  for section, arrival in @arrivals {
-    if arrival.depth > max_steps { break }
-    if wanted.has(section) { partial.push(Route { start: section, end: section }) }
-  }
-
+  var partial = ends.map(end => Route { start: end, end }), found = List<Route>()
   while partial.pop() is some(route) {
     invariant every each in partial { each.is_in(schema) }
 

@@ -76,6 +76,11 @@ internal fn Section.shape_of(self, name: Str) -> ShapeId? {
   if matched.is_empty() { @other_keys } else { @entries[matched] }
 }
 
+// Returns each shape that a key can have without being a property.
+internal fn Section.entry_shapes(self) -> List<ShapeId> {
+  (@entries.values() + [@other_keys]).filter_map(entry => entry) + @named_entries.values()
+}
+
 internal fn Schema.section(self, id: SectionId) -> read Section { @sections[Int(id)] }
 
 internal fn Schema.section_ids(self) -> List<SectionId> {

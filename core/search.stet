@@ -4,12 +4,12 @@ part proofs/search
 
 import json { Tree }
 import ./edits { is_vacant, value_at }
+import ./guesses { Dictionary, Match, are_true }
 import ./locations { Location, Step }
-import ./names { Name }
-import ./outlines { Outline, Stray, is_unknown_key }
+import ./outlines { Outline, is_unknown_key }
 import ./pairings { Wish }
 import ./places { Finder, Place }
-import ./schemas { Schema, SectionId, ShapeId }
+import ./schemas { Schema, SectionId }
 import ./scores { Score }
 
 internal data Candidate { destination: Location, new_section: Location?, score: Score }
@@ -47,42 +47,30 @@ internal fn find_all(schema: Schema, document: Tree, max_distance: Size) -> List
   var findings = outline.strays.map(stray => Finding { source: outline.stray_location(stray) })
   var dictionary = Dictionary(schema), finder = Finder(schema, outline, max_distance)
 
-  maps = schema.section_ids().filter(section => is_map_of_records(schema, section))
   keys = List
     .filled_by(outline.strays.size, key => key)
     .filter(key => not stays_put(findings[key].source, outline.strays[key].value))
 
   for owner, neighbors in keys.group_by(key => outline.strays[key].owner) {
     invariant are_right(schema, document, outline, findings)
-    invariant dictionary.is_of(schema)
     invariant identical(finder.schema, schema) and identical(finder.outline, outline)
 
+    guesses = dictionary.guesses_for(outline.strays, neighbors)
+    if guesses.is_empty() { continue }
+
     var matches = Map<SectionId, List<Match>>()
-    for key in neighbors {
-      invariant dictionary.is_of(schema)
-      invariant every section, list in matches { are_true(schema, outline.strays, section, list) }
+    places = finder.near(owner, section => {
+      invariant every id, list in matches { are_true(schema, outline.strays, id, list) }
+      invariant every _, list in matches { may_move(document, outline, list) }
 
-      stray = outline.strays[key]
-      for entry in dictionary.look_up(stray.name, proof_only(schema)) {
-        invariant every section, list in matches { are_true(schema, outline.strays, section, list) }
-
-        fits = schema.fits(stray.value, entry.shape)
-        found = Match { key, name: entry.name, name_cost: entry.cost, fits }
-        matches.get_or_insert(entry.section, []).push(found)
+      if not matches.has(section) {
+        matches[section] = guesses.matches_in(section, schema, dictionary, outline.strays)
       }
 
-      for section in maps {
-        invariant every id, list in matches { are_true(schema, outline.strays, id, list) }
+      not matches[section].is_empty()
+    })
 
-        if is_entry_of(schema, section, stray) {
-          found = Match { key, name: stray.name, name_cost: scores.entry_cost, fits: true }
-          matches.get_or_insert(section, []).push(found)
-        }
-      }
-    }
-
-    if matches.is_empty() { continue }
-    for place in finder.near(owner, Set.of(matches.keys())) {
+    for place in places {
       invariant are_right(schema, document, outline, findings)
 
       try_place(
@@ -104,34 +92,6 @@ fn stays_put(key: Location, value: Tree) -> Bool {
   key.steps is [:key("$schema")] and value is :text(_)
 }
 
-// Almost any key would fit a map of plain values, so only one whose values have known keys counts.
-fn is_map_of_records(schema: Schema, map: SectionId) -> Bool {
-  section = schema.section(map)
-  is_record(schema, section.other_keys)
-    or section.entries.any((_, shape) => is_record(schema, shape))
-    or section.named_entries.any((_, shape) => is_record(schema, shape))
-}
-
-fn is_record(schema: Schema, shape: ShapeId?) -> Bool {
-  shape is some(known) and schema.section_in(known) is some(id) and schema.section(id).is_record
-}
-
-// Whether the key could be an entry of the map, going by the keys inside its value.
-fn is_entry_of(schema: Schema, map: SectionId, stray: Stray) -> Bool {
-  claim if result { schema.takes(map, stray.name, stray.value) }
-
-  section = schema.section(map)
-  stray.value is :object(fields)
-    and not fields.names.is_empty()
-    and not section.properties.has(stray.name)
-    and section.shape_of(stray.name) is some(shape)
-    and is_record(schema, shape)
-    and schema.fits(stray.value, shape)
-}
-
-// A name that the finding at position `key` could have in some section.
-type Match { key: Size, name: Text, name_cost: Size, fits: Bool }
-
 // Tries a group of neighbors at one place.
 fn try_place(
   edit findings: [Finding],
@@ -145,6 +105,7 @@ fn try_place(
   proved require are_right(schema, document, outline, findings)
   proved require schema.section_at(place.location.steps) == some(place.section)
   proved require are_true(schema, outline.strays, place.section, matches)
+  proved require may_move(document, outline, matches)
   claim are_right(schema, document, outline, findings)
 
   // Two keys that want the same name can't both go, and nor does one key count twice. A section
@@ -169,9 +130,6 @@ fn try_place(
     }
   }
 }
-
-// Whether the value fits, and the name isn't taken in the section, which may be missing.
-fn Match.suits(self, section: read Tree?) -> Bool { @fits and section?.get(@name) is none }
 
 // Every candidate has to get past this.
 fn obstacle_at(document: Tree, destination: Location, fits: Bool) -> Obstacle? {
@@ -203,54 +161,6 @@ fn Finding.note(edit self, score: Score, obstacle: Obstacle?) {
 
 fn is_likeliest(score: Score, cheapest: Int, best: Score) -> Bool {
   score.cost_alone() == cheapest or not best.beats(score)
-}
-
-// All the schema's properties by name. It remembers its answers, since the records in a list tend
-// to repeat a mistake.
-type Dictionary { words: List<Word>, answers: Map<Text, List<Entry>> = Map() }
-type Word { name: Name, properties: List<Property> }
-type Property { section: SectionId, shape: ShapeId, is_untyped: Bool }
-type Entry { section: SectionId, name: Text, shape: ShapeId, cost: Size }
-
-fn Dictionary.new(schema: Schema) -> Dictionary {
-  claim result.is_of(schema)
-
-  var by_name = Map<Text, List<Property>>()
-  for section in schema.section_ids() {
-    invariant every word, properties in by_name { are_named(schema, word, properties) }
-
-    for name, shape in schema.section(section).properties {
-      invariant every word, properties in by_name { are_named(schema, word, properties) }
-
-      property = Property { section, shape, is_untyped: schema.is_untyped(shape) }
-      by_name.get_or_insert(name, []).push(property)
-    }
-  }
-
-  Dictionary { words: by_name.map((name, properties) => Word { name: Name(name), properties }) }
-}
-
-// Returns the properties that `written` could stand for.
-fn Dictionary.look_up(edit self, written: Str, schema: ProofOnly<Schema>) -> List<Entry> {
-  proved require @is_of(schema)
-  claim @is_of(schema) and are_properties(schema, result)
-
-  if @answers.get(written) is some(entries) { return entries }
-
-  name = Name(written)
-  var entries = List<Entry>()
-  for word in @words {
-    invariant are_properties(schema, entries)
-
-    likeness = name.likeness(word.name) else continue
-    for Property { section, shape, is_untyped } in word.properties {
-      cost = scores.property_cost(likeness, is_untyped)
-      entries.push(Entry { section, name: word.name.text, shape, cost })
-    }
-  }
-
-  @answers[written] = entries
-  entries
 }
 
 // Whether the destination is vacant, the schema knows it, and the value at `source` fits there.
