@@ -1,5 +1,6 @@
 // Examples of schemas that name keys by pattern.
 
+import json
 import misplaced { Advice, Schema }
 import /core/samples { tree }
 
@@ -131,4 +132,27 @@ test "a long key doesn't make a pattern hang" {
   key = "a".repeat(100_000) + "!"
   advice = advised(`{"patternProperties":{"^(a+)+$":true}}`, "\{\"{key}\":1}")
   expect advice.unknown_keys.map(each => each.location.steps) == [[:key(key)]]
+}
+
+const stages: List<Text> = [
+  "production", "staging", "development", "testing", "preview", "sandbox", "canary", "integration",
+  "nightly", "release", "training", "internal",
+]
+
+// Each pattern has its own section, with `size` integers.
+fn sections_by_pattern(patterns: [Text], size: Size) -> Text {
+  options = List.filled_by(size, n => "\"opt{n}\":" + `{"type":"integer"}`).join(",")
+  members = patterns.map(pattern => json.quote(pattern) + `:{"properties":{` + options + "}}")
+  `{"patternProperties":{` + members.join(",") + "}}"
+}
+
+test "twelve long patterns that can't overlap are read" {
+  run_as_written()
+  set_time_limit(120s)
+
+  schema = sections_by_pattern(stages.map(name => `^[a-z0-9.-]{1,253}\.` + name + "$"), 20)
+  expect "{advised(schema, `{"web.staging":{"otp19":1}}`)}" == """
+    unknown key "web.staging".otp19
+      1. rename "web.staging".otp19 to "web.staging".opt19
+    """
 }
