@@ -201,3 +201,22 @@ test "the patterns that match a text are always one of the sets" (seed: u32) {
     expect sets.has(matching(patterns, text))
   }
 }
+
+// In each of these, no text can match the patterns for two different values of N. Most are too long
+// to search, through large repeats, or through what a search has to remember.
+test "up to twelve patterns that exclude each other never share a set" {
+  set_time_limit(120s)
+
+  template = each(
+    `^[a-z0-9.-]{1,253}\.stageN$`,
+    `^[a-z0-9.-]{1,9000}\.stageN$`,
+    `[a-z]{1,253}\.stageN$`,
+    `^stageN\..*a.{30}$`,
+    `<N>.*=N$`,
+    `^[a-z0-9.-]{1,253}-\d{N}$`,
+  )
+
+  count = each(2, 7, 12)
+  sets = match_sets(List.filled_by(count, n => template.replace("N", "{n + 1}")))
+  expect sets?.map(set => set.size) == [0] + List.filled(count, 1)
+}
