@@ -25,9 +25,16 @@ const spaces: CharSet = [
 ]
 
 // Returns none if the pattern is ill-formed or isn't supported.
-internal fn Pattern.parse(source: Str) -> Pattern? {
+internal fn Pattern.parse(source: Str) -> Pattern? { compiled(source, keeps_counts: true) }
+
+// Returns a short pattern that matches all that this one does, with `*` or `+` for each count.
+fn Pattern.without_counts(self) -> Pattern {
+  compiled(@source, keeps_counts: false) else panic("it was compiled with its counts")
+}
+
+fn compiled(source: Str, keeps_counts: Bool) -> Pattern? {
   any_text: List<Instruction> = [:fork(3), :one_of(Frozen.of(all_but([]))), :jump(-2)]
-  var compiler = Compiler { rest: source, code: any_text }
+  var compiler = Compiler { rest: source, keeps_counts, code: any_text }
   compiler.open_group()
   while compiler.next_char() is some(c) {
     if not compiler.compile(c) { return none }
@@ -50,7 +57,13 @@ fn is_anchored(code: [Instruction], start: Int) -> Bool {
 }
 
 // It keeps its own stack of open groups, so that no pattern is too deep for it.
-type Compiler { rest: Str, code: List<Instruction>, groups: List<Group> = [], copied: Int = 0 }
+type Compiler {
+  rest: Str,
+  keeps_counts: Bool,
+  code: List<Instruction>,
+  groups: List<Group> = [],
+  copied: Int = 0,
+}
 
 // These are positions in the code. `exits` has the end of each branch before the current one.
 type Group { start: Int, branch: Int, exits: List<Int> = [] }
@@ -141,6 +154,10 @@ fn Compiler.read_quantifier(edit self) -> (Int, Int?)? {
     least = try read_count(low)
     if high != "" { most = try read_count(high else low) }
     if least > (most else least) { return none }
+    if not @keeps_counts {
+      least = min(least, 1)
+      most = none
+    }
   } else if not @eat("*") {
     return (1, 1)
   }

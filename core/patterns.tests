@@ -189,17 +189,23 @@ test "any twelve patterns have their sets listed, but more may not" {
   expect match_sets(List.filled_by(13, n => "<{n}>")) is none
 }
 
-test "the patterns that match a text are always one of the sets" (seed: u32) {
-  var rng = random.new(seed)
-  patterns = all_parsed(List.filled_by(rng.below(5), _ => {
+fn made_up_patterns(edit rng: Rng) -> List<Frozen<Pattern>> {
+  all_parsed(List.filled_by(rng.below(5), _ => {
     ["", "^"][rng.below(2)] + made_up(edit rng, "", rng.below(4)).source + ["", "$"][rng.below(2)]
   }))
+}
 
-  sets = MatchSets(patterns).sets else []
+fn expect_sets_for_texts(edit rng: Rng, patterns: [Frozen<Pattern>], sets: [List<Int>]) {
   for _ in 0..100 {
     text = List.filled_by(rng.below(6), _ => ["a", "b", "c", "\n"][rng.below(4)]).join("")
     expect sets.has(matching(patterns, text))
   }
+}
+
+test "the patterns that match a text are always one of the sets" (seed: u32) {
+  var rng = random.new(seed)
+  patterns = made_up_patterns(edit rng)
+  expect_sets_for_texts(edit rng, patterns, MatchSets(patterns).sets else [])
 }
 
 // In each of these, no text can match the patterns for two different values of N. Most are too long
@@ -219,4 +225,19 @@ test "up to twelve patterns that exclude each other never share a set" {
   count = each(2, 7, 12)
   sets = match_sets(List.filled_by(count, n => template.replace("N", "{n + 1}")))
   expect sets?.map(set => set.size) == [0] + List.filled(count, 1)
+}
+
+test "the sets that are listed from pairs leave out no text's patterns either" (seed: u32) {
+  var rng = random.new(seed)
+  patterns = made_up_patterns(edit rng)
+  expect_sets_for_texts(edit rng, patterns, sets_by_pairs(patterns))
+}
+
+test "two patterns may overlap just when the search finds them in one set" (seed: u32) {
+  var rng = random.new(seed)
+  for pair in made_up_patterns(edit rng).chunks(2) {
+    [a, b] = pair else continue
+    sets = search(pair, max_search_steps).sets else continue
+    expect may_overlap(a, b) == sets.has([0, 1])
+  }
 }
