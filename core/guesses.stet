@@ -4,6 +4,7 @@
 import json { Tree }
 import ./names { Likeness, Name }
 import ./outlines { Stray }
+import ./patterns { Pattern }
 import ./schemas { Schema, SectionId, ShapeId }
 import ./scores
 
@@ -11,10 +12,11 @@ import ./scores
 // it has looked up, since the records in a list tend to repeat a mistake.
 internal type Dictionary {
   words: Map<Text, Name> = Map(),
+  section_words: List<List<Word>> = [],  // The properties of each section, sorted.
   answers: Map<Text, List<(Word, Likeness)>> = Map(),
   maps_of_records: Set<SectionId> = Set(),
-  record_keys: Set<Text> = Set(),
-  has_record_patterns: Bool = false,
+  record_keys: Map<Text, Bool> = Map(),  // Whether the records of any map could have the name.
+  record_patterns: Map<Text, Frozen<Pattern>> = Map(),
 }
 
 // A position in `Dictionary.words`.
@@ -24,9 +26,8 @@ internal fn Dictionary.new(schema: Schema) -> Dictionary {
   var dictionary = Dictionary {}, records = Set<SectionId>()
   for id in schema.section_ids() {
     section = schema.section(id)
-    for name, _ in section.properties {
-      if not dictionary.words.has(name) { dictionary.words[name] = Name(name) }
-    }
+    words = section.properties.map((name, _) => dictionary.word_for(name))
+    dictionary.section_words.push(words.sorted())
 
     // Almost any key would fit a map of plain values, so only one whose values have known keys
     // counts.
@@ -38,11 +39,17 @@ internal fn Dictionary.new(schema: Schema) -> Dictionary {
 
   for id in records {
     record = schema.section(id)
-    dictionary.record_keys.extend(record.properties.keys())
-    if not record.patterns.is_empty() { dictionary.has_record_patterns = true }
+    for name, _ in record.properties { dictionary.record_keys[name] = true }
+    for pattern in record.patterns { dictionary.record_patterns[pattern.source] = pattern }
   }
 
   dictionary
+}
+
+fn Dictionary.word_for(edit self, name: Str) -> Word {
+  if @words.position(name) is some(word) { return word }
+  @words[name] = Name(name)
+  @words.size - 1
 }
 
 fn record_in(schema: Schema, shape: ShapeId) -> SectionId? {
@@ -65,10 +72,10 @@ fn Dictionary.look_up(edit self, written: Str) -> List<(Word, Likeness)> {
 }
 
 // Whether the value has keys, and none that every map's records lack.
-fn Dictionary.could_be_record(self, value: Tree) -> Bool {
-  value is :object(fields)
-    and not fields.names.is_empty()
-    and (@has_record_patterns or fields.names.all(name => @record_keys.has(name)))
+fn Dictionary.could_be_record(edit self, value: Tree) -> Bool {
+  value is :object(fields) and not fields.names.is_empty() and fields.names.all(name => {
+    @record_keys.get_or_insert_by(name, () => @record_patterns.any((_, each) => each.matches(name)))
+  })
 }
 
 // For some neighbors, this has those that are like each word, and those that could be entries of a
@@ -105,6 +112,12 @@ internal data Match { key: Size, name: Text, name_cost: Size, fits: Bool }
 // Whether the value fits, and the name isn't taken in the section, which may be missing.
 internal fn Match.suits(self, section: read Tree?) -> Bool { @fits and section?.get(@name) is none }
 
+// Most sections have no match, and this says so without checking any value.
+internal fn Guesses.may_match_in(self, id: SectionId, dictionary: Dictionary) -> Bool {
+  not @records.is_empty() and dictionary.maps_of_records.has(id)
+    or not @words_among(dictionary.section_words[Int(id)]).is_empty()
+}
+
 internal fn Guesses.matches_in(
   self,
   id: SectionId,
@@ -117,7 +130,7 @@ internal fn Guesses.matches_in(
 
   properties = schema.section(id).properties
   var matches = List<Match>()
-  for word in @words_among(properties, dictionary) {
+  for word in @words_among(dictionary.section_words[Int(id)]).sorted() {
     name = dictionary.words.key_at(word)
     shape = properties[name]
     is_untyped = schema.is_untyped(shape)
@@ -137,21 +150,13 @@ internal fn Guesses.matches_in(
   matches
 }
 
-// Returns the guessed words that are properties, in order. There can be thousands of either, so it
-// goes through whichever are fewer.
-fn Guesses.words_among(self, properties: Map<Text, ShapeId>, dictionary: Dictionary) -> List<Word> {
-  var found = if properties.size < @by_word.size {
-    properties
-      .filter_map((name, _) => dictionary.words.position(name))
-      .filter(word => @by_word.has(word))
-  } else {
-    @by_word.filter_map((word, _) => {
-      if properties.has(dictionary.words.key_at(word)) { word } else { none }
-    })
-  }
-
-  found.sort()
-  found
+// Returns the guessed words that are among `words`. There can be thousands of either, so it goes
+// through whichever are fewer.
+fn Guesses.words_among(self, words: [Word]) -> List<Word> {
+  if words.size <= @by_word.size { return words.filter(word => @by_word.has(word)) }
+  @by_word.filter_map((word, _) => {
+    if words.get(words.partition_point(other => other < word)) == word { word } else { none }
+  })
 }
 
 // Whether the key could be an entry of the map, going by the keys inside its value.

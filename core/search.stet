@@ -63,6 +63,7 @@ internal fn find_all(schema: Schema, document: Tree, max_distance: Size) -> List
       invariant every id, list in matches { are_true(schema, outline.strays, id, list) }
       invariant every _, list in matches { may_move(document, outline, list) }
 
+      if not guesses.may_match_in(section, dictionary) { return false }
       if not matches.has(section) {
         matches[section] = guesses.matches_in(section, schema, dictionary, outline.strays)
       }
