@@ -84,6 +84,22 @@ fn try_patterns_and_parts() {
   try_case("a shared part", Schema.parse(extended_schema(4_000)), `{"357-357-357-357":1}`, 1)
 }
 
+// Conditions open half of one schema's sections, and a reference to another file all of another's.
+fn try_skipped_rules() {
+  sections =
+    repeated(2_000, n => "\"s{n}\":" + object(`"properties":` + object("\"{n}-{n}-{n}\":true")))
+  conditions = repeated(1_000, n => {
+    object(`"if":{},"then":` + object(`"properties":` + object("\"s{n}\":" + `{"required":["a"]}`)))
+  })
+
+  schema = Schema.parse_lossy(object("\"allOf\":[{conditions}],\"properties\":" + object(sections)))
+  typos = object(repeated(2_000, n => "\"s{n}\":" + object("\"{n}_{n}_{n}\":1")))
+  try_case("many conditions", schema, typos, 1_000)
+
+  source = `{"$ref":"other.json",` + extended_schema(4_000).trim_prefix("\{")
+  try_case("another file", Schema.parse_lossy(source), `{"s3999":{"bsae1":1}}`, 0)
+}
+
 const ties_source = `
   {"properties":{"routes":{"items":{"properties":{
     "cat":{},"cot":{},"port":{},
@@ -143,5 +159,6 @@ fn main() {
   try_case("a deep value", schema, `{"iner":` + nest + `{}` + "}".repeat(9_991), 1)
   try_case("a tangled schema", Schema.parse(tangled_schema(100)), `{"57-57-57-57":1}`, 1)
   try_patterns_and_parts()
+  try_skipped_rules()
   try_counts(schema)
 }
