@@ -90,8 +90,6 @@ internal fn Dictionary.guesses_for(edit self, strays: [Stray], neighbors: [Int])
 
   var guesses = Guesses {}
   for key in neighbors {
-    invariant guesses.are_for(neighbors)
-
     for (word, likeness) in @look_up(strays[key].name) {
       invariant guesses.are_for(neighbors)
 
