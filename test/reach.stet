@@ -67,8 +67,8 @@ const slips: List<Text> = [
   `"boot":{"path":"prod.example.com!"}`,
 ]
 
-fn schema_with_kinds(count: Size, hiding_place: Str) -> Schema {
-  kinds = object(`"properties":` + object(repeated(count, n => "\"kind{n}\":{host_source}")))
+fn schema_with_kinds(kind: Str, hiding_place: Str) -> Schema {
+  kinds = object(`"properties":` + object(repeated(kind_count, n => "\"kind{n}\":{kind}")))
   hosts = object("\"items\":{host_source}")
   jobs = hiding_place.replace("KINDS", kinds)
   Schema.parse(object(`"properties":` + object("\"hosts\":{hosts},\"jobs\":{jobs}")))
@@ -81,7 +81,10 @@ fn try_slip(slip: Str, hiding_place: Str, jobs: Str) {
   })
 
   document = json.parse(object("{jobs}\"hosts\":[{hosts}]")).tree()
-  (small, large) = (schema_with_kinds(0, hiding_place), schema_with_kinds(kind_count, hiding_place))
+
+  // Both have the kinds' own names, since each new spelling is compared with every name.
+  small = schema_with_kinds("true", hiding_place)
+  large = schema_with_kinds(host_source, hiding_place)
   start = Clock.monotonic()
   expected = misplaced.advise(small, document)
   limit = 1s + (Clock.monotonic() - start) * 10
