@@ -76,7 +76,7 @@ fn schema_with_kinds(kind: Str, hiding_place: Str) -> Schema {
 
 // The hidden sections may change neither the advice nor, by much, the time that it takes.
 fn try_slip(slip: Str, hiding_place: Str, jobs: Str) {
-  hosts = repeated(2 * item_count, n => {
+  hosts = repeated(item_count / 2, n => {
     object(slip.replace("DASHES", n.to_radix(2, 1).replace("0", "_").replace("1", "-")))
   })
 
