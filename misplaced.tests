@@ -169,6 +169,21 @@ test "a key with a better explanation isn't dragged along" {
       + "2 server.prot>database.port; 3 server.prot>cache.port"
 }
 
+test "neighbors don't back each other up at different depths of a missing section" {
+  schema = `
+    {"properties": {"sizes": {"type": "integer"}, "db": {"properties": {
+      "host": {"type": "string"}, "pool": {"properties": {"size": {"type": "integer"}}}}}}}
+    `
+
+  expect "{advice_by(schema, `{"host":"h","size":1}`)}" == """
+    unknown key host
+      1. add the section db, and move host to db.host
+    unknown key size
+      1. rename size to sizes
+      2. add the section db, and move size to db.pool.size
+    """
+}
+
 test "keys with a tie inside the missing section stay together" {
   schema = `{"properties":{"db":{"properties":{"name":{},`
     + `"main":{"$ref":"#/$defs/a"},"spare":{"$ref":"#/$defs/a"}}}},`
@@ -198,6 +213,17 @@ test "a record is recognized as an entry of a map by the keys inside it" {
 
 test "a map doesn't attract keys that merely fit it" {
   expect advised(`{"team":"blue","mail":{},"labels":{},"extra":{}}`) == ""
+}
+
+test "a key that slipped into a map or a needless wrapper gets no suggestion" {
+  schema = `
+    {"properties": {"debug": {"type": "boolean"}, "workers":
+      {"additionalProperties": {"type": "object", "properties": {"command": {"type": "string"}}}}}}
+    `
+
+  expect "{advice_by(schema, `{"workers":{"debug":true}}`)}" == ""
+  expect not Schema.parse(schema).accepts(tree(`{"workers":{"debug":true}}`))
+  expect "{advice_by(schema, `{"settings":{"debug":true}}`)}" == "unknown key settings"
 }
 
 fn obstacles(document: Str) -> Text {
@@ -454,6 +480,19 @@ test "it doesn't go along with its neighbors" {
 
   for suggestion in given.clear_suggestions() { document = suggestion.applied_to(document) }
   expect document.json() == `{"$schema":"./app.schema.json","db":{"host":"h"}}`
+}
+
+test "it gets no obstacle, and is no rival to a key like it" {
+  schema = `{"properties":{"schema":{"type":"string"}}}`
+  expect "{advice_by(schema, `{"$schema":"a.json","schema":"s"}`)}" == `unknown key "$schema"`
+
+  given = advice_by(schema, `{"$schema":"a.json","$Schema":"s"}`)
+  expect given.clear_suggestions() == given.suggestions
+  expect "{given}" == `
+    unknown key "$schema"
+    unknown key "$Schema"
+      1. rename "$Schema" to schema
+    `
 }
 
 test "anywhere else, or with another type of value, $schema is an ordinary key" {

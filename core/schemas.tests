@@ -87,6 +87,16 @@ test complaint {
   `{"items":{"pattern":"("}}`    => "the schema's keyword at items.pattern isn't supported"
 }
 
+test "a schema with several unsupported keywords is always refused at the same one" {
+  (schema, keyword) = each(
+    (`{"if":{},"multipleOf":2}`, "multipleOf"),
+    (`{"if":{},"$ref":"other.json"}`, `"$ref"`),
+    (`{"properties":{"a":{"multipleOf":2}},"dependentSchemas":{}}`, "dependentSchemas"),
+  )
+
+  expect complaint(schema) == "the schema's keyword at {keyword} isn't supported"
+}
+
 expect Schema.parse("\{") fails json.Error { .. }
 
 test "a reference can be escaped, can go through a list, and can be recursive" {

@@ -136,6 +136,29 @@ test "a key that a part forbids isn't reported there, but it still doesn't fit" 
   expect not Schema.parse_lossy(schema).accepts(tree(`{"server":{"cert":"c"}}`))
 }
 
+test "a section that a skipped rule opens can be created, and isn't said to lack that rule's keys" {
+  schema = `
+    {"properties": {"port": {"type": "integer"},
+       "server": {"properties": {"port": {"type": "integer"}}},
+       "log": {"properties": {"level": {"type": "string"}}}},
+     "if": {"required": ["server"]},
+     "then": {"properties": {"server": {"required": ["cert"]}}}}
+    `
+
+  document = `{"log":{"port":1}}`
+  expect report(schema, document) == """
+    unknown key log.port
+      1. move log.port to port
+      2. add the section server, and move log.port to server.port
+    """
+
+  expect "{misplaced.advise(Schema.parse_lossy(schema), tree(document), max_suggestions: 1)}" == """
+    unknown key log.port
+      1. move log.port to port
+      and 1 more
+    """
+}
+
 test "a union that's only skipped for other types keeps its object's advice" {
   other = each(`{"type":"number"},{"type":"integer"}`, `{"type":"string","$ref":"other.json"}`)
   schema = `{"oneOf":[{"type":"object","properties":{"port":{}}},` + other + "]}"
@@ -190,5 +213,38 @@ test "one that declares and requires none leaves the advice as it is" {
 test "so does one that has no item left to apply to" {
   rule = each(`"unevaluatedItems":`, `"additionalItems":`) + needs_cert
   expect report(`{"items":{"properties":{"port":{}}},` + rule + "}", `[{"prot":1}]`)
+    == "unknown key [0].prot\n  1. rename [0].prot to [0].port"
+}
+
+const renames_prot = "unknown key prot\n  1. rename prot to port"
+
+fn port_with(keywords: Str) -> Text {
+  `{"properties":{"port":{"type":"integer"}},` + keywords + "}"
+}
+
+test "an `if` opens its own object whatever it holds, but a `not` doesn't" {
+  expect_left_alone(port_with(`"if":{}`), `{"prot":1}`)
+  expect report(port_with(`"not":{"const":1}`), `{"prot":1}`) == renames_prot
+}
+
+test "a `then` with no `if`, or an empty `allOf`, needs no skipping" {
+  schema = Schema.parse(port_with(`"then":{"required":["prot"]},"allOf":[]`))
+  expect "{misplaced.advise(schema, tree(`{"prot":1}`))}" == renames_prot
+}
+
+test "minProperties only opens an object that has no patterns, and declares too few keys" {
+  (keywords, expected) = each(
+    (`"minProperties":2`, renames_prot),
+    (`"minProperties":3`, ""),
+    (`"minProperties":3,"patternProperties":{"^x-":true}`, renames_prot),
+  )
+
+  schema = `{"properties":{"port":{"type":"integer"},"host":{"type":"string"}},` + keywords + "}"
+  expect report(schema, `{"prot":1,"host":"h"}`) == expected
+}
+
+test "uniqueItems opens nothing, so a rename can make two items equal" {
+  schema = `{"items":{"properties":{"port":{}}},"uniqueItems":true}`
+  expect report(schema, `[{"prot":1},{"port":1}]`)
     == "unknown key [0].prot\n  1. rename [0].prot to [0].port"
 }
