@@ -6,19 +6,53 @@ part of schemas
 // A set with more than this many stays as it is, since pooling would copy it for each reference.
 const max_pooled_size = 16
 
-// Returns the forms of each part that the keyword adds, or none if it isn't supported in this form.
-fn Reader.read_parts(edit self, node: Tree, at: Location, keyword: Str) -> List<List<Form>>?
+// Returns the forms that fit all of a schema's parts. Its own rules are the last of those.
+fn Reader.read_parts(edit self, node: Tree, at: Location, keywords: Keywords) -> List<Form>
     fails SchemaError | TooDeep {
-  here = at.member(keyword)
-  if keyword == "$ref" {
-    reference = node.get(keyword)?.as_text() else fail :malformed(here)
-    if not is_local(reference, at, @source) { return none }
-    return [@forms_at(target_of(reference, @source) else fail :broken_reference(here))]
+  var parts = List<List<Form>>(), skipped = List<Text>()
+  for (keyword, structure) in keywords.structural {
+    if @parts_added_by(structure, node, at) is some(found) {
+      parts.append(found)
+    } else {
+      @skip_unsupported(at.member(keyword))
+      skipped.push(keyword)
+    }
   }
 
-  if keyword != "allOf" { return none }
-  branches = node.list_at(keyword) else fail :malformed(here)
-  List.filled_by(branches.size, index => @forms_at(branch_of(here, index)))
+  if not skipped.is_empty() {
+    own = @read_plain_forms(node, at, has_skipped_keys: true)
+    parts.push(@with_skipped(own, at, skipped + ["additionalProperties"]))
+  } else if keywords.has_own_rules() or parts.is_empty() {
+    parts.push(@read_plain_forms(node, at, has_skipped_keys: false))
+  }
+
+  if parts.size == 1 { return parts.remove(0) }
+  @forms_for_all(parts, at.member(if keywords.has(:parts) { "allOf" } else { "$ref" }))
+}
+
+// Returns the forms of each part that a structural keyword adds, or none if it has to be skipped.
+fn Reader.parts_added_by(
+  edit self,
+  structure: Structure,
+  node: Tree,
+  at: Location,
+) -> List<List<Form>>? fails SchemaError | TooDeep {
+  match structure {
+    :reference => {
+      here = at.member("$ref")
+      reference = node.get("$ref")?.as_text() else fail :malformed(here)
+      if not is_local(reference, at, @source) { return none }
+      [@forms_at(target_of(reference, @source) else fail :broken_reference(here))]
+    }
+    :parts => {
+      here = at.member("allOf")
+      branches = node.list_at("allOf") else fail :malformed(here)
+      List.filled_by(branches.size, index => @forms_at(branch_of(here, index)))
+    }
+    // Patterns are read with the schema's own rules.
+    :key_patterns => if @key_patterns(node) is none { none } else { [] }
+    :union | :always_skipped => none
+  }
 }
 
 fn branch_of(keyword: Location, index: Size) -> Location {

@@ -24,26 +24,6 @@ pub SchemaError is Shown {
 // them. They're followed by recursion, so the stack sets a limit.
 const max_indirection = 200
 
-// These unsupported keywords only add to the rules beside them, though they may require keys. A
-// keyword that's neither read nor in one of these lists is an annotation, as JSON Schema says.
-const narrowing_keywords: List<Text> = [
-  "multipleOf", "uniqueItems", "contains", "minProperties", "maxProperties", "propertyNames",
-  "dependentRequired", "not", "unevaluatedItems", "prefixItems",
-]
-
-// These can also change which keys an object may have. The last five are supported, but a union has
-// to stand alone.
-const declaring_keywords: List<Text> = [
-  "unevaluatedProperties", "dependencies", "dependentSchemas", "if", "$dynamicRef", "$recursiveRef",
-  "patternProperties", "$ref", "allOf", "anyOf", "oneOf",
-]
-
-const plain_keywords: List<Text> = [
-  "type", "enum", "const", "minimum", "exclusiveMinimum", "maximum", "exclusiveMaximum",
-  "minLength", "maxLength", "items", "minItems", "maxItems", "properties", "required",
-  "additionalProperties",
-]
-
 table BoundKeyword | inclusive: Str | exclusive: Str     | side: Int {
   minimum          | "minimum"      | "exclusiveMinimum" | 1
   maximum          | "maximum"      | "exclusiveMaximum" | -1
@@ -129,16 +109,9 @@ fn Reader.forms_at(edit self, at: Location) -> List<Form> fails SchemaError | To
   max_depth max_indirection + 1  // The schema at the end takes a call too.
 
   if @finished.get(at) is some(forms) { return forms }
-  node = found_at(at, @source)
-  unmarked = @read_forms(node, at)
-  forms = @with_skipped(unmarked, at, skipped_narrowing_keywords(node))
+  forms = @read_forms(found_at(at, @source), at)
   @finished[at] = forms
   forms
-}
-
-fn skipped_narrowing_keywords(node: Tree) -> List<Text> {
-  found = names_in(node).filter(keyword => narrowing_keywords.has(keyword))
-  if has_positional_items(node) { found + ["items", "additionalItems"] } else { found }
 }
 
 fn found_at(at: Location, source: Tree) -> read Tree {
@@ -158,41 +131,23 @@ fn Reader.read_forms(edit self, node: Tree, at: Location) -> List<Form>
   // A nested `$id` changes what the references inside it mean.
   if at != Location {} and has_own_id(node, "$id") { @skip_unsupported(at.member("$id")) }
 
-  for keyword in fields.names {
-    if narrowing_keywords.has(keyword) { @skip_unsupported(at.member(keyword)) }
+  keywords = Keywords(fields.names)
+  for keyword in keywords.skipped_alone { @skip_unsupported(at.member(keyword)) }
+
+  forms = if keywords.lone_union() is some(keyword) {
+    if keywords.has_pattern { @skip_unsupported(at.member("pattern")) }
+    @read_union(node, at, keyword)
+  } else {
+    @read_parts(node, at, keywords)
   }
 
-  declaring = fields.names.filter(keyword => declaring_keywords.has(keyword))
-  has_plain_rules = fields.names.any(name => plain_keywords.has(name))
-  has_pattern = node.get("pattern") is not none
-  if declaring is [keyword] and keyword is "anyOf" | "oneOf" and not has_plain_rules {
-    if has_pattern { @skip_unsupported(at.member("pattern")) }
-    return @read_union(node, at, keyword)
+  positional: List<Text> = if has_positional_items(node) {
+    ["items", "additionalItems"]
+  } else {
+    []
   }
 
-  var parts = List<List<Form>>(), skipped = List<Text>()
-  var has_own_rules = has_plain_rules or has_pattern
-  for keyword in declaring.sorted_by(keyword => keyword != "$ref") {
-    if keyword == "patternProperties" and @key_patterns(node) is not none {
-      has_own_rules = true
-    } else if @read_parts(node, at, keyword) is some(found) {
-      parts.append(found)
-    } else {
-      @skip_unsupported(at.member(keyword))
-      skipped.push(keyword)
-    }
-  }
-
-  // `additionalProperties` isn't applied beside such a keyword, so it's skipped too.
-  has_skipped_keys = not skipped.is_empty()
-  if has_skipped_keys { skipped.push("additionalProperties") }
-  if parts.is_empty() or has_own_rules or has_skipped_keys {
-    own = @read_plain_forms(node, at, has_skipped_keys)
-    parts.push(@with_skipped(own, at, skipped))
-  }
-
-  if parts.size == 1 { return parts.remove(0) }
-  @forms_for_all(parts, at.member(if declaring.has("allOf") { "allOf" } else { "$ref" }))
+  @with_skipped(forms, at, keywords.skipped_alone + positional)
 }
 
 // Returns the forms, marked with the keywords that were skipped in the schema at `at`.

@@ -3,6 +3,7 @@
 part reading, combining, declarations, merging, skipping, loosening, meanings
 
 import json { Number, Tree }
+import ./keywords { Keywords, Structure, bearing_of }
 import ./locations { Location, Step }
 import ./patterns { MatchSets, Pattern }
 

@@ -100,50 +100,49 @@ fn Reader.read_keywords(
     value = node.get(keyword) else continue
     here = at.member(keyword)
     role = role_under(keyword, outer)
-    match keyword {
-      "required" => if role != :denied and value is :list([_, ..]) { rule.declares_keys = true }
-      "minProperties" => if role != :denied and value.as_float() is some(least) {
+    match bearing_of(keyword) {
+      :required_keys => if role != :denied and value is :list([_, ..]) { rule.declares_keys = true }
+      :key_count => if role != :denied and value.as_float() is some(least) {
         rule.least_keys = least.to_int_clamped()
       }
-      "properties" => for name in names_in(value) {
+      :named_keys => for name in names_in(value) {
         rule.properties[name] = @skipped.id_for(here.member(name), role)
       }
-      "patternProperties" => for source in names_in(value) {
+      :matching_keys => for source in names_in(value) {
         // An unsupported pattern might match any key.
         inner = @skipped.id_for(here.member(source), role)
         rule.selections.push(Selection { rule: inner, pattern: @pattern_for(source) })
       }
-      "additionalProperties" | "unevaluatedProperties" => if value is not :bool(false) {
+      :other_keys => if value is not :bool(false) {
         if @other_keys(at, keyword, role) is some(others) { rule.selections.push(others) }
       }
-      "dependencies" | "dependentRequired" | "dependentSchemas" => for name in names_in(value) {
+      :dependent_keys => for name in names_in(value) {
         rule.declares_keys = true
         rule.alongside.push(@skipped.id_for(here.member(name), role))
       }
-      "allOf" | "anyOf" | "oneOf" | "propertyNames" =>
-        rule.alongside.append(@skipped.each_in(value, here, role))
-      "not" => if role != :key_name { rule.alongside.push(@skipped.id_for(here, role)) }
-      "if" => for branch in ["if", "then", "else"] {
+      :same_value => rule.alongside.append(@skipped.each_in(value, here, role))
+      :negation => if role != :key_name { rule.alongside.push(@skipped.id_for(here, role)) }
+      :condition => for branch in ["if", "then", "else"] {
         if node.get(branch) is not none {
           rule.alongside.push(@skipped.id_for(at.member(branch), role_under(branch, outer)))
         }
       }
-      "$ref" => {
+      :target => {
         target = @referred_to(at)
         rule.alongside.push(target.map(it => @skipped.id_for(it, role)) else any_key_anywhere)
       }
-      "$dynamicRef" | "$recursiveRef" => rule.alongside.push(any_key_anywhere)
-      "items" | "prefixItems" | "contains" => rule.items.append(@skipped.each_in(value, here, role))
-      "additionalItems" => if node.get("items") is some(:list(_)) {
+      :unknown_target => rule.alongside.push(any_key_anywhere)
+      :items => rule.items.append(@skipped.each_in(value, here, role))
+      :later_items => if node.get("items") is some(:list(_)) {
         rule.items.push(@skipped.id_for(here, role))
       }
-      "unevaluatedItems" => if not @evaluates_every_item(at) {
+      :unevaluated_items => if not @evaluates_every_item(at) {
         rule.items.push(@skipped.id_for(here, role))
       }
-      "const" | "enum" if role == :key_name => rule.declares_keys = true
-      "const" => rule.alongside.push(@skipped.id_for(here, :constant))
-      "enum" => rule.alongside.append(@skipped.each_in(value, here, :constant))
-      else => {}
+      :constant | :constants if role == :key_name => rule.declares_keys = true
+      :constant => rule.alongside.push(@skipped.id_for(here, :constant))
+      :constants => rule.alongside.append(@skipped.each_in(value, here, :constant))
+      :no_keys => {}
     }
   }
 
