@@ -14,16 +14,16 @@ fn Reader.read_parts(edit self, node: Tree, at: Location, keywords: Keywords) ->
     if @parts_added_by(structure, node, at) is some(found) {
       parts.append(found)
     } else {
-      @skip_unsupported(at.member(keyword))
+      @mode.refuse_if_strict(at.member(keyword))
       skipped.push(keyword)
     }
   }
 
   if not skipped.is_empty() {
-    own = @read_plain_forms(node, at, has_skipped_keys: true)
+    own = @read_plain_forms(node, at, is_partial: true)
     parts.push(@with_skipped(own, at, skipped + ["additionalProperties"]))
   } else if keywords.has_own_rules() or parts.is_empty() {
-    parts.push(@read_plain_forms(node, at, has_skipped_keys: false))
+    parts.push(@read_plain_forms(node, at, is_partial: false))
   }
 
   if parts.size == 1 { return parts.remove(0) }
@@ -69,7 +69,7 @@ fn Reader.read_union(edit self, node: Tree, at: Location, keyword: Str) -> List<
 
     // `oneOf` is only a plain union if no value can fit two of its branches.
     if keyword == "oneOf" and (any_overlap(branch, forms) or any_overlap(branch, pools)) {
-      @skip_unsupported(here)
+      @mode.refuse_if_strict(here)
     }
 
     for form in branch {
@@ -91,8 +91,8 @@ fn Reader.read_union(edit self, node: Tree, at: Location, keyword: Str) -> List<
     if rivals.all(form => @are_alike(form.rule, first.rule) and form.constants == first.constants) {
       forms.push(@form_for_all(rivals, here) else panic("their constants are the same"))
     } else {
-      @skip_unsupported(here)
-      forms.push(Form { rule: unread_rule(kind), skipped: [@skipped_keywords(at, [keyword])] })
+      @mode.refuse_if_strict(here)
+      forms.push(Form { rule: rule_for_skipped(kind), skipped: [@skipped_keywords(at, [keyword])] })
     }
   }
 

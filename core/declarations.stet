@@ -3,6 +3,12 @@
 part of schemas
 
 // What one part of a schema says about an object's keys. `others` is its `additionalProperties`.
+//
+// A part `is_partial` if a structural keyword was skipped in it. That opens its own object whatever
+// the keyword holds, and changes what the other parts mean, so it's needed as they're merged. The
+// objects that a skipped rule leads to can only be found after that, and a rule that's skipped
+// alone may open none. So the `skipped` lists of forms and sections keep the rules for
+// loosening.stet.
 type Declaration {
   properties: Map<Text, ShapeId> = Map(),
   patterns: List<(Frozen<Pattern>, ShapeId)> = [],
@@ -10,12 +16,12 @@ type Declaration {
   required: List<Text> = [],
   others: ShapeId? = none,
   has_properties: Bool = false,
-  has_skipped_keys: Bool = false,  // A keyword that was skipped may declare more keys.
+  is_partial: Bool = false,
 }
 
-fn Reader.read_section(edit self, node: Tree, at: Location, has_skipped_keys: Bool) -> SectionId
+fn Reader.read_section(edit self, node: Tree, at: Location, is_partial: Bool) -> SectionId
     fails SchemaError {
-  var declaration = Declaration { required: read_texts(node, at, "required"), has_skipped_keys }
+  var declaration = Declaration { required: read_texts(node, at, "required"), is_partial }
   if node.get("properties") is some(properties) {
     :object(fields) = properties else fail :malformed(at.member("properties"))
     declaration.has_properties = true
@@ -39,7 +45,7 @@ fn Reader.read_section(edit self, node: Tree, at: Location, has_skipped_keys: Bo
   if declaration.properties.is_empty()
       and declaration.patterns.is_empty()
       and declaration.required.is_empty() {
-    if has_skipped_keys { return unread_object }
+    if is_partial { return skipped_object }
     if declaration.others == anything { return open_object }
     if declaration == Declaration {} { return any_object }
   }
@@ -63,7 +69,7 @@ fn Reader.merged_section(edit self, id: SectionId, origin: Location) -> Section
   var parts = @merged_sections.parts_of([id], any_object).map(part => @declarations[part])
   var skipped = List<SkippedId>()
   if @match_sets(parts) is none {
-    @skip_unsupported(origin)
+    @mode.refuse_if_strict(origin)
     for edit part in parts {
       if part.patterns_at is some(at) and not part.patterns.is_empty() {
         skipped.push(@skipped_keywords(at.parent(), ["patternProperties", "additionalProperties"]))
@@ -95,7 +101,7 @@ fn Reader.merged_section(edit self, id: SectionId, origin: Location) -> Section
     if not shapes.has(nothing) { section.properties[name] = @shape_for_all(shapes, origin) }
   }
 
-  knows_every_key = parts.any(part => part.has_skipped_keys)
+  knows_every_key = parts.any(part => part.is_partial)
   for set in sets.filter(set => not set.is_empty()) {
     shapes = demands.shapes_for([], set)
     is_known = knows_every_key or not shapes.has(nothing)
@@ -112,7 +118,7 @@ fn Reader.merged_section(edit self, id: SectionId, origin: Location) -> Section
 }
 
 fn Declaration.skip_patterns(edit self) {
-  @has_skipped_keys = true
+  @is_partial = true
   @patterns.clear()
 }
 
@@ -143,13 +149,13 @@ fn Demands.new(parts: [Frozen<Declaration>]) -> Demands {
     for (_, shape) in own.patterns { demands.by_pattern.push(Demand { part, shape }) }
 
     // After a skipped keyword, there's no telling which keys are the others.
-    if own.others is some(shape) and not own.has_skipped_keys {
+    if own.others is some(shape) and not own.is_partial {
       demands.of_others.push(Demand { part, shape })
     }
 
     // A key that's required isn't unknown, even if `properties` leaves it out. But if its part may
     // forbid it, it's no destination.
-    if not (own.others == nothing and own.has_skipped_keys) {
+    if not (own.others == nothing and own.is_partial) {
       for name in own.required { _ = demands.by_name.get_or_insert(name, []) }
     }
   }

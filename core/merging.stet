@@ -87,8 +87,8 @@ fn Reader.merge_all(edit self) fails SchemaError {
     round = replace(edit @unmerged, [])
     for merge in round {
       @make(merge) catch TooMuchEffort(_) {
-        @skip_unsupported(merge.origin)
-        for lost in round + @unmerged { @leave_unread(lost.target) }
+        @mode.refuse_if_strict(merge.origin)
+        for lost in round + @unmerged { @give_up(lost.target) }
         return
       }
     }
@@ -112,10 +112,10 @@ fn Reader.spend(edit self, effort: Int) fails TooMuchEffort {
   if @effort > max_effort { fail TooMuchEffort {} }
 }
 
-fn Reader.leave_unread(edit self, target: Target) {
+fn Reader.give_up(edit self, target: Target) {
   match target {
-    :section(id) => @sections[Int(id)] = copy @sections[Int(unread_object)]
-    :shape(id) => @shapes[Int(id)] = copy @shapes[Int(unread_value)]
+    :section(id) => @sections[Int(id)] = copy @sections[Int(skipped_object)]
+    :shape(id) => @shapes[Int(id)] = copy @shapes[Int(skipped_value)]
   }
 }
 
@@ -141,7 +141,7 @@ fn Reader.forms_for_all(edit self, parts: [List<Form>], origin: Location) -> Lis
         if @form_for_all(way, origin) is some(form) { forms.push_unique(form) }
       }
     } else {
-      @skip_unsupported(origin)
+      @mode.refuse_if_strict(origin)
       forms.extend(loosest)
     }
   }

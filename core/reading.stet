@@ -20,6 +20,14 @@ pub SchemaError is Shown {
   }
 }
 
+// Strict reading refuses a keyword that can't be checked, and lossy reading skips it.
+type Mode = strict | lossy
+
+// If this returns, its caller has to do without the keyword.
+fn Mode.refuse_if_strict(self, keyword: Location) fails SchemaError {
+  if self == :strict { fail :unsupported(keyword) }
+}
+
 // How many references, parts and unions may lead one to the next with no object or list between
 // them. They're followed by recursion, so the stack sets a limit.
 const max_indirection = 200
@@ -35,7 +43,7 @@ pub fn Schema.parse(source: Str) -> Schema fails SchemaError | json.Error {
 }
 
 // Like `parse`, for a schema that's already a tree.
-pub fn Schema.of(source: Tree) -> Schema fails SchemaError { read_schema(source, is_lossy: false) }
+pub fn Schema.of(source: Tree) -> Schema fails SchemaError { read_schema(source, :strict) }
 
 // Like `parse`, but skips what it can't check. A suggested value may then break a skipped rule, and
 // an object has no unknown keys if a skipped rule, at it or above it, might declare or require
@@ -45,21 +53,19 @@ pub fn Schema.parse_lossy(source: Str) -> Schema fails SchemaError | json.Error 
 }
 
 // Like `parse_lossy`, for a schema that's already a tree.
-pub fn Schema.of_lossy(source: Tree) -> Schema fails SchemaError {
-  read_schema(source, is_lossy: true)
-}
+pub fn Schema.of_lossy(source: Tree) -> Schema fails SchemaError { read_schema(source, :lossy) }
 
-fn read_schema(source: Tree, is_lossy: Bool) -> Schema fails SchemaError {
+fn read_schema(source: Tree, mode: Mode) -> Schema fails SchemaError {
   var reader = Reader {
     source,
-    is_lossy,
-    shapes: [loosest_forms(), [], unread_forms()].map(forms => Shape { forms }),
+    mode,
+    shapes: [loosest_forms(), [], forms_of_skipped_value()].map(forms => Shape { forms }),
     sections: List.filled(3, Section {}),
     skipped: SkippedRules(),
     declarations: Map.of_pairs([
       (any_object, Frozen.of(Declaration {})),
       (open_object, Frozen.of(Declaration { others: anything })),
-      (unread_object, Frozen.of(Declaration { has_skipped_keys: true })),
+      (skipped_object, Frozen.of(Declaration { is_partial: true })),
     ]),
   }
 
@@ -72,12 +78,12 @@ fn read_schema(source: Tree, is_lossy: Bool) -> Schema fails SchemaError {
   reader.merge_all()
   reader.read_skipped()
   schema = Schema { shapes: reader.shapes, sections: reader.sections, root }
-  if is_lossy { loosened(schema, reader.skipped.all) } else { schema }
+  if mode == :lossy { loosened(schema, reader.skipped.all) } else { schema }
 }
 
 type Reader {
   source: read Tree,
-  is_lossy: Bool,
+  mode: Mode,
   shapes: List<Shape>,
   sections: List<Section>,
   skipped: SkippedRules,
@@ -90,11 +96,6 @@ type Reader {
   finished: Map<Location, List<Form>> = Map(),
   compiled: Map<Text, Frozen<Pattern>?> = Map(),
   known_sets: Map<List<Text>, List<List<Int>>?> = Map(),
-}
-
-// Fails, unless the caller has agreed to do without what can't be checked.
-fn Reader.skip_unsupported(self, keyword: Location) fails SchemaError {
-  if not @is_lossy { fail :unsupported(keyword) }
 }
 
 // Returns an id at once, and leaves the reading for later, so that a section can contain itself.
@@ -129,13 +130,13 @@ fn Reader.read_forms(edit self, node: Tree, at: Location) -> List<Form>
   :object(fields) = node else fail :malformed(at)
 
   // A nested `$id` changes what the references inside it mean.
-  if at != Location {} and has_own_id(node, "$id") { @skip_unsupported(at.member("$id")) }
+  if at != Location {} and has_own_id(node, "$id") { @mode.refuse_if_strict(at.member("$id")) }
 
   keywords = Keywords(fields.names)
-  for keyword in keywords.skipped_alone { @skip_unsupported(at.member(keyword)) }
+  for keyword in keywords.skipped_alone { @mode.refuse_if_strict(at.member(keyword)) }
 
   forms = if keywords.lone_union() is some(keyword) {
-    if keywords.has_pattern { @skip_unsupported(at.member("pattern")) }
+    if keywords.has_pattern { @mode.refuse_if_strict(at.member("pattern")) }
     @read_union(node, at, keyword)
   } else {
     @read_parts(node, at, keywords)
@@ -167,12 +168,8 @@ fn Reader.with_skipped(
   forms
 }
 
-fn Reader.read_plain_forms(
-  edit self,
-  node: Tree,
-  at: Location,
-  has_skipped_keys: Bool,
-) -> List<Form> fails SchemaError {
+fn Reader.read_plain_forms(edit self, node: Tree, at: Location, is_partial: Bool) -> List<Form>
+    fails SchemaError {
   constants = read_constants(node, at)
   pattern = @read_pattern(node, at)
   var forms = List<Form>()
@@ -186,7 +183,7 @@ fn Reader.read_plain_forms(
       :number => :number(NumberRule { is_whole: name == "integer", bounds: read_bounds(node, at) })
       :string => :string(read_sizes(node, at, "minLength", "maxLength"), pattern)
       :array => :array(@read_items(node, at), read_sizes(node, at, "minItems", "maxItems"))
-      :object => :object(@read_section(node, at, has_skipped_keys))
+      :object => :object(@read_section(node, at, is_partial))
     }
 
     if constants is some(values) {
@@ -207,7 +204,7 @@ fn Reader.read_pattern(edit self, node: Tree, at: Location) -> List<Frozen<Patte
     fails SchemaError {
   value = node.get("pattern") else return []
   if value is :text(source) and @pattern_for(source) is some(pattern) { return [pattern] }
-  @skip_unsupported(at.member("pattern"))
+  @mode.refuse_if_strict(at.member("pattern"))
   []
 }
 
@@ -218,9 +215,9 @@ fn Reader.pattern_for(edit self, source: Str) -> Frozen<Pattern>? {
 
 fn Reader.read_items(edit self, node: Tree, at: Location) -> ShapeId fails SchemaError {
   items = node.get("items") else return anything
-  if items is :list(_) { @skip_unsupported(at.member("items")) }
+  if items is :list(_) { @mode.refuse_if_strict(at.member("items")) }
 
-  if has_positional_items(node) { unread_value } else { @shape_for(at.member("items")) }
+  if has_positional_items(node) { skipped_value } else { @shape_for(at.member("items")) }
 }
 
 // Beside `prefixItems`, `items` only describes the later items.

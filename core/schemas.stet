@@ -16,22 +16,23 @@ internal type SectionId = distinct Int
 // Every schema starts with these shapes. The last is for a value whose rules were skipped.
 const anything = ShapeId(0)
 const nothing = ShapeId(1)
-const unread_value = ShapeId(2)
+const skipped_value = ShapeId(2)
 
 // It also starts with three sections that accept any object. They only differ as parts: the first
-// says nothing, the second opens the object, and the third has a skipped keyword.
+// says nothing, the second opens the object, and the third is partial.
 const any_object = SectionId(0)
 const open_object = SectionId(1)
-const unread_object = SectionId(2)
+const skipped_object = SectionId(2)
 
-fn takes_any_object(section: SectionId) -> Bool { Int(section) <= Int(unread_object) }
+fn takes_any_object(section: SectionId) -> Bool { Int(section) <= Int(skipped_object) }
 
 // What may be at one place in a document. A value has to fit one of the forms. At most one of them
 // is an object and one a list, so there's never a doubt about which describes a value's contents.
 type Shape { forms: List<Form> }
 
 // If there are `constants`, the value's canonical text also has to be one of those. They're shared
-// by all the references to their definition. `skipped` has the rules that lossy reading left out.
+// by all the references to their definition. `skipped` has the rules that lossy reading left out,
+// which may open this object or those inside it. `Declaration` says how else one is opened.
 type Form { rule: Rule, constants: Frozen<Set<Text>>? = none, skipped: List<SkippedId> = [] }
 
 type Rule =
@@ -238,11 +239,13 @@ fn Form.kind(self) -> Kind {
 
 fn loosest_forms() -> List<Form> { Kind.all.map(kind => Form { rule: loosest_rule(kind) }) }
 
-fn unread_forms() -> List<Form> { Kind.all.map(kind => Form { rule: unread_rule(kind) }) }
+fn forms_of_skipped_value() -> List<Form> {
+  Kind.all.map(kind => Form { rule: rule_for_skipped(kind) })
+}
 
-table unread_rule(kind: Kind) -> Rule {
-  :array  => :array(unread_value, SizeRange {})
-  :object => :object(unread_object)
+table rule_for_skipped(kind: Kind) -> Rule {
+  :array  => :array(skipped_value, SizeRange {})
+  :object => :object(skipped_object)
   else    => loosest_rule(kind)
 }
 
