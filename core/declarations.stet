@@ -179,15 +179,7 @@ fn patterns_of(parts: [Frozen<Declaration>]) -> List<Frozen<Pattern>> {
   parts.flat_map(part => part.patterns.map(((pattern, _)) => pattern))
 }
 
-// Returns the sets of the parts' patterns that one key can match, or none if there are too many.
+// Only merging is limited, so an object with one part is read free of charge.
 fn Reader.match_sets(edit self, parts: [Frozen<Declaration>]) -> List<List<Int>>? {
-  all = patterns_of(parts)
-  sources = all.map(pattern => pattern.source)
-  if not @known_sets.has(sources) {
-    MatchSets { sets, steps } = MatchSets(all)
-    if parts.size > 1 { @effort += steps / search_steps_per_effort }
-    @known_sets[sources] = sets
-  }
-
-  @known_sets[sources]
+  @budget.match_sets(patterns_of(parts), is_free: parts.size <= 1)
 }

@@ -12,8 +12,7 @@ type Loosener {
   shape_copies: Map<(ShapeId, List<SkippedId>), ShapeId> = Map(),
   section_copies: Map<(SectionId, List<SkippedId>), SectionId> = Map(),
   unfinished: Deque<(ShapeId, ShapeId, List<SkippedId>)> = Deque(),
-  known_sets: Map<List<Text>, List<List<Int>>?> = Map(),
-  effort: Int = 0,
+  budget: Budget = Budget(),
 }
 
 fn loosened(original: Schema, rules: [Skipped]) -> Schema {
@@ -33,7 +32,7 @@ fn Loosener.shape_for(edit self, base: ShapeId, rules: [SkippedId]) -> ShapeId {
   if @shape_copies.get(key) is some(id) { return id }
 
   id = ShapeId(@shapes.size)
-  @effort += @original.shapes[Int(base)].forms.size
+  @budget.charge(@original.shapes[Int(base)].forms.size)
   @shapes.push(@original.shapes[Int(base)])
   @shape_copies[key] = id
   @unfinished.push_back((id, base, key.1))
@@ -70,11 +69,11 @@ fn Skipped.opens(self, section: Section) -> Bool {
   @declares_keys or section.patterns.is_empty() and @least_keys > section.properties.size
 }
 
-// Returns the rules, and all those that they apply to the same value, in order. Recursive rules can
-// combine in exponentially many ways, so once the effort is spent, any rule might declare anything.
+// Returns the rules, and all those that they apply to the same value, in order. Once the budget is
+// spent, any rule might declare anything.
 fn Loosener.all_rules(edit self, from_above: [SkippedId], own: [SkippedId]) -> List<SkippedId> {
   if from_above.is_empty() and own.is_empty() { return [] }
-  if @effort > max_effort { return [any_key_anywhere] }
+  if @budget.is_spent() { return [any_key_anywhere] }
 
   var found = Set.of(from_above + own), done = 0
   while done < found.size {
@@ -83,7 +82,7 @@ fn Loosener.all_rules(edit self, from_above: [SkippedId], own: [SkippedId]) -> L
   }
 
   // Only copies can multiply, so it costs nothing to refer to one large rule from many places.
-  if not from_above.is_empty() { @effort += found.size }
+  if not from_above.is_empty() { @budget.charge(found.size) }
   if found.has(any_key_anywhere) { [any_key_anywhere] } else { found.into_list().sorted() }
 }
 
@@ -108,9 +107,8 @@ fn Loosener.section_for(edit self, id: SectionId, rules: List<SkippedId>) -> Sec
   }
 
   @loosen_entries(edit section, base, leads)
-  @effort += leads.by_name.size
-    + (section.properties.size + section.named_entries.size + section.entries.size)
-      * (1 + leads.selections.size)
+  key_count = section.properties.size + section.named_entries.size + section.entries.size
+  @budget.charge(leads.by_name.size + key_count * (1 + leads.selections.size))
 
   made = SectionId(@sections.size)
   @sections.push(section)
@@ -125,7 +123,7 @@ fn Loosener.loosen_entries(edit self, edit section: Section, base: Section, take
   // The rules' patterns join the section's own, if it has entries that they could tell apart.
   if not leads.patterns.is_empty()
       and base.entry_shapes().any(shape => @original.looks_inside(shape))
-      and @match_sets(base.patterns + leads.patterns.values()) is some(found) {
+      and @budget.match_sets(base.patterns + leads.patterns.values()) is some(found) {
     section.patterns.append(leads.patterns.values())
     sets = found.filter(set => not set.is_empty())
   } else {
@@ -142,17 +140,6 @@ fn Loosener.loosen_entries(edit self, edit section: Section, base: Section, take
     matched = Set.of(set.map(position => section.patterns[position].source))
     section.entries[set] = @shape_for(entry else unknown, leads.for_key(none, matched))
   }
-}
-
-fn Loosener.match_sets(edit self, all: [Frozen<Pattern>]) -> List<List<Int>>? {
-  sources = all.map(pattern => pattern.source)
-  if not @known_sets.has(sources) {
-    MatchSets { sets, steps } = MatchSets(all)
-    @effort += steps / search_steps_per_effort
-    @known_sets[sources] = sets
-  }
-
-  @known_sets[sources]
 }
 
 // Where some skipped rules lead from an object. `by_name` has each name that they single out, even

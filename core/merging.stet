@@ -2,11 +2,6 @@
 
 part of schemas
 
-// Recursive parts can combine in exponentially many ways. This limits the work of merging them, in
-// which each key, form and constant that's looked at or made counts as one.
-const max_effort = 1_000_000
-const search_steps_per_effort = 100
-
 // How many ways there may be to pick a branch of each part's union, for one kind of value.
 const max_ways = 1_000
 
@@ -108,8 +103,8 @@ fn Reader.make(edit self, merge: Merge) fails SchemaError | TooMuchEffort {
 }
 
 fn Reader.spend(edit self, effort: Int) fails TooMuchEffort {
-  @effort += effort
-  if @effort > max_effort { fail TooMuchEffort {} }
+  @budget.charge(effort)
+  if @budget.is_spent() { fail TooMuchEffort {} }
 }
 
 fn Reader.give_up(edit self, target: Target) {
@@ -209,7 +204,7 @@ fn Reader.form_for_all(edit self, forms: [Form], origin: Location) -> Form? {
 fn Reader.common_constants(edit self, sets: [Frozen<Set<Text>>]) -> Frozen<Set<Text>>? {
   smallest = try sets.min_by(set => set.size)
   if sets.size == 1 or sets.all(set => set.has_all(smallest)) { return smallest }
-  @effort += smallest.size
+  @budget.charge(smallest.size)
   Frozen.of(smallest.filter(constant => sets.all(set => set.has(constant))))
 }
 

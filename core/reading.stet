@@ -91,11 +91,10 @@ type Reader {
   merged_shapes: Merged<ShapeId> = Merged {},
   merged_sections: Merged<SectionId> = Merged {},
   unmerged: List<Merge> = [],
-  effort: Int = 0,
+  budget: Budget = Budget(),
   unread: Deque<(ShapeId, Location)> = Deque(),
   finished: Map<Location, List<Form>> = Map(),
   compiled: Map<Text, Frozen<Pattern>?> = Map(),
-  known_sets: Map<List<Text>, List<List<Int>>?> = Map(),
 }
 
 // Returns an id at once, and leaves the reading for later, so that a section can contain itself.

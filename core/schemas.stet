@@ -3,9 +3,10 @@
 part reading, combining, declarations, merging, skipping, loosening, meanings
 
 import json { Number, Tree }
+import ./budgets { Budget }
 import ./keywords { Keywords, Structure, bearing_of }
 import ./locations { Location, Step }
-import ./patterns { MatchSets, Pattern }
+import ./patterns { Pattern }
 
 // The parts refer to each other by id, so that a schema can be recursive.
 pub type Schema { shapes: List<Shape>, sections: List<Section>, internal readonly root: ShapeId }
