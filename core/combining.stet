@@ -41,8 +41,8 @@ fn Reader.parts_added_by(
     :reference => {
       here = at.member("$ref")
       reference = node.get("$ref")?.as_text() else fail :malformed(here)
-      if not is_local(reference, at, @source) { return none }
-      [@forms_at(target_of(reference, @source) else fail :broken_reference(here))]
+      if not references.is_local(reference, at, @source) { return none }
+      [@forms_at(references.target_of(reference, @source) else fail :broken_reference(here))]
     }
     :parts => {
       here = at.member("allOf")
@@ -53,10 +53,6 @@ fn Reader.parts_added_by(
     :key_patterns => if @key_patterns(node) is none { none } else { [] }
     :union | :always_skipped => none
   }
-}
-
-fn branch_of(keyword: Location, index: Size) -> Location {
-  Location { steps: keyword.steps + [:index(index)] }
 }
 
 fn Reader.read_union(edit self, node: Tree, at: Location, keyword: Str) -> List<Form>
@@ -129,41 +125,4 @@ fn any_overlap(these: [Form], those: [Form]) -> Bool {
 fn may_overlap(a: Form, b: Form) -> Bool {
   if a.constants is some(these) and b.constants is some(those) { return these.has_any(those) }
   a.kind() == b.kind()
-}
-
-// Whether the reference at `at` is a pointer into the whole schema.
-fn is_local(reference: Str, at: Location, source: Tree) -> Bool {
-  (reference == "#" or reference.starts_with("#/")) and not is_in_bundled_schema(at, source)
-}
-
-// Whether the place is at or inside a schema with an id of its own, where "#" means that schema and
-// not the whole. A reference can lead there without the id having been read.
-fn is_in_bundled_schema(at: Location, source: Tree) -> Bool {
-  is_draft_4 = source.get("$schema") is some(:text(dialect)) and dialect.contains("draft-04")
-  var node: read Tree = source
-  for step in at.steps {
-    node = locations.child(node, step) else panic("a location is only read once it has been found")
-    if has_own_id(node, "$id") or is_draft_4 and has_own_id(node, "id") { return true }
-  }
-
-  false
-}
-
-fn has_own_id(node: Tree, keyword: Str) -> Bool {
-  node.get(keyword) is some(:text(id)) and not id.starts_with("#")
-}
-
-// Follows a reference such as "#/$defs/server", and returns none if there's nothing there.
-fn target_of(reference: Str, source: Tree) -> Location? {
-  pointer = try reference.trim_prefix("#").percent_decode()
-  var target = Location {}
-  for token in pointer.split('/').list()[1..] {
-    if target.value_in(source) is some(:list(_)) {
-      target.steps.push(:index(try Size.of(try token.to_int())))
-    } else {
-      target.steps.push(:key(token.replace("~1", "/").replace("~0", "~")))
-    }
-  }
-
-  if target.value_in(source) is none { none } else { target }
 }

@@ -114,12 +114,6 @@ fn Reader.forms_at(edit self, at: Location) -> List<Form> fails SchemaError | To
   forms
 }
 
-fn found_at(at: Location, source: Tree) -> read Tree {
-  from source
-
-  at.value_in(source) else panic("a location is only read once it has been found")
-}
-
 fn Reader.read_forms(edit self, node: Tree, at: Location) -> List<Form>
     fails SchemaError | TooDeep {
   if node is :bool(accepts) {
@@ -129,7 +123,9 @@ fn Reader.read_forms(edit self, node: Tree, at: Location) -> List<Form>
   :object(fields) = node else fail :malformed(at)
 
   // A nested `$id` changes what the references inside it mean.
-  if at != Location {} and has_own_id(node, "$id") { @mode.refuse_if_strict(at.member("$id")) }
+  if at != Location {} and references.has_own_id(node, "$id") {
+    @mode.refuse_if_strict(at.member("$id"))
+  }
 
   keywords = Keywords(fields.names)
   for keyword in keywords.skipped_alone { @mode.refuse_if_strict(at.member(keyword)) }

@@ -7,6 +7,7 @@ import ./budgets { Budget }
 import ./keywords { Keywords, Structure, bearing_of }
 import ./locations { Location, Step }
 import ./patterns { Pattern }
+import ./references { branch_of, found_at, names_in }
 
 // The parts refer to each other by id, so that a schema can be recursive.
 pub type Schema { shapes: List<Shape>, sections: List<Section>, internal readonly root: ShapeId }

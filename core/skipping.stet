@@ -128,7 +128,7 @@ fn Reader.read_keywords(
         }
       }
       :target => {
-        target = @referred_to(at)
+        target = references.referred_to(at, @source)
         rule.alongside.push(target.map(it => @skipped.id_for(it, role)) else any_key_anywhere)
       }
       :unknown_target => rule.alongside.push(any_key_anywhere)
@@ -174,7 +174,7 @@ fn SkippedRules.each_in(edit self, value: Tree, at: Location, role: Role) -> Lis
 fn Reader.other_keys(edit self, at: Location, keyword: Str, role: Role) -> Selection? {
   var others = Selection { rule: @skipped.id_for(at.member(keyword), role) }
   is_unevaluated = keyword == "unevaluatedProperties"
-  for place in if is_unevaluated { @parts_at(at) } else { [at] } {
+  for place in if is_unevaluated { references.parts_at(at, @source) } else { [at] } {
     part = found_at(place, @source)
     if is_unevaluated and part.get("additionalProperties") is not none { return none }
     others.except_names.extend(names_in(part.get("properties") else :null))
@@ -187,31 +187,6 @@ fn Reader.other_keys(edit self, at: Location, keyword: Str, role: Role) -> Selec
 }
 
 fn Reader.evaluates_every_item(self, at: Location) -> Bool {
-  @parts_at(at).any(part => found_at(part, @source).get("items") is some(:object(_) | :bool(_)))
-}
-
-// Returns the schema at `at`, and those that its references and `allOf` are sure to bring with it.
-fn Reader.parts_at(self, at: Location) -> List<Location> {
-  var found = Set.of([at]), done = 0
-  while done < found.size {
-    part = copy found.key_at(done)
-    if @referred_to(part) is some(target) { found.put(target) }
-    for index in 0..(found_at(part, @source).list_at("allOf")?.size else 0) {
-      found.put(branch_of(part.member("allOf"), index))
-    }
-
-    done += 1
-  }
-
-  found.into_list()
-}
-
-// Returns none unless the schema at `at` has a `$ref` that can be followed.
-fn Reader.referred_to(self, at: Location) -> Location? {
-  reference = try found_at(at, @source).get("$ref")?.as_text()
-  if is_local(reference, at, @source) { target_of(reference, @source) } else { none }
-}
-
-fn names_in(value: Tree) -> [Text] {
-  if value is :object(fields) { fields.names } else { [] }
+  references.parts_at(at, @source)
+    .any(part => found_at(part, @source).get("items") is some(:object(_) | :bool(_)))
 }
