@@ -88,7 +88,7 @@ fn Reader.read_union(edit self, node: Tree, at: Location, keyword: Str) -> List<
       forms.push(@form_for_all(rivals, here) else panic("their constants are the same"))
     } else {
       @mode.refuse_if_strict(here)
-      forms.push(Form { rule: rule_for_skipped(kind), skipped: [@skipped_keywords(at, [keyword])] })
+      forms.push(Form { rule: rule_for_skipped(kind), skips: [@skips.add(at, [keyword])] })
     }
   }
 

@@ -7,7 +7,7 @@ part of schemas
 // A part `is_partial` if a structural keyword was skipped in it. That opens its own object whatever
 // the keyword holds, and changes what the other parts mean, so it's needed as they're merged. The
 // objects that a skipped rule leads to can only be found after that, and a rule that's skipped
-// alone may open none. So the `skipped` lists of forms and sections keep the rules for
+// alone may open none. So the `skips` of forms and sections keep the rules for
 // loosening.stet.
 type Declaration {
   properties: Map<Text, ShapeId> = Map(),
@@ -59,7 +59,7 @@ fn Reader.read_section(edit self, node: Tree, at: Location, is_partial: Bool) ->
 // Returns the names in `patternProperties`, or none if it's absent or any of them isn't supported.
 fn Reader.key_patterns(edit self, node: Tree) -> List<Frozen<Pattern>>? {
   :object(fields) = (try node.get("patternProperties")) else return none
-  found = fields.names.filter_map(source => @pattern_for(source))
+  found = fields.names.filter_map(source => @patterns.compiled(source))
   if found.size == fields.names.size { found } else { none }
 }
 
@@ -67,12 +67,12 @@ fn Reader.key_patterns(edit self, node: Tree) -> List<Frozen<Pattern>>? {
 fn Reader.merged_section(edit self, id: SectionId, origin: Location) -> Section
     fails SchemaError | TooMuchEffort {
   var parts = @merged_sections.parts_of([id], any_object).map(part => @declarations[part])
-  var skipped = List<SkippedId>()
+  var skips = List<SkipId>()
   if @match_sets(parts) is none {
     @mode.refuse_if_strict(origin)
     for edit part in parts {
       if part.patterns_at is some(at) and not part.patterns.is_empty() {
-        skipped.push(@skipped_keywords(at.parent(), ["patternProperties", "additionalProperties"]))
+        skips.push(@skips.add(at.parent(), ["patternProperties", "additionalProperties"]))
         part.edit_value(declaration => declaration.skip_patterns())
       }
     }
@@ -92,7 +92,7 @@ fn Reader.merged_section(edit self, id: SectionId, origin: Location) -> Section
     required: parts.flat_map(part => part.required),
     patterns: patterns_of(parts),
     forbids_others: parts.any(part => part.others == nothing),
-    skipped,
+    skips,
     definition: @merged_sections.definition(id),
   }
 

@@ -6,16 +6,16 @@ part of schemas
 // Each copy is of an original, for one sorted list of rules, so a recursive schema comes to an end.
 type Loosener {
   original: read Schema,
-  rules: [Skipped],
+  rules: read SkippedRules,
   shapes: List<Shape>,
   sections: List<Section>,
-  shape_copies: Map<(ShapeId, List<SkippedId>), ShapeId> = Map(),
-  section_copies: Map<(SectionId, List<SkippedId>), SectionId> = Map(),
-  unfinished: Deque<(ShapeId, ShapeId, List<SkippedId>)> = Deque(),
+  shape_copies: Map<(ShapeId, List<SkippedRuleId>), ShapeId> = Map(),
+  section_copies: Map<(SectionId, List<SkippedRuleId>), SectionId> = Map(),
+  unfinished: Deque<(ShapeId, ShapeId, List<SkippedRuleId>)> = Deque(),
   budget: Budget = Budget(),
 }
 
-fn loosened(original: Schema, rules: [Skipped]) -> Schema {
+fn loosened(original: Schema, rules: SkippedRules) -> Schema {
   var loosener = Loosener { original, rules, shapes: original.shapes, sections: original.sections }
   for index in 0..original.shapes.size { loosener.fill(ShapeId(index), ShapeId(index), []) }
   while loosener.unfinished.pop_front() is some((id, base, from_above)) {
@@ -26,7 +26,7 @@ fn loosened(original: Schema, rules: [Skipped]) -> Schema {
 }
 
 // Returns the shape of a value that the rules lead to. Any copy is filled in later.
-fn Loosener.shape_for(edit self, base: ShapeId, rules: [SkippedId]) -> ShapeId {
+fn Loosener.shape_for(edit self, base: ShapeId, rules: [SkippedRuleId]) -> ShapeId {
   if rules.is_empty() or not @original.looks_inside(base) { return base }
   key = (base, Set.of(rules).into_list().sorted())
   if @shape_copies.get(key) is some(id) { return id }
@@ -45,17 +45,17 @@ fn Schema.looks_inside(self, shape: ShapeId) -> Bool {
 }
 
 // Makes the shape `id` what `base` becomes under its own skipped rules, and those from above.
-fn Loosener.fill(edit self, id: ShapeId, base: ShapeId, from_above: [SkippedId]) {
+fn Loosener.fill(edit self, id: ShapeId, base: ShapeId, from_above: [SkippedRuleId]) {
   for position, form in @original.shapes[Int(base)].forms {
     rule: Rule = match form.rule {
       :array(items, sizes) if @original.looks_inside(items) => {
-        rules = @all_rules(from_above, form.skipped)
-        :array(@shape_for(items, rules.flat_map(each => @rules[Int(each)].items)), sizes)
+        rules = @all_rules(from_above, form.skips)
+        :array(@shape_for(items, rules.flat_map(each => @rules.rule(each).items)), sizes)
       }
       :object(section) if not takes_any_object(section) => {
         own = @original.section(section)
-        rules = @all_rules(from_above, form.skipped + own.skipped)
-        :object(@section_for(section, rules.filter(each => @rules[Int(each)].opens(own))))
+        rules = @all_rules(from_above, form.skips + own.skips)
+        :object(@section_for(section, rules.filter(each => opens(@rules.rule(each), own))))
       }
       else => continue
     }
@@ -65,19 +65,23 @@ fn Loosener.fill(edit self, id: ShapeId, base: ShapeId, from_above: [SkippedId])
 }
 
 // Whether the rule declares keys, or asks for more of them than the section has.
-fn Skipped.opens(self, section: Section) -> Bool {
-  @declares_keys or section.patterns.is_empty() and @least_keys > section.properties.size
+fn opens(rule: SkippedRule, section: Section) -> Bool {
+  rule.declares_keys or section.patterns.is_empty() and rule.least_keys > section.properties.size
 }
 
 // Returns the rules, and all those that they apply to the same value, in order. Once the budget is
 // spent, any rule might declare anything.
-fn Loosener.all_rules(edit self, from_above: [SkippedId], own: [SkippedId]) -> List<SkippedId> {
+fn Loosener.all_rules(
+  edit self,
+  from_above: [SkippedRuleId],
+  own: [SkipId],
+) -> List<SkippedRuleId> {
   if from_above.is_empty() and own.is_empty() { return [] }
   if @budget.is_spent() { return [any_key_anywhere] }
 
-  var found = Set.of(from_above + own), done = 0
+  var found = Set.of(from_above + own.map(skip => @rules.id_of(skip))), done = 0
   while done < found.size {
-    found.extend(@rules[Int(found.key_at(done))].alongside)
+    found.extend(@rules.rule(found.key_at(done)).alongside)
     done += 1
   }
 
@@ -88,13 +92,13 @@ fn Loosener.all_rules(edit self, from_above: [SkippedId], own: [SkippedId]) -> L
 
 // Returns the section of an object that each of the rules opens. Their keys don't
 // become properties, since there's no telling whether a value would fit one.
-fn Loosener.section_for(edit self, id: SectionId, rules: List<SkippedId>) -> SectionId {
+fn Loosener.section_for(edit self, id: SectionId, rules: List<SkippedRuleId>) -> SectionId {
   if rules.is_empty() { return id }
   if @section_copies.get((id, rules)) is some(made) { return made }
 
   base = @original.section(id)
   var section = Section { ..base, is_record: false }, leads = Leads {}
-  for rule in rules { leads.add(@rules[Int(rule)]) }
+  for rule in rules { leads.add(@rules.rule(rule)) }
   for name, shape in base.properties {
     section.properties[name] = @shape_for(shape, leads.for_name(name))
   }
@@ -145,12 +149,12 @@ fn Loosener.loosen_entries(edit self, edit section: Section, base: Section, take
 // Where some skipped rules lead from an object. `by_name` has each name that they single out, even
 // as an exception, and `patterns` has each of theirs, by its source.
 type Leads {
-  by_name: Map<Text, List<SkippedId>> = Map(),
+  by_name: Map<Text, List<SkippedRuleId>> = Map(),
   selections: List<Selection> = [],
   patterns: Map<Text, Frozen<Pattern>> = Map(),
 }
 
-fn Leads.add(edit self, rule: Skipped) {
+fn Leads.add(edit self, rule: SkippedRule) {
   for name, inner in rule.properties { @by_name.get_or_insert(name, []).push(inner) }
   for selection in rule.selections {
     @selections.push(selection)
@@ -169,13 +173,13 @@ fn Leads.forget_patterns(edit self) {
   }
 }
 
-fn Leads.for_name(self, name: Str) -> List<SkippedId> {
+fn Leads.for_name(self, name: Str) -> List<SkippedRuleId> {
   matched = @patterns.filter((_, pattern) => pattern.matches(name)).keys()
   (@by_name.get(name) else []) + @for_key(name, Set.of(matched))
 }
 
 // Returns the rules that select a key, which matches the patterns that have these sources.
-fn Leads.for_key(self, name: Str?, matched: Set<Text>) -> List<SkippedId> {
+fn Leads.for_key(self, name: Str?, matched: Set<Text>) -> List<SkippedRuleId> {
   @selections.filter_map(selection => {
     is_selected = (selection.pattern.map(pattern => matched.has(pattern.source)) else true)
       and not (name is some(known) and selection.except_names.has(known))

@@ -197,7 +197,7 @@ fn Reader.form_for_all(edit self, forms: [Form], origin: Location) -> Form? {
     :object => :object(@section_for_all(sections, origin))
   }
 
-  Form { rule, constants, skipped: Set.of(forms.flat_map(form => form.skipped)).into_list() }
+  Form { rule, constants, skips: Set.of(forms.flat_map(form => form.skips)).into_list() }
 }
 
 // A set that loses nothing is shared, and not copied.

@@ -17,6 +17,16 @@ type Instruction =
 // The first and last code point of each range.
 type CharSet = List<(Int, Int)>
 
+// Compiles each pattern once, however often a schema repeats it.
+internal type PatternCache { by_source: Map<Text, Frozen<Pattern>?> }
+
+internal fn PatternCache.new() -> PatternCache { PatternCache { by_source: Map() } }
+
+// Returns none if the pattern isn't supported.
+internal fn PatternCache.compiled(edit self, source: Str) -> Frozen<Pattern>? {
+  @by_source.get_or_insert_by(source, () => Frozen.of(try Pattern.parse(source)))
+}
+
 // Whether the pattern matches anywhere in the text.
 internal fn Pattern.matches(self, text: Str) -> Bool {
   end = @code.size - 1

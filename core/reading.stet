@@ -61,7 +61,6 @@ fn read_schema(source: Tree, mode: Mode) -> Schema fails SchemaError {
     mode,
     shapes: [loosest_forms(), [], forms_of_skipped_value()].map(forms => Shape { forms }),
     sections: List.filled(3, Section {}),
-    skipped: SkippedRules(),
     declarations: Map.of_pairs([
       (any_object, Frozen.of(Declaration {})),
       (open_object, Frozen.of(Declaration { others: anything })),
@@ -76,9 +75,9 @@ fn read_schema(source: Tree, mode: Mode) -> Schema fails SchemaError {
   }
 
   reader.merge_all()
-  reader.read_skipped()
   schema = Schema { shapes: reader.shapes, sections: reader.sections, root }
-  if mode == :lossy { loosened(schema, reader.skipped.all) } else { schema }
+  if mode == :strict { return schema }
+  loosened(schema, SkippedRules(source, reader.skips, reader.patterns))
 }
 
 type Reader {
@@ -86,7 +85,7 @@ type Reader {
   mode: Mode,
   shapes: List<Shape>,
   sections: List<Section>,
-  skipped: SkippedRules,
+  skips: Skips = Skips(),
   declarations: Map<SectionId, Frozen<Declaration>>,
   merged_shapes: Merged<ShapeId> = Merged {},
   merged_sections: Merged<SectionId> = Merged {},
@@ -94,7 +93,7 @@ type Reader {
   budget: Budget = Budget(),
   unread: Deque<(ShapeId, Location)> = Deque(),
   finished: Map<Location, List<Form>> = Map(),
-  compiled: Map<Text, Frozen<Pattern>?> = Map(),
+  patterns: PatternCache = PatternCache(),
 }
 
 // Returns an id at once, and leaves the reading for later, so that a section can contain itself.
@@ -151,13 +150,13 @@ fn Reader.with_skipped(
   edit self,
   take forms: List<Form>,
   at: Location,
-  keywords: [Text],
+  take keywords: List<Text>,
 ) -> List<Form> {
   if keywords.is_empty() { return forms }
 
-  rule = @skipped_keywords(at, keywords)
+  skip = @skips.add(at, keywords)
   for edit form in forms {
-    if form.kind() is :array | :object { form.skipped.push(rule) }
+    if form.kind() is :array | :object { form.skips.push(skip) }
   }
 
   forms
@@ -198,14 +197,9 @@ fn Reader.read_plain_forms(edit self, node: Tree, at: Location, is_partial: Bool
 fn Reader.read_pattern(edit self, node: Tree, at: Location) -> List<Frozen<Pattern>>
     fails SchemaError {
   value = node.get("pattern") else return []
-  if value is :text(source) and @pattern_for(source) is some(pattern) { return [pattern] }
+  if value is :text(source) and @patterns.compiled(source) is some(pattern) { return [pattern] }
   @mode.refuse_if_strict(at.member("pattern"))
   []
-}
-
-// Returns none if the pattern isn't supported.
-fn Reader.pattern_for(edit self, source: Str) -> Frozen<Pattern>? {
-  @compiled.get_or_insert_by(source, () => Frozen.of(try Pattern.parse(source)))
 }
 
 fn Reader.read_items(edit self, node: Tree, at: Location) -> ShapeId fails SchemaError {

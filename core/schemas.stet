@@ -1,13 +1,16 @@
 // Holds a schema, and decides whether a value fits a part of it.
 
-part reading, combining, declarations, merging, skipping, loosening, meanings
+part reading, combining, declarations, merging, loosening, meanings
 
 import json { Number, Tree }
 import ./budgets { Budget }
-import ./keywords { Keywords, Structure, bearing_of }
+import ./keywords { Keywords, Structure }
 import ./locations { Location, Step }
-import ./patterns { Pattern }
-import ./references { branch_of, found_at, names_in }
+import ./patterns { Pattern, PatternCache }
+import ./references { branch_of, found_at }
+import ./skipping {
+  Selection, SkipId, SkippedRule, SkippedRuleId, SkippedRules, Skips, any_key_anywhere,
+}
 
 // The parts refer to each other by id, so that a schema can be recursive.
 pub type Schema { shapes: List<Shape>, sections: List<Section>, internal readonly root: ShapeId }
@@ -33,9 +36,9 @@ fn takes_any_object(section: SectionId) -> Bool { Int(section) <= Int(skipped_ob
 type Shape { forms: List<Form> }
 
 // If there are `constants`, the value's canonical text also has to be one of those. They're shared
-// by all the references to their definition. `skipped` has the rules that lossy reading left out,
+// by all the references to their definition. `skips` has the keywords that lossy reading left out,
 // which may open this object or those inside it. `Declaration` says how else one is opened.
-type Form { rule: Rule, constants: Frozen<Set<Text>>? = none, skipped: List<SkippedId> = [] }
+type Form { rule: Rule, constants: Frozen<Set<Text>>? = none, skips: List<SkipId> = [] }
 
 type Rule =
   | null
@@ -65,9 +68,9 @@ internal data Section {
   entries: Map<List<Int>, ShapeId?> = Map(),
   named_entries: Map<Text, ShapeId> = Map(),
   other_keys: ShapeId? = none,
-  forbids_others: Bool = false,        // A part's `additionalProperties` is false.
-  skipped: List<SkippedId> = [],       // The rules that were left out when its parts were merged.
-  is_record: Bool = false,             // It's closed, and has the keyword `properties`.
+  forbids_others: Bool = false,  // A part's `additionalProperties` is false.
+  skips: List<SkipId> = [],  // The patterns that were too many, when its parts were merged.
+  is_record: Bool = false,  // It's closed, and has the keyword `properties`.
   definition: SectionId = any_object,  // Sections share this if they have the same parts.
 }
 

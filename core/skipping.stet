@@ -1,26 +1,65 @@
 // Finds where the rules that lossy reading skips might declare or require keys. They're never
 // checked, so nothing that's wrong inside one is an error.
 
-part of schemas
+import json { Tree }
+import ./keywords { bearing_of }
+import ./locations { Location }
+import ./patterns { Pattern, PatternCache }
+import ./references { branch_of, found_at, names_in }
 
-type SkippedId = distinct Int
+// Reading only notes what it skips. Those keywords are followed once it has finished.
+internal type Skips { all: List<Skip> }
 
-// Every reader starts with this rule. It's for a reference that can't be followed.
-const any_key_anywhere = SkippedId(0)
+// Some keywords of the schema at `at`.
+type Skip { at: Location, keywords: List<Text> }
+
+internal type SkipId = distinct Int
+
+internal fn Skips.new() -> Skips { Skips { all: [] } }
+
+internal fn Skips.add(edit self, take at: Location, take keywords: List<Text>) -> SkipId {
+  @all.push(Skip { at, keywords })
+  SkipId(@all.size - 1)
+}
+
+// A rule for each skip, and for each schema that those lead to.
+internal type SkippedRules { all: List<SkippedRule>, by_skip: List<SkippedRuleId> }
+
+internal type SkippedRuleId = distinct Int
+
+// The first rule is always this one. It's for a reference that can't be followed.
+internal const any_key_anywhere = SkippedRuleId(0)
+
+internal fn SkippedRules.new(
+  source: Tree,
+  skips: Skips,
+  take patterns: PatternCache,
+) -> SkippedRules {
+  selections: List<Selection> = [Selection { rule: any_key_anywhere }]
+  anywhere = SkippedRule { declares_keys: true, selections, items: [any_key_anywhere] }
+  var follower = Follower { source, patterns, rules: [anywhere] }
+  by_skip = skips.all.map(skip => follower.start_from(skip))
+  follower.read_all()
+  SkippedRules { all: follower.rules, by_skip }
+}
+
+internal fn SkippedRules.rule(self, id: SkippedRuleId) -> read SkippedRule { @all[Int(id)] }
+
+internal fn SkippedRules.id_of(self, skip: SkipId) -> SkippedRuleId { @by_skip[Int(skip)] }
 
 // What a skipped schema says about the keys of one value, and which others it leads to.
-type Skipped {
+internal data SkippedRule {
   declares_keys: Bool = false,
   least_keys: Int = 0,
-  alongside: List<SkippedId> = [],  // These apply to the same value.
-  properties: Map<Text, SkippedId> = Map(),
+  alongside: List<SkippedRuleId> = [],  // These apply to the same value.
+  properties: Map<Text, SkippedRuleId> = Map(),
   selections: List<Selection> = [],
-  items: List<SkippedId> = [],
+  items: List<SkippedRuleId> = [],
 }
 
 // A rule for each key that matches the pattern, if there is one, and isn't among the exceptions.
-type Selection {
-  rule: SkippedId,
+internal data Selection {
+  rule: SkippedRuleId,
   pattern: Frozen<Pattern>? = none,
   except_names: Set<Text> = Set(),
   except_patterns: List<Frozen<Pattern>> = [],
@@ -41,42 +80,37 @@ table role_under(keyword: Str, outer: Role) -> Role {
   _                             | _         => outer
 }
 
-// The skipped rules that have been met so far. Those in `unread` are still empty.
-type SkippedRules {
-  all: List<Skipped>,
-  ids: Map<(Location, Role), SkippedId> = Map(),
-  unread: Deque<(SkippedId, Location, Role)> = Deque(),
+// Reads the skipped keywords, and all that they lead to. The rules in `unread` are still empty.
+type Follower {
+  source: read Tree,
+  patterns: PatternCache,
+  rules: List<SkippedRule>,
+  ids: Map<(Location, Role), SkippedRuleId> = Map(),
+  unread: Deque<(SkippedRuleId, Location, Role)> = Deque(),
 }
 
-fn SkippedRules.new() -> SkippedRules {
-  selections: List<Selection> = [Selection { rule: any_key_anywhere }]
-  SkippedRules { all: [Skipped { declares_keys: true, selections, items: [any_key_anywhere] }] }
-}
-
-fn SkippedRules.add(edit self, take rule: Skipped) -> SkippedId {
-  @all.push(rule)
-  SkippedId(@all.size - 1)
+fn Follower.add(edit self, take rule: SkippedRule) -> SkippedRuleId {
+  @rules.push(rule)
+  SkippedRuleId(@rules.size - 1)
 }
 
 // Returns an id at once, and leaves the reading for later, so that a rule can lead to itself.
-fn SkippedRules.id_for(edit self, at: Location, role: Role) -> SkippedId {
+fn Follower.id_for(edit self, at: Location, role: Role) -> SkippedRuleId {
   if @ids.get((at, role)) is some(id) { return id }
 
-  id = @add(Skipped {})
+  id = @add(SkippedRule {})
   @ids[(at, role)] = id
   @unread.push_back((id, at, role))
   id
 }
 
-// Returns the rule for the keywords that were skipped in the schema at `at`.
-fn Reader.skipped_keywords(edit self, at: Location, keywords: [Text]) -> SkippedId {
-  rule = @read_keywords(found_at(at, @source), at, keywords, :asserted)
-  @skipped.add(rule)
+fn Follower.start_from(edit self, skip: Skip) -> SkippedRuleId {
+  rule = @read_keywords(found_at(skip.at, @source), skip.at, skip.keywords, :asserted)
+  @add(rule)
 }
 
-// Reads all that the skipped keywords lead to.
-fn Reader.read_skipped(edit self) {
-  while @skipped.unread.pop_front() is some((id, at, role)) {
+fn Follower.read_all(edit self) {
+  while @unread.pop_front() is some((id, at, role)) {
     node = found_at(at, @source)
     rule = if role == :constant {
       @read_constant(node, at)
@@ -84,18 +118,18 @@ fn Reader.read_skipped(edit self) {
       @read_keywords(node, at, names_in(node), role)
     }
 
-    @skipped.all[Int(id)] = rule
+    @rules[Int(id)] = rule
   }
 }
 
-fn Reader.read_keywords(
+fn Follower.read_keywords(
   edit self,
   node: Tree,
   at: Location,
   keywords: [Text],
   outer: Role,
-) -> Skipped {
-  var rule = Skipped {}
+) -> SkippedRule {
+  var rule = SkippedRule {}
   for keyword in keywords {
     value = node.get(keyword) else continue
     here = at.member(keyword)
@@ -106,42 +140,42 @@ fn Reader.read_keywords(
         rule.least_keys = least.to_int_clamped()
       }
       :named_keys => for name in names_in(value) {
-        rule.properties[name] = @skipped.id_for(here.member(name), role)
+        rule.properties[name] = @id_for(here.member(name), role)
       }
       :matching_keys => for source in names_in(value) {
         // An unsupported pattern might match any key.
-        inner = @skipped.id_for(here.member(source), role)
-        rule.selections.push(Selection { rule: inner, pattern: @pattern_for(source) })
+        inner = @id_for(here.member(source), role)
+        rule.selections.push(Selection { rule: inner, pattern: @patterns.compiled(source) })
       }
       :other_keys => if value is not :bool(false) {
         if @other_keys(at, keyword, role) is some(others) { rule.selections.push(others) }
       }
       :dependent_keys => for name in names_in(value) {
         rule.declares_keys = true
-        rule.alongside.push(@skipped.id_for(here.member(name), role))
+        rule.alongside.push(@id_for(here.member(name), role))
       }
-      :same_value => rule.alongside.append(@skipped.each_in(value, here, role))
-      :negation => if role != :key_name { rule.alongside.push(@skipped.id_for(here, role)) }
+      :same_value => rule.alongside.append(@each_in(value, here, role))
+      :negation => if role != :key_name { rule.alongside.push(@id_for(here, role)) }
       :condition => for branch in ["if", "then", "else"] {
         if node.get(branch) is not none {
-          rule.alongside.push(@skipped.id_for(at.member(branch), role_under(branch, outer)))
+          rule.alongside.push(@id_for(at.member(branch), role_under(branch, outer)))
         }
       }
       :target => {
         target = references.referred_to(at, @source)
-        rule.alongside.push(target.map(it => @skipped.id_for(it, role)) else any_key_anywhere)
+        rule.alongside.push(target.map(it => @id_for(it, role)) else any_key_anywhere)
       }
       :unknown_target => rule.alongside.push(any_key_anywhere)
-      :items => rule.items.append(@skipped.each_in(value, here, role))
+      :items => rule.items.append(@each_in(value, here, role))
       :later_items => if node.get("items") is some(:list(_)) {
-        rule.items.push(@skipped.id_for(here, role))
+        rule.items.push(@id_for(here, role))
       }
       :unevaluated_items => if not @evaluates_every_item(at) {
-        rule.items.push(@skipped.id_for(here, role))
+        rule.items.push(@id_for(here, role))
       }
       :constant | :constants if role == :key_name => rule.declares_keys = true
-      :constant => rule.alongside.push(@skipped.id_for(here, :constant))
-      :constants => rule.alongside.append(@skipped.each_in(value, here, :constant))
+      :constant => rule.alongside.push(@id_for(here, :constant))
+      :constants => rule.alongside.append(@each_in(value, here, :constant))
       :no_keys => {}
     }
   }
@@ -150,19 +184,17 @@ fn Reader.read_keywords(
   rule
 }
 
-fn Reader.read_constant(edit self, value: Tree, at: Location) -> Skipped {
-  if value is :list(_) {
-    return Skipped { items: @skipped.each_in(value, at, :constant) }
-  }
+fn Follower.read_constant(edit self, value: Tree, at: Location) -> SkippedRule {
+  if value is :list(_) { return SkippedRule { items: @each_in(value, at, :constant) } }
 
-  properties = Map.of(names_in(value), name => (name, @skipped.id_for(at.member(name), :constant)))
-  Skipped { declares_keys: not properties.is_empty(), properties }
+  properties = Map.of(names_in(value), name => (name, @id_for(at.member(name), :constant)))
+  SkippedRule { declares_keys: not properties.is_empty(), properties }
 }
 
 // Returns the rule for each item of a list that could have keys, or else for the value itself.
-fn SkippedRules.each_in(edit self, value: Tree, at: Location, role: Role) -> List<SkippedId> {
+fn Follower.each_in(edit self, value: Tree, at: Location, role: Role) -> List<SkippedRuleId> {
   :list(items) = value else return [@id_for(at, role)]
-  var ids = List<SkippedId>()
+  var ids = List<SkippedRuleId>()
   for index, item in items {
     if item is :object(_) | :list(_) { ids.push(@id_for(branch_of(at, index), role)) }
   }
@@ -171,22 +203,22 @@ fn SkippedRules.each_in(edit self, value: Tree, at: Location, role: Role) -> Lis
 }
 
 // Selects the keys that `additionalProperties` or `unevaluatedProperties` might be left with.
-fn Reader.other_keys(edit self, at: Location, keyword: Str, role: Role) -> Selection? {
-  var others = Selection { rule: @skipped.id_for(at.member(keyword), role) }
+fn Follower.other_keys(edit self, at: Location, keyword: Str, role: Role) -> Selection? {
+  var others = Selection { rule: @id_for(at.member(keyword), role) }
   is_unevaluated = keyword == "unevaluatedProperties"
   for place in if is_unevaluated { references.parts_at(at, @source) } else { [at] } {
     part = found_at(place, @source)
     if is_unevaluated and part.get("additionalProperties") is not none { return none }
     others.except_names.extend(names_in(part.get("properties") else :null))
     for source in names_in(part.get("patternProperties") else :null) {
-      if @pattern_for(source) is some(pattern) { others.except_patterns.push(pattern) }
+      if @patterns.compiled(source) is some(pattern) { others.except_patterns.push(pattern) }
     }
   }
 
   others
 }
 
-fn Reader.evaluates_every_item(self, at: Location) -> Bool {
+fn Follower.evaluates_every_item(self, at: Location) -> Bool {
   references.parts_at(at, @source)
     .any(part => found_at(part, @source).get("items") is some(:object(_) | :bool(_)))
 }
