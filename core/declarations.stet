@@ -42,13 +42,7 @@ fn Reader.read_section(edit self, node: Tree, at: Location, is_partial: Bool) ->
     some(_) => @shape_for(at.member("additionalProperties"))
   }
 
-  if declaration.properties.is_empty()
-      and declaration.patterns.is_empty()
-      and declaration.required.is_empty() {
-    if is_partial { return skipped_object }
-    if declaration.others == anything { return open_object }
-    if declaration == Declaration {} { return any_object }
-  }
+  if reserved_section_for(declaration) is some(reserved) { return reserved }
 
   id = SectionId(@sections.size)
   @sections.push(Section {})

@@ -56,18 +56,9 @@ pub fn Schema.parse_lossy(source: Str) -> Schema fails SchemaError | json.Error 
 pub fn Schema.of_lossy(source: Tree) -> Schema fails SchemaError { read_schema(source, :lossy) }
 
 fn read_schema(source: Tree, mode: Mode) -> Schema fails SchemaError {
-  var reader = Reader {
-    source,
-    mode,
-    shapes: [loosest_forms(), [], forms_of_skipped_value()].map(forms => Shape { forms }),
-    sections: List.filled(3, Section {}),
-    declarations: Map.of_pairs([
-      (any_object, Frozen.of(Declaration {})),
-      (open_object, Frozen.of(Declaration { others: anything })),
-      (skipped_object, Frozen.of(Declaration { is_partial: true })),
-    ]),
-  }
-
+  declarations = reserved_declarations()
+  sections = List.filled(declarations.size, Section {})
+  var reader = Reader { source, mode, shapes: reserved_shapes(), sections, declarations }
   root = reader.shape_for(Location {})
   while reader.unread.pop_front() is some((id, location)) {
     forms = reader.forms_at(location) catch TooDeep(_) { fail :endless_references(location) }

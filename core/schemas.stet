@@ -1,6 +1,6 @@
 // Holds a schema, and decides whether a value fits a part of it.
 
-part reading, combining, declarations, merging, loosening, meanings
+part reserved, reading, combining, declarations, merging, loosening, meanings
 
 import json { Number, Tree }
 import ./budgets { Budget }
@@ -17,19 +17,6 @@ pub type Schema { shapes: List<Shape>, sections: List<Section>, internal readonl
 
 internal type ShapeId = distinct Int
 internal type SectionId = distinct Int
-
-// Every schema starts with these shapes. The last is for a value whose rules were skipped.
-const anything = ShapeId(0)
-const nothing = ShapeId(1)
-const skipped_value = ShapeId(2)
-
-// It also starts with three sections that accept any object. They only differ as parts: the first
-// says nothing, the second opens the object, and the third is partial.
-const any_object = SectionId(0)
-const open_object = SectionId(1)
-const skipped_object = SectionId(2)
-
-fn takes_any_object(section: SectionId) -> Bool { Int(section) <= Int(skipped_object) }
 
 // What may be at one place in a document. A value has to fit one of the forms. At most one of them
 // is an object and one a list, so there's never a doubt about which describes a value's contents.
@@ -240,25 +227,4 @@ fn Form.kind(self) -> Kind {
     :array(_, _) => :array
     :object(_) => :object
   }
-}
-
-fn loosest_forms() -> List<Form> { Kind.all.map(kind => Form { rule: loosest_rule(kind) }) }
-
-fn forms_of_skipped_value() -> List<Form> {
-  Kind.all.map(kind => Form { rule: rule_for_skipped(kind) })
-}
-
-table rule_for_skipped(kind: Kind) -> Rule {
-  :array  => :array(skipped_value, SizeRange {})
-  :object => :object(skipped_object)
-  else    => loosest_rule(kind)
-}
-
-table loosest_rule(kind: Kind) -> Rule {
-  :null    => :null
-  :boolean => :boolean
-  :number  => :number(NumberRule {})
-  :string  => :string(SizeRange {}, [])
-  :array   => :array(anything, SizeRange {})
-  :object  => :object(any_object)
 }
