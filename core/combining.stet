@@ -27,7 +27,7 @@ fn Reader.read_parts(edit self, node: Tree, at: Location, keywords: Keywords) ->
   }
 
   if parts.size == 1 { return parts.remove(0) }
-  @forms_for_all(parts, at.member(if keywords.has(:parts) { "allOf" } else { "$ref" }))
+  @merger.forms_for_all(parts, at.member(if keywords.has(:parts) { "allOf" } else { "$ref" }))
 }
 
 // Returns the forms of each part that a structural keyword adds, or none if it has to be skipped.
@@ -84,8 +84,10 @@ fn Reader.read_union(edit self, node: Tree, at: Location, keyword: Str) -> List<
 
     forms.retain(form => form.kind() != kind)
     first = rivals[0]
-    if rivals.all(form => @are_alike(form.rule, first.rule) and form.constants == first.constants) {
-      forms.push(@form_for_all(rivals, here) else panic("their constants are the same"))
+    if rivals.all(
+      form => @merger.are_alike(form.rule, first.rule) and form.constants == first.constants
+    ) {
+      forms.push(@merger.form_for_all(rivals, here) else panic("their constants are the same"))
     } else {
       @mode.refuse_if_strict(here)
       forms.push(Form { rule: rule_for_skipped(kind), skips: [@skips.add(at, [keyword])] })
@@ -95,21 +97,9 @@ fn Reader.read_union(edit self, node: Tree, at: Location, keyword: Str) -> List<
   forms
 }
 
-// Whether the rules accept the same values, going by how they're made.
-fn Reader.are_alike(self, a: Rule, b: Rule) -> Bool {
-  match (a, b) {
-    (:object(one), :object(other)) if takes_any_object(one) => takes_any_object(other)
-    (:object(one), :object(other)) =>
-      @merged_sections.definition(one) == @merged_sections.definition(other)
-    (:array(one, sizes), :array(other, other_sizes)) =>
-      @merged_shapes.definition(one) == @merged_shapes.definition(other) and sizes == other_sizes
-    else => a == b
-  }
-}
-
 fn Reader.add_to_pool(self, edit pools: List<Form>, rule: Rule, constants: Frozen<Set<Text>>) {
   for edit pool in pools {
-    if @are_alike(pool.rule, rule) and edit pool.constants is some(pooled) {
+    if @merger.are_alike(pool.rule, rule) and edit pool.constants is some(pooled) {
       pooled.edit_value(set => set.add_all(constants))
       return
     }

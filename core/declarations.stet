@@ -19,54 +19,16 @@ type Declaration {
   is_partial: Bool = false,
 }
 
-fn Reader.read_section(edit self, node: Tree, at: Location, is_partial: Bool) -> SectionId
-    fails SchemaError {
-  var declaration = Declaration { required: read_texts(node, at, "required"), is_partial }
-  if node.get("properties") is some(properties) {
-    :object(fields) = properties else fail :malformed(at.member("properties"))
-    declaration.has_properties = true
-    for name in fields.names {
-      declaration.properties[name] = @shape_for(at.member("properties").member(name))
-    }
-  }
-
-  if @key_patterns(node) is some(found) {
-    here = at.member("patternProperties")
-    declaration.patterns = found.map(pattern => (pattern, @shape_for(here.member(pattern.source))))
-    declaration.patterns_at = here
-  }
-
-  declaration.others = match node.get("additionalProperties") {
-    none => none
-    some(:bool(is_open)) => if is_open { anything } else { nothing }
-    some(_) => @shape_for(at.member("additionalProperties"))
-  }
-
-  if reserved_section_for(declaration) is some(reserved) { return reserved }
-
-  id = SectionId(@sections.size)
-  @sections.push(Section {})
-  @declarations[id] = Frozen.of(declaration)
-  id
-}
-
-// Returns the names in `patternProperties`, or none if it's absent or any of them isn't supported.
-fn Reader.key_patterns(edit self, node: Tree) -> List<Frozen<Pattern>>? {
-  :object(fields) = (try node.get("patternProperties")) else return none
-  found = fields.names.filter_map(source => @patterns.compiled(source))
-  if found.size == fields.names.size { found } else { none }
-}
-
 // Returns the section of an object that has to fit all of the id's parts.
-fn Reader.merged_section(edit self, id: SectionId, origin: Location) -> Section
+fn Merger.merged_section(edit self, id: SectionId, origin: Location, edit skips: Skips) -> Section
     fails SchemaError | TooMuchEffort {
   var parts = @merged_sections.parts_of([id], any_object).map(part => @declarations[part])
-  var skips = List<SkipId>()
+  var dropped = List<SkipId>()
   if @match_sets(parts) is none {
     @mode.refuse_if_strict(origin)
     for edit part in parts {
       if part.patterns_at is some(at) and not part.patterns.is_empty() {
-        skips.push(@skips.add(at.parent(), ["patternProperties", "additionalProperties"]))
+        dropped.push(skips.add(at.parent(), ["patternProperties", "additionalProperties"]))
         part.edit_value(declaration => declaration.skip_patterns())
       }
     }
@@ -86,7 +48,7 @@ fn Reader.merged_section(edit self, id: SectionId, origin: Location) -> Section
     required: parts.flat_map(part => part.required),
     patterns: patterns_of(parts),
     forbids_others: parts.any(part => part.others == nothing),
-    skips,
+    skips: dropped,
     definition: @merged_sections.definition(id),
   }
 
@@ -174,6 +136,6 @@ fn patterns_of(parts: [Frozen<Declaration>]) -> List<Frozen<Pattern>> {
 }
 
 // Only merging is limited, so an object with one part is read free of charge.
-fn Reader.match_sets(edit self, parts: [Frozen<Declaration>]) -> List<List<Int>>? {
+fn Merger.match_sets(edit self, parts: [Frozen<Declaration>]) -> List<List<Int>>? {
   @budget.match_sets(patterns_of(parts), is_free: parts.size <= 1)
 }

@@ -7,6 +7,19 @@ const max_ways = 1_000
 
 type TooMuchEffort {}
 
+// Holds the schema that's being built. Its sections, and the shapes that stand for several parts,
+// are empty until `merge_all`. declarations.stet has its methods for working out a section.
+type Merger {
+  mode: Mode,
+  shapes: List<Shape>,
+  sections: List<Section>,
+  declarations: Map<SectionId, Frozen<Declaration>>,  // One for each section that has one part.
+  merged_shapes: Merged<ShapeId> = Merged {},
+  merged_sections: Merged<SectionId> = Merged {},
+  unmerged: List<Merge> = [],
+  budget: Budget = Budget(),
+}
+
 // The shapes, or the sections, that stand for several parts. None of those parts is merged itself,
 // and each list of them has one id, so merging a recursive schema comes to an end.
 type Merged<Id: Key + Copy + Owned + Ordered> {
@@ -41,37 +54,72 @@ fn Merged.definition(self, id: Id) -> Id {
   if @parts.get(id) is some(parts) { @first_ids[parts.sorted()] } else { id }
 }
 
+fn Merger.new(mode: Mode) -> Merger {
+  declarations = reserved_declarations()
+  sections = List.filled(declarations.size, Section {})
+  Merger { mode, shapes: reserved_shapes(), sections, declarations }
+}
+
+fn Merger.add_shape(edit self) -> ShapeId {
+  @shapes.push(Shape { forms: [] })
+  ShapeId(@shapes.size - 1)
+}
+
+fn Merger.add_section(edit self) -> SectionId {
+  @sections.push(Section {})
+  SectionId(@sections.size - 1)
+}
+
+// Returns the section that has just this part.
+fn Merger.declare(edit self, take declaration: Declaration) -> SectionId {
+  if reserved_section_for(declaration) is some(reserved) { return reserved }
+
+  id = @add_section()
+  @declarations[id] = Frozen.of(declaration)
+  id
+}
+
 // Returns the shape of a value that has to fit all of the shapes.
-fn Reader.shape_for_all(edit self, shapes: [ShapeId], origin: Location) -> ShapeId {
+fn Merger.shape_for_all(edit self, shapes: [ShapeId], origin: Location) -> ShapeId {
   if shapes is [only] { return only }
   parts = @merged_shapes.parts_of(shapes, anything)
   if parts.size <= 1 { return parts.first() else anything }
   if @merged_shapes.ids.get(parts) is some(id) { return id }
 
-  id = ShapeId(@shapes.size)
-  @shapes.push(Shape { forms: [] })
+  id = @add_shape()
   @merged_shapes.add(id, parts)
   @unmerged.push(Merge { target: :shape(id), origin })
   id
 }
 
-fn Reader.section_for_all(edit self, sections: [SectionId], origin: Location) -> SectionId {
+fn Merger.section_for_all(edit self, sections: [SectionId], origin: Location) -> SectionId {
   parts = @merged_sections.parts_of(sections, any_object)
   if parts.size <= 1 { return parts.first() else any_object }
   if @merged_sections.ids.get(parts) is some(id) { return id }
 
-  id = SectionId(@sections.size)
-  @sections.push(Section {})
+  id = @add_section()
   @merged_sections.add(id, parts)
   @unmerged.push(Merge { target: :section(id), origin })
   id
 }
 
+// Whether the rules accept the same values, going by how they're made.
+fn Merger.are_alike(self, a: Rule, b: Rule) -> Bool {
+  match (a, b) {
+    (:object(one), :object(other)) if takes_any_object(one) => takes_any_object(other)
+    (:object(one), :object(other)) =>
+      @merged_sections.definition(one) == @merged_sections.definition(other)
+    (:array(one, sizes), :array(other, other_sizes)) =>
+      @merged_shapes.definition(one) == @merged_shapes.definition(other) and sizes == other_sizes
+    else => a == b
+  }
+}
+
 // Fills in the sections and the merged shapes, once the whole schema has been read.
-fn Reader.merge_all(edit self) fails SchemaError {
+fn Merger.merge_all(edit self, edit skips: Skips) fails SchemaError {
   for id in @declarations.keys() {
     origin = copy @declarations[id].patterns_at else Location {}
-    @sections[Int(id)] = @merged_section(id, origin) catch TooMuchEffort(_) {
+    @sections[Int(id)] = @merged_section(id, origin, edit skips) catch TooMuchEffort(_) {
       panic("a section with one part isn't counted")
     }
   }
@@ -81,7 +129,7 @@ fn Reader.merge_all(edit self) fails SchemaError {
   while not @unmerged.is_empty() {
     round = replace(edit @unmerged, [])
     for merge in round {
-      @make(merge) catch TooMuchEffort(_) {
+      @make(merge, edit skips) catch TooMuchEffort(_) {
         @mode.refuse_if_strict(merge.origin)
         for lost in round + @unmerged { @give_up(lost.target) }
         return
@@ -90,9 +138,9 @@ fn Reader.merge_all(edit self) fails SchemaError {
   }
 }
 
-fn Reader.make(edit self, merge: Merge) fails SchemaError | TooMuchEffort {
+fn Merger.make(edit self, merge: Merge, edit skips: Skips) fails SchemaError | TooMuchEffort {
   match merge.target {
-    :section(id) => @sections[Int(id)] = @merged_section(id, merge.origin)
+    :section(id) => @sections[Int(id)] = @merged_section(id, merge.origin, edit skips)
     :shape(id) => {
       parts = @merged_shapes.parts[id].map(part => @shapes[Int(part)].forms)
       forms = @forms_for_all(parts, merge.origin)
@@ -102,12 +150,12 @@ fn Reader.make(edit self, merge: Merge) fails SchemaError | TooMuchEffort {
   }
 }
 
-fn Reader.spend(edit self, effort: Int) fails TooMuchEffort {
+fn Merger.spend(edit self, effort: Int) fails TooMuchEffort {
   @budget.charge(effort)
   if @budget.is_spent() { fail TooMuchEffort {} }
 }
 
-fn Reader.give_up(edit self, target: Target) {
+fn Merger.give_up(edit self, target: Target) {
   match target {
     :section(id) => @sections[Int(id)] = copy @sections[Int(skipped_object)]
     :shape(id) => @shapes[Int(id)] = copy @shapes[Int(skipped_value)]
@@ -115,7 +163,7 @@ fn Reader.give_up(edit self, target: Target) {
 }
 
 // Returns the forms of a value that has to fit one form of each part.
-fn Reader.forms_for_all(edit self, parts: [List<Form>], origin: Location) -> List<Form>
+fn Merger.forms_for_all(edit self, parts: [List<Form>], origin: Location) -> List<Form>
     fails SchemaError {
   var forms = List<Form>()
   for kind in Kind.all {
@@ -163,7 +211,7 @@ fn ways_to_pick(choices: [List<Form>]) -> List<List<Form>>? {
 }
 
 // The forms are all of one kind. Returns none if they have no constant in common.
-fn Reader.form_for_all(edit self, forms: [Form], origin: Location) -> Form? {
+fn Merger.form_for_all(edit self, forms: [Form], origin: Location) -> Form? {
   constants = @common_constants(forms.filter_map(form => form.constants))
   if constants?.is_empty() == true { return none }
 
@@ -201,7 +249,7 @@ fn Reader.form_for_all(edit self, forms: [Form], origin: Location) -> Form? {
 }
 
 // A set that loses nothing is shared, and not copied.
-fn Reader.common_constants(edit self, sets: [Frozen<Set<Text>>]) -> Frozen<Set<Text>>? {
+fn Merger.common_constants(edit self, sets: [Frozen<Set<Text>>]) -> Frozen<Set<Text>>? {
   smallest = try sets.min_by(set => set.size)
   if sets.size == 1 or sets.all(set => set.has_all(smallest)) { return smallest }
   @budget.charge(smallest.size)

@@ -55,42 +55,44 @@ pub fn Schema.parse_lossy(source: Str) -> Schema fails SchemaError | json.Error 
 // Like `parse_lossy`, for a schema that's already a tree.
 pub fn Schema.of_lossy(source: Tree) -> Schema fails SchemaError { read_schema(source, :lossy) }
 
+// Reading gives each place in the JSON its forms, and merging makes one shape of those that apply
+// to the same value. If anything was skipped, loosening then opens the objects that it leads to.
 fn read_schema(source: Tree, mode: Mode) -> Schema fails SchemaError {
-  declarations = reserved_declarations()
-  sections = List.filled(declarations.size, Section {})
-  var reader = Reader { source, mode, shapes: reserved_shapes(), sections, declarations }
-  root = reader.shape_for(Location {})
-  while reader.unread.pop_front() is some((id, location)) {
-    forms = reader.forms_at(location) catch TooDeep(_) { fail :endless_references(location) }
-    reader.shapes[Int(id)].forms = forms
-  }
+  var reader = Reader { source, mode, merger: Merger(mode) }
+  root = reader.read_all()
+  var skips = take reader.skips, merger = take reader.merger
+  merger.merge_all(edit skips)
 
-  reader.merge_all()
-  schema = Schema { shapes: reader.shapes, sections: reader.sections, root }
+  schema = Schema { shapes: merger.shapes, sections: merger.sections, root }
   if mode == :strict { return schema }
-  loosened(schema, SkippedRules(source, reader.skips, reader.patterns))
+  loosened(schema, SkippedRules(source, skips, reader.patterns))
 }
 
+// Walks the JSON. combining.stet has its methods for the keywords that stand for other schemas.
 type Reader {
   source: read Tree,
   mode: Mode,
-  shapes: List<Shape>,
-  sections: List<Section>,
+  merger: Merger,  // It keeps the shapes and sections that are read.
   skips: Skips = Skips(),
-  declarations: Map<SectionId, Frozen<Declaration>>,
-  merged_shapes: Merged<ShapeId> = Merged {},
-  merged_sections: Merged<SectionId> = Merged {},
-  unmerged: List<Merge> = [],
-  budget: Budget = Budget(),
-  unread: Deque<(ShapeId, Location)> = Deque(),
-  finished: Map<Location, List<Form>> = Map(),
   patterns: PatternCache = PatternCache(),
+  unread: Deque<(ShapeId, Location)> = Deque(),  // These shapes have no forms yet.
+  finished: Map<Location, List<Form>> = Map(),   // A definition is read once, however it's reached.
+}
+
+// Returns the shape of the whole document.
+fn Reader.read_all(edit self) -> ShapeId fails SchemaError {
+  root = @shape_for(Location {})
+  while @unread.pop_front() is some((id, location)) {
+    forms = @forms_at(location) catch TooDeep(_) { fail :endless_references(location) }
+    @merger.shapes[Int(id)].forms = forms
+  }
+
+  root
 }
 
 // Returns an id at once, and leaves the reading for later, so that a section can contain itself.
 fn Reader.shape_for(edit self, take location: Location) -> ShapeId {
-  id = ShapeId(@shapes.size)
-  @shapes.push(Shape { forms: [] })
+  id = @merger.add_shape()
   @unread.push_back((id, location))
   id
 }
@@ -191,6 +193,39 @@ fn Reader.read_pattern(edit self, node: Tree, at: Location) -> List<Frozen<Patte
   if value is :text(source) and @patterns.compiled(source) is some(pattern) { return [pattern] }
   @mode.refuse_if_strict(at.member("pattern"))
   []
+}
+
+fn Reader.read_section(edit self, node: Tree, at: Location, is_partial: Bool) -> SectionId
+    fails SchemaError {
+  var declaration = Declaration { required: read_texts(node, at, "required"), is_partial }
+  if node.get("properties") is some(properties) {
+    :object(fields) = properties else fail :malformed(at.member("properties"))
+    declaration.has_properties = true
+    for name in fields.names {
+      declaration.properties[name] = @shape_for(at.member("properties").member(name))
+    }
+  }
+
+  if @key_patterns(node) is some(found) {
+    here = at.member("patternProperties")
+    declaration.patterns = found.map(pattern => (pattern, @shape_for(here.member(pattern.source))))
+    declaration.patterns_at = here
+  }
+
+  declaration.others = match node.get("additionalProperties") {
+    none => none
+    some(:bool(is_open)) => if is_open { anything } else { nothing }
+    some(_) => @shape_for(at.member("additionalProperties"))
+  }
+
+  @merger.declare(declaration)
+}
+
+// Returns the names in `patternProperties`, or none if it's absent or any of them isn't supported.
+fn Reader.key_patterns(edit self, node: Tree) -> List<Frozen<Pattern>>? {
+  :object(fields) = (try node.get("patternProperties")) else return none
+  found = fields.names.filter_map(source => @patterns.compiled(source))
+  if found.size == fields.names.size { found } else { none }
 }
 
 fn Reader.read_items(edit self, node: Tree, at: Location) -> ShapeId fails SchemaError {
