@@ -24,32 +24,58 @@ fn Merger.merged_section(edit self, id: SectionId, origin: Location, edit skips:
     fails SchemaError | TooMuchEffort {
   var parts = @merged_sections.parts_of([id], any_object).map(part => @declarations[part])
   var dropped = List<SkipId>()
-  if @match_sets(parts) is none {
+
+  // Only merging is limited, so an object with one part is read free of charge.
+  is_free = parts.size <= 1
+  sets = @budget.match_sets(patterns_of(parts), is_free) else {
     @mode.refuse_if_strict(origin)
-    for edit part in parts {
-      if part.patterns_at is some(at) and not part.patterns.is_empty() {
-        dropped.push(skips.add(at.parent(), ["patternProperties", "additionalProperties"]))
-        part.edit_value(declaration => declaration.skip_patterns())
-      }
+    dropped = drop_patterns(edit parts, edit skips)
+    [[]]  // With no patterns left, each key matches none.
+  }
+
+  demands = Demands(parts)
+  if not is_free { @spend(effort_to_merge(parts, sets, demands)) }
+
+  section = @section_from(parts, sets, demands, origin)
+  Section { ..section, skips: dropped, definition: @merged_sections.definition(id) }
+}
+
+// Skips the parts' patterns, for when they're too many together.
+fn drop_patterns(edit parts: [Frozen<Declaration>], edit skips: Skips) -> List<SkipId> {
+  var dropped = List<SkipId>()
+  for edit part in parts {
+    if part.patterns_at is some(at) and not part.patterns.is_empty() {
+      dropped.push(skips.add(at.parent(), ["patternProperties", "additionalProperties"]))
+      part.edit_value(declaration => declaration.skip_patterns())
     }
   }
 
-  sets = @match_sets(parts) else panic("if there were too many patterns, they've been skipped")
-  demands = Demands(parts)
-  if parts.size > 1 {
-    @spend(
-      parts.sum(part => 1 + part.properties.size + part.patterns.size + part.required.size)
-        + sets.sum(set => set.size)
-        + (demands.by_name.size + sets.size) * demands.of_others.size
-    )
-  }
+  dropped
+}
 
+fn Declaration.skip_patterns(edit self) {
+  @is_partial = true
+  @patterns.clear()
+}
+
+fn effort_to_merge(parts: [Frozen<Declaration>], sets: [List<Int>], demands: Demands) -> Int {
+  parts.sum(part => 1 + part.properties.size + part.patterns.size + part.required.size)
+    + sets.sum(set => set.size)
+    + (demands.by_name.size + sets.size) * demands.of_others.size
+}
+
+// Gives each key its shape. `sets` has those of the parts' patterns that one key can match.
+fn Merger.section_from(
+  edit self,
+  parts: [Frozen<Declaration>],
+  sets: [List<Int>],
+  demands: Demands,
+  origin: Location,
+) -> Section {
   var section = Section {
     required: parts.flat_map(part => part.required),
     patterns: patterns_of(parts),
     forbids_others: parts.any(part => part.others == nothing),
-    skips: dropped,
-    definition: @merged_sections.definition(id),
   }
 
   for name, own in demands.by_name {
@@ -71,11 +97,6 @@ fn Merger.merged_section(edit self, id: SectionId, origin: Location, edit skips:
   }
 
   section
-}
-
-fn Declaration.skip_patterns(edit self) {
-  @is_partial = true
-  @patterns.clear()
 }
 
 // Whether a key that no part declares is unknown.
@@ -133,9 +154,4 @@ fn Demands.shapes_for(self, on_name: [Demand], matched: [Int]) -> List<ShapeId> 
 
 fn patterns_of(parts: [Frozen<Declaration>]) -> List<Frozen<Pattern>> {
   parts.flat_map(part => part.patterns.map(((pattern, _)) => pattern))
-}
-
-// Only merging is limited, so an object with one part is read free of charge.
-fn Merger.match_sets(edit self, parts: [Frozen<Declaration>]) -> List<List<Int>>? {
-  @budget.match_sets(patterns_of(parts), is_free: parts.size <= 1)
 }
