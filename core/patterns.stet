@@ -43,6 +43,16 @@ internal fn Pattern.matches(self, text: Str) -> Bool {
   threads.is_at[end]
 }
 
+// Returns the positions of the patterns that match the text.
+internal fn matching(patterns: [Frozen<Pattern>], text: Str) -> List<Int> {
+  var found = List<Int>()
+  for position, pattern in patterns {
+    if pattern.matches(text) { found.push(position) }
+  }
+
+  found
+}
+
 // The instructions that the text so far can lead to, as both a list and a table.
 type Threads { code: [Instruction], positions: List<Int> = [], is_at: List<Bool> }
 
@@ -63,20 +73,12 @@ fn Threads.clear(edit self) {
 
 // Adds the instructions that can be reached without reading a character.
 fn Threads.spread(edit self, is_start: Bool, is_end: Bool) {
+  code = @code
   var done = 0
   while done < @positions.size {
     position = @positions[done]
     done += 1
-    match @code[position] {
-      :at_start => if is_start { @add(position + 1) }
-      :at_end => if is_end { @add(position + 1) }
-      :jump(offset) => @add(position + offset)
-      :fork(offset) => {
-        @add(position + 1)
-        @add(position + offset)
-      }
-      :one_of(_) | :accept => {}
-    }
+    code[position].follow(is_start, is_end, offset => @add(position + offset))
   }
 }
 
@@ -88,6 +90,20 @@ fn Threads.advance(edit self, code_point: Int) {
   for edit position in @positions {
     position += 1
     @is_at[position] = true
+  }
+}
+
+// Visits each offset that the instruction leads to without reading a character.
+fn Instruction.follow(self, is_start: Bool, is_end: Bool, visit: fn(Int)) {
+  match self {
+    :at_start => if is_start { visit(1) }
+    :at_end => if is_end { visit(1) }
+    :jump(offset) => visit(offset)
+    :fork(offset) => {
+      visit(1)
+      visit(offset)
+    }
+    :one_of(_) | :accept => {}
   }
 }
 

@@ -237,7 +237,7 @@ test "two patterns may overlap just when the search finds them in one set" (seed
   var rng = random.new(seed)
   for pair in made_up_patterns(edit rng).chunks(2) {
     [a, b] = pair else continue
-    sets = search(pair, max_search_steps).sets else continue
+    sets = search_together(pair, max_search_steps).sets else continue
     expect may_overlap(a, b) == sets.has([0, 1])
   }
 }
