@@ -2,81 +2,12 @@
 // so a section is only looked at once the search has come to it.
 
 import json { Tree }
-import ./names { Likeness, Name }
+import ./dictionary { Dictionary, Word }
+import ./names { Likeness }
 import ./outlines { Stray }
-import ./patterns { Pattern }
-import ./schemas { Schema, SectionId, ShapeId }
+import ./records { RecordIndex, record_in }
+import ./schemas { Schema, SectionId }
 import ./scores
-
-// `words` has the names of all the schema's properties. It remembers which are like each name that
-// it has looked up, since the records in a list tend to repeat a mistake.
-internal type Dictionary {
-  words: Map<Text, Name> = Map(),
-  section_words: List<List<Word>> = [],  // The properties of each section, sorted.
-  answers: Map<Text, List<(Word, Likeness)>> = Map(),
-  maps_of_records: Set<SectionId> = Set(),
-  record_keys: Map<Text, Bool> = Map(),  // Whether the records of any map could have the name.
-  record_patterns: Map<Text, Frozen<Pattern>> = Map(),
-}
-
-// A position in `Dictionary.words`.
-type Word = Int
-
-internal fn Dictionary.new(schema: Schema) -> Dictionary {
-  var dictionary = Dictionary {}, records = Set<SectionId>()
-  for id in schema.section_ids() {
-    section = schema.section(id)
-    words = section.properties.map((name, _) => dictionary.word_for(name))
-    dictionary.section_words.push(words.sorted())
-
-    // Almost any key would fit a map of plain values, so only one whose values have known keys
-    // counts.
-    for entry in section.entry_shapes() {
-      records.put(record_in(schema, entry) else continue)
-      dictionary.maps_of_records.put(id)
-    }
-  }
-
-  for id in records {
-    record = schema.section(id)
-    for name, _ in record.properties { dictionary.record_keys[name] = true }
-    for pattern in record.patterns { dictionary.record_patterns[pattern.source] = pattern }
-  }
-
-  dictionary
-}
-
-fn Dictionary.word_for(edit self, name: Str) -> Word {
-  if @words.position(name) is some(word) { return word }
-  @words[name] = Name(name)
-  @words.size - 1
-}
-
-fn record_in(schema: Schema, shape: ShapeId) -> SectionId? {
-  id = try schema.section_in(shape)
-  if schema.section(id).is_record { id } else { none }
-}
-
-// Returns the words that `written` could stand for.
-fn Dictionary.look_up(edit self, written: Str) -> List<(Word, Likeness)> {
-  if @answers.get(written) is some(found) { return found }
-
-  name = Name(written)
-  var found = List<(Word, Likeness)>()
-  for word in 0..@words.size {
-    found.push((word, name.likeness(@words.value_at(word)) else continue))
-  }
-
-  @answers[written] = found
-  found
-}
-
-// Whether the value has keys, and none that every map's records lack.
-fn Dictionary.could_be_record(edit self, value: Tree) -> Bool {
-  value is :object(fields) and not fields.names.is_empty() and fields.names.all(name => {
-    @record_keys.get_or_insert_by(name, () => @record_patterns.any((_, each) => each.matches(name)))
-  })
-}
 
 // For some neighbors, this has those that are like each word, and those that could be entries of a
 // map. A key is a position in the outline's strays.
@@ -85,18 +16,23 @@ internal type Guesses {
   records: List<Size> = [],
 }
 
-internal fn Dictionary.guesses_for(edit self, strays: [Stray], neighbors: [Int]) -> Guesses {
+internal fn Guesses.new(
+  edit dictionary: Dictionary,
+  edit index: RecordIndex,
+  strays: [Stray],
+  neighbors: [Int],
+) -> Guesses {
   claim result.are_for(neighbors)
 
   var guesses = Guesses {}
   for key in neighbors {
-    for (word, likeness) in @look_up(strays[key].name) {
+    for (word, likeness) in dictionary.look_up(strays[key].name) {
       invariant guesses.are_for(neighbors)
 
       guesses.by_word.get_or_insert(word, []).push((key, likeness))
     }
 
-    if @could_be_record(strays[key].value) { guesses.records.push(key) }
+    if index.could_be_record(strays[key].value) { guesses.records.push(key) }
   }
 
   guesses
@@ -111,9 +47,14 @@ internal data Match { key: Size, name: Text, name_cost: Size, fits: Bool }
 internal fn Match.suits(self, section: read Tree?) -> Bool { @fits and section?.get(@name) is none }
 
 // Most sections have no match, and this says so without checking any value.
-internal fn Guesses.may_match_in(self, id: SectionId, dictionary: Dictionary) -> Bool {
-  not @records.is_empty() and dictionary.maps_of_records.has(id)
-    or not @words_among(dictionary.section_words[Int(id)]).is_empty()
+internal fn Guesses.may_match_in(
+  self,
+  id: SectionId,
+  dictionary: Dictionary,
+  index: RecordIndex,
+) -> Bool {
+  not @records.is_empty() and index.is_map_of_records(id)
+    or not @words_among(dictionary.words_in(id)).is_empty()
 }
 
 internal fn Guesses.matches_in(
@@ -121,6 +62,7 @@ internal fn Guesses.matches_in(
   id: SectionId,
   schema: Schema,
   dictionary: Dictionary,
+  index: RecordIndex,
   strays: [Stray],
 ) -> List<Match> {
   claim are_true(schema, strays, id, result)
@@ -128,8 +70,8 @@ internal fn Guesses.matches_in(
 
   properties = schema.section(id).properties
   var matches = List<Match>()
-  for word in @words_among(dictionary.section_words[Int(id)]).sorted() {
-    name = dictionary.words.key_at(word)
+  for word in @words_among(dictionary.words_in(id)).sorted() {
+    name = dictionary.spelling(word)
     shape = properties[name]
     is_untyped = schema.is_untyped(shape)
     for (key, likeness) in @by_word[word] {
@@ -138,7 +80,7 @@ internal fn Guesses.matches_in(
     }
   }
 
-  if not dictionary.maps_of_records.has(id) { return matches }
+  if not index.is_map_of_records(id) { return matches }
   for key in @records {
     if is_entry_of(schema, id, strays[key]) {
       matches.push(Match { key, name: strays[key].name, name_cost: scores.entry_cost, fits: true })

@@ -3,12 +3,14 @@
 part proofs/search
 
 import json { Tree }
+import ./dictionary { Dictionary }
 import ./edits { is_vacant, value_at }
-import ./guesses { Dictionary, Match, are_true }
+import ./guesses { Guesses, Match, are_true }
 import ./locations { Location, Step }
 import ./outlines { Outline, is_unknown_key }
 import ./pairings { Wish }
 import ./places { Finder, Place }
+import ./records { RecordIndex }
 import ./schemas { Schema, SectionId }
 import ./scores { Score }
 
@@ -45,7 +47,8 @@ internal fn find_all(schema: Schema, document: Tree, max_distance: Size) -> List
 
   outline = Outline(schema, document)
   var findings = outline.strays.map(stray => Finding { source: outline.stray_location(stray) })
-  var dictionary = Dictionary(schema), finder = Finder(schema, outline, max_distance)
+  var dictionary = Dictionary(schema), index = RecordIndex(schema)
+  var finder = Finder(schema, outline, max_distance)
 
   keys = List
     .filled_by(outline.strays.size, key => key)
@@ -55,7 +58,7 @@ internal fn find_all(schema: Schema, document: Tree, max_distance: Size) -> List
     invariant are_right(schema, document, outline, findings)
     invariant identical(finder.schema, schema) and identical(finder.outline, outline)
 
-    guesses = dictionary.guesses_for(outline.strays, neighbors)
+    guesses = Guesses(edit dictionary, edit index, outline.strays, neighbors)
     if guesses.is_empty() { continue }
 
     var matches = Map<SectionId, List<Match>>()
@@ -63,9 +66,9 @@ internal fn find_all(schema: Schema, document: Tree, max_distance: Size) -> List
       invariant every id, list in matches { are_true(schema, outline.strays, id, list) }
       invariant every _, list in matches { may_move(document, outline, list) }
 
-      if not guesses.may_match_in(section, dictionary) { return false }
+      if not guesses.may_match_in(section, dictionary, index) { return false }
       if not matches.has(section) {
-        matches[section] = guesses.matches_in(section, schema, dictionary, outline.strays)
+        matches[section] = guesses.matches_in(section, schema, dictionary, index, outline.strays)
       }
 
       not matches[section].is_empty()
