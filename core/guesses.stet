@@ -46,18 +46,53 @@ internal data Match { key: Size, name: Text, name_cost: Size, fits: Bool }
 // Whether the value fits, and the name isn't taken in the section, which may be missing.
 internal fn Match.suits(self, section: read Tree?) -> Bool { @fits and section?.get(@name) is none }
 
-// Most sections have no match, and this says so without checking any value.
-internal fn Guesses.may_match_in(
-  self,
-  id: SectionId,
+// Finds the matches for some guesses in any section, and remembers them, since the search can come
+// to one section at many places.
+internal type Matcher {
+  pub readonly guesses: read Guesses,
+  pub readonly schema: read Schema,
+  dictionary: read Dictionary,
+  index: read RecordIndex,
+  pub readonly strays: [Stray],
+  found: Map<SectionId, Frozen<List<Match>>> = Map(),
+}
+  claim every id, matches in @found { are_true(@schema, @strays, id, matches) }
+  claim every _, matches in @found {
+    every each in matches { @guesses.has(each.key) }
+  }
+
+internal fn Matcher.new(
+  guesses: Guesses,
+  schema: Schema,
   dictionary: Dictionary,
   index: RecordIndex,
-) -> Bool {
+  strays: [Stray],
+) -> Matcher {
+  Matcher { guesses, schema, dictionary, index, strays }
+}
+
+internal fn Matcher.has_match_in(edit self, id: SectionId) -> Bool {
+  @guesses.may_match_in(id, @dictionary, @index) and not @matches_in(id).is_empty()
+}
+
+internal fn Matcher.matches_in(edit self, id: SectionId) -> Frozen<List<Match>> {
+  claim are_true(@schema, @strays, id, result)
+  claim every each in result { @guesses.has(each.key) }
+
+  if @found.get(id) is some(matches) { return matches }
+
+  matches = Frozen.of(@guesses.matches_in(id, @schema, @dictionary, @index, @strays))
+  @found[id] = matches
+  matches
+}
+
+// Most sections have no match, and this says so without checking any value.
+fn Guesses.may_match_in(self, id: SectionId, dictionary: Dictionary, index: RecordIndex) -> Bool {
   not @records.is_empty() and index.is_map_of_records(id)
     or not @words_among(dictionary.words_in(id)).is_empty()
 }
 
-internal fn Guesses.matches_in(
+fn Guesses.matches_in(
   self,
   id: SectionId,
   schema: Schema,

@@ -5,13 +5,13 @@ part proofs/search
 import json { Tree }
 import ./dictionary { Dictionary }
 import ./edits { is_vacant, value_at }
-import ./guesses { Guesses, Match, are_true }
+import ./guesses { Guesses, Match, Matcher, are_true }
 import ./locations { Location, Step }
 import ./outlines { Outline, is_unknown_key }
 import ./pairings { Wish }
 import ./places { Finder, Place }
 import ./records { RecordIndex }
-import ./schemas { Schema, SectionId }
+import ./schemas { Schema }
 import ./scores { Score }
 
 internal data Candidate { destination: Location, new_section: Location?, score: Score }
@@ -52,7 +52,7 @@ internal fn find_all(schema: Schema, document: Tree, max_distance: Size) -> List
 
   keys = List
     .filled_by(outline.strays.size, key => key)
-    .filter(key => not stays_put(findings[key].source, outline.strays[key].value))
+    .filter(key => not is_editors_schema_line(findings[key].source, outline.strays[key].value))
 
   for owner, neighbors in keys.group_by(key => outline.strays[key].owner) {
     invariant are_right(schema, document, outline, findings)
@@ -61,27 +61,15 @@ internal fn find_all(schema: Schema, document: Tree, max_distance: Size) -> List
     guesses = Guesses(edit dictionary, edit index, outline.strays, neighbors)
     if guesses.is_empty() { continue }
 
-    var matches = Map<SectionId, List<Match>>()
-    places = finder.near(owner, section => {
-      invariant every id, list in matches { are_true(schema, outline.strays, id, list) }
-      invariant every _, list in matches { may_move(document, outline, list) }
-
-      if not guesses.may_match_in(section, dictionary, index) { return false }
-      if not matches.has(section) {
-        matches[section] = guesses.matches_in(section, schema, dictionary, index, outline.strays)
-      }
-
-      not matches[section].is_empty()
-    })
-
-    for place in places {
+    var matcher = Matcher(guesses, schema, dictionary, index, outline.strays)
+    for place in finder.near(owner, section => matcher.has_match_in(section)) {
       invariant are_right(schema, document, outline, findings)
 
       try_place(
         edit findings,
         document,
         place,
-        matches[place.section],
+        matcher.matches_in(place.section),
         proof_only(schema),
         proof_only(outline),
       )
@@ -91,8 +79,9 @@ internal fn find_all(schema: Schema, document: Tree, max_distance: Size) -> List
   findings
 }
 
-// An editor's line that says where the schema is isn't a setting, so it has no place among them.
-fn stays_put(key: Location, value: Tree) -> Bool {
+// An editor's line that says where the schema is isn't a setting. It's reported, but it's left out
+// of the search, so it gets no suggestion or obstacle, and backs up no neighbor.
+fn is_editors_schema_line(key: Location, value: Tree) -> Bool {
   key.steps is [:key("$schema")] and value is :text(_)
 }
 
