@@ -1,20 +1,7 @@
 import ./core/samples { app_schema, tree }
+import ./tests/helpers/advising { advice_for, lossy_advice_for, summary }
 
-// Writes each suggestion as its rank and its moves.
-fn summary(given: Advice) -> Text {
-  given.suggestions
-    .map(suggestion => {
-      moves = suggestion.moves.map(move => "{move.source}>{move.destination}")
-      "{suggestion.rank} {moves.join(" ")}"
-    })
-    .join("; ")
-}
-
-fn advised(document: Str) -> Text { summary(advise(app_schema(), tree(document))) }
-
-fn advised_by(schema: Str, document: Str) -> Text {
-  summary(advise(Schema.parse(schema), tree(document)))
-}
+fn app_summary(document: Str) -> Text { summary(advise(app_schema(), tree(document))) }
 
 test "a document with no unknown keys gets no advice" {
   given = advise(app_schema(), tree(`{"name":"a","server":{"port":"not a number"}}`))
@@ -28,64 +15,66 @@ test "a key that resembles nothing is still reported" {
 }
 
 test "a misspelled key is renamed" {
-  expect advised(`{"debgu":true}`) == "1 debgu>debug"
-  expect advised(`{"sever":{"port":80}}`) == "1 sever>server"
-  expect advised(`{"workers":{"mail":{"Count":1}}}`) == "1 workers.mail.Count>workers.mail.count"
+  expect app_summary(`{"debgu":true}`) == "1 debgu>debug"
+  expect app_summary(`{"sever":{"port":80}}`) == "1 sever>server"
+  expect app_summary(`{"workers":{"mail":{"Count":1}}}`)
+    == "1 workers.mail.Count>workers.mail.count"
 }
 
 test "a key at the wrong level is moved up, down or across" {
-  expect advised(`{"server":{"debug":true}}`) == "1 server.debug>debug"
-  expect advised(`{"user":"a","database":{}}`) == "1 user>database.user"
-  expect advised(`{"server":{"usre":"a"},"database":{}}`) == "1 server.usre>database.user"
-  expect advised(`{"routes":[{"debug":true}]}`) == "1 routes[0].debug>debug"
+  expect app_summary(`{"server":{"debug":true}}`) == "1 server.debug>debug"
+  expect app_summary(`{"user":"a","database":{}}`) == "1 user>database.user"
+  expect app_summary(`{"server":{"usre":"a"},"database":{}}`) == "1 server.usre>database.user"
+  expect app_summary(`{"routes":[{"debug":true}]}`) == "1 routes[0].debug>debug"
 }
 
 test "a value that's present is never a destination" {
-  expect advised(`{"debug":false,"server":{"debug":true}}`) == ""
-  expect advised(`{"debug":null,"debgu":true}`) == ""
+  expect app_summary(`{"debug":false,"server":{"debug":true}}`) == ""
+  expect app_summary(`{"debug":null,"debgu":true}`) == ""
 }
 
 test "the value has to fit, all the way down" {
-  expect advised(`{"timeout":5,"server":{},"cache":{}}`) == "1 timeout>server.timeout"
-  expect advised(`{"timeout":"5s","server":{},"cache":{}}`) == "1 timeout>cache.timeout"
-  expect advised(`{"routes":[{"metod":"PUT"}]}`) == ""
-  expect advised(`{"sever":{"port":70000}}`) == ""
-  expect advised(`{"sever":{"prot":80}}`) == ""
-  expect advised(`{"tls":{"key":"k"},"server":{}}`) == ""
+  expect app_summary(`{"timeout":5,"server":{},"cache":{}}`) == "1 timeout>server.timeout"
+  expect app_summary(`{"timeout":"5s","server":{},"cache":{}}`) == "1 timeout>cache.timeout"
+  expect app_summary(`{"routes":[{"metod":"PUT"}]}`) == ""
+  expect app_summary(`{"sever":{"port":70000}}`) == ""
+  expect app_summary(`{"sever":{"prot":80}}`) == ""
+  expect app_summary(`{"tls":{"key":"k"},"server":{}}`) == ""
 }
 
 test "equally good destinations share a rank" {
-  expect advised(`{"host":"a","database":{},"cache":{}}`)
+  expect app_summary(`{"host":"a","database":{},"cache":{}}`)
     == "1 host>database.host; 1 host>cache.host"
 
-  expect advised(`{"path":"/","routes":[{},{"path":"/a"},{}]}`)
+  expect app_summary(`{"path":"/","routes":[{},{"path":"/a"},{}]}`)
     == "1 path>routes[0].path; 1 path>routes[2].path"
 }
 
 test "a key never moves from one item to another" {
-  expect advised(`{"routes":[{"count":1}],"workers":{"mail":{}}}`) == ""
-  expect advised(`{"routes":[{"path":"/","pth":"/a"},{}]}`) == ""
+  expect app_summary(`{"routes":[{"count":1}],"workers":{"mail":{}}}`) == ""
+  expect app_summary(`{"routes":[{"path":"/","pth":"/a"},{}]}`) == ""
 }
 
 test "spelling is weighed against distance" {
   schema =
     `{"properties":{"size":{},"a":{"properties":{"size":{},"b":{"properties":{"sizes":{}}}}}}}`
-  expect advised_by(schema, `{"a":{"b":{"size":1}}}`)
+  expect summary(advice_for(schema, `{"a":{"b":{"size":1}}}`))
     == "1 a.b.size>a.size; 2 a.b.size>a.b.sizes; 3 a.b.size>size"
 }
 
 test "one typo beats two" {
-  expect advised_by(`{"properties":{"max_size":{},"min_size":{}}}`, `{"min_sixe":1,"mn_size":1}`)
-    == "1 min_sixe>min_size; 1 mn_size>min_size; 2 mn_size>max_size"
+  expect summary(
+    advice_for(`{"properties":{"max_size":{},"min_size":{}}}`, `{"min_sixe":1,"mn_size":1}`)
+  ) == "1 min_sixe>min_size; 1 mn_size>min_size; 2 mn_size>max_size"
 }
 
 test "a destination that asks for the value's type beats one that takes anything" {
-  expect advised_by(`{"properties":{"cat":{},"cot":{"type":"number"}}}`, `{"cut":1}`)
+  expect summary(advice_for(`{"properties":{"cat":{},"cot":{"type":"number"}}}`, `{"cut":1}`))
     == "1 cut>cot; 2 cut>cat"
 }
 
 test "a section that suits the neighbors too comes first" {
-  expect advised(`{"host":"a","user":"b","cache":{},"database":{}}`)
+  expect app_summary(`{"host":"a","user":"b","cache":{},"database":{}}`)
     == "1 host>database.host; 1 user>database.user; 2 host>cache.host"
 }
 
@@ -117,15 +106,15 @@ test "a missing wrapper is created, however many levels it needs" {
   expect suggestion.new_section.map(section => "{section}") == "database"
   expect suggestion.applied_to(document).json() == `{"database":{"pool":{"max_size":5}}}`
   expect summary(advise(app_schema(), document, max_distance: 1)) == ""
-  expect advised(`{"server":{"cert":"c"}}`) == "1 server.cert>server.tls.cert"
+  expect app_summary(`{"server":{"cert":"c"}}`) == "1 server.cert>server.tls.cert"
 }
 
 test "a wrapper isn't put in place of another value" {
-  expect advised(`{"user":"a","database":` + each("null", `"url"`, "[]") + "}") == ""
+  expect app_summary(`{"user":"a","database":` + each("null", `"url"`, "[]") + "}") == ""
 }
 
 test "a missing section is as good a destination as one that's there" {
-  expect advised(`{"host":"a","cache":{}}`) == "1 host>cache.host; 1 host>database.host"
+  expect app_summary(`{"host":"a","cache":{}}`) == "1 host>cache.host; 1 host>database.host"
 }
 
 test "a recursive schema is only entered by the shortest way" {
@@ -153,18 +142,18 @@ test "keys that belong under one missing section share a suggestion" {
 }
 
 test "they share it even if they aren't neighbors" {
-  expect advised(`{"user":"u","server":{"max_size":5}}`)
+  expect app_summary(`{"user":"u","server":{"max_size":5}}`)
     == "1 user>database.user server.max_size>database.pool.max_size"
 }
 
 test "two missing sections that fit equally well are both shown" {
-  expect advised(`{"host":"h","port":1}`)
+  expect app_summary(`{"host":"h","port":1}`)
     == "1 host>database.host port>database.port; 1 host>cache.host port>cache.port; "
       + "2 port>server.port"
 }
 
 test "a key with a better explanation isn't dragged along" {
-  expect advised(`{"server":{"prot":1,"user":"u"}}`)
+  expect app_summary(`{"server":{"prot":1,"user":"u"}}`)
     == "1 server.prot>server.port; 1 server.user>database.user; "
       + "2 server.prot>database.port; 3 server.prot>cache.port"
 }
@@ -175,7 +164,7 @@ test "neighbors don't back each other up at different depths of a missing sectio
       "host": {"type": "string"}, "pool": {"properties": {"size": {"type": "integer"}}}}}}}
     `
 
-  expect "{advice_by(schema, `{"host":"h","size":1}`)}" == """
+  expect "{advice_for(schema, `{"host":"h","size":1}`)}" == """
     unknown key host
       1. add the section db, and move host to db.host
     unknown key size
@@ -189,30 +178,30 @@ test "keys with a tie inside the missing section stay together" {
     + `"main":{"$ref":"#/$defs/a"},"spare":{"$ref":"#/$defs/a"}}}},`
     + `"$defs":{"a":{"properties":{"host":{},"port":{}}}}}`
 
-  expect advised_by(schema, `{"name":1,"host":2,"port":3}`)
+  expect summary(advice_for(schema, `{"name":1,"host":2,"port":3}`))
     == "1 name>db.name host>db.main.host port>db.main.port; "
       + "1 name>db.name host>db.spare.host port>db.spare.port"
 }
 
 test "keys that want the same place are alternatives" {
-  expect advised(`{"user":"a","User":"b","max_size":5}`)
+  expect app_summary(`{"user":"a","User":"b","max_size":5}`)
     == "1 user>database.user max_size>database.pool.max_size; "
       + "1 User>database.user max_size>database.pool.max_size"
 
-  expect advised(`{"pool":{"max_size":1},"max_size":5}`)
+  expect app_summary(`{"pool":{"max_size":1},"max_size":5}`)
     == "1 pool>database.pool; 1 max_size>database.pool.max_size"
 }
 
 test "a record is recognized as an entry of a map by the keys inside it" {
-  expect advised(`{"mail":{"command":"send"},"web":{"count":2}}`)
+  expect app_summary(`{"mail":{"command":"send"},"web":{"count":2}}`)
     == "1 mail>workers.mail web>workers.web"
 
-  expect advised(`{"workers":{"mail":{"web":{"count":2}}}}`) == "1 workers.mail.web>workers.web"
-  expect advised(`{"mail":{"count":1},"workers":{"mail":{}}}`) == ""
+  expect app_summary(`{"workers":{"mail":{"web":{"count":2}}}}`) == "1 workers.mail.web>workers.web"
+  expect app_summary(`{"mail":{"count":1},"workers":{"mail":{}}}`) == ""
 }
 
 test "a map doesn't attract keys that merely fit it" {
-  expect advised(`{"team":"blue","mail":{},"labels":{},"extra":{}}`) == ""
+  expect app_summary(`{"team":"blue","mail":{},"labels":{},"extra":{}}`) == ""
 }
 
 test "a key that slipped into a map or a needless wrapper gets no suggestion" {
@@ -221,9 +210,9 @@ test "a key that slipped into a map or a needless wrapper gets no suggestion" {
       {"additionalProperties": {"type": "object", "properties": {"command": {"type": "string"}}}}}}
     `
 
-  expect "{advice_by(schema, `{"workers":{"debug":true}}`)}" == ""
+  expect "{advice_for(schema, `{"workers":{"debug":true}}`)}" == ""
   expect not Schema.parse(schema).accepts(tree(`{"workers":{"debug":true}}`))
-  expect "{advice_by(schema, `{"settings":{"debug":true}}`)}" == "unknown key settings"
+  expect "{advice_for(schema, `{"settings":{"debug":true}}`)}" == "unknown key settings"
 }
 
 fn obstacles(document: Str) -> Text {
@@ -279,8 +268,8 @@ test "a reference in a bundled schema isn't taken for one to the outer schema" {
     + `"value":{"type":"string"},"net":{"$id":"net.json","$defs":{"value":{"type":"integer"}},`
     + `"properties":{"port":{"$ref":"#/$defs/value"}}}}}`
 
-  expect advised_by(source, `{"prot":"not an integer"}`) fails SchemaError.unsupported(_)
-  expect summary(advise(Schema.parse_lossy(source), tree(`{"prot":80}`))) == "1 prot>port"
+  expect advice_for(source, `{"prot":"not an integer"}`) fails SchemaError.unsupported(_)
+  expect summary(lossy_advice_for(source, `{"prot":80}`)) == "1 prot>port"
 }
 
 test "a section isn't favored for more keys than can go there together" {
@@ -313,10 +302,8 @@ test "an empty heading is named for each key that would have gone under it" {
 const proxy_schema = `{"properties":{"proxy":{"required":["host","port"],`
   + `"properties":{"host":{"type":"string"},"port":{"type":"integer"}}}}}`
 
-fn advice_by(schema: Str, document: Str) -> Advice { advise(Schema.parse(schema), tree(document)) }
-
 test "a suggestion whose new section lacks a required key isn't clear, but can be applied" {
-  given = advice_by(proxy_schema, `{"port":80}`)
+  given = advice_for(proxy_schema, `{"port":80}`)
   expect given.clear_suggestions().is_empty()
   expect given.suggestions[0].missing_keys.map(key => key.pointer()) == ["/proxy/host"]
   expect given.suggestions[0].applied_to(tree(`{"port":80}`)).json() == `{"proxy":{"port":80}}`
@@ -327,7 +314,7 @@ test "a suggestion whose new section lacks a required key isn't clear, but can b
 }
 
 test "it's clear if its moves bring every required key" {
-  given = advice_by(proxy_schema, `{"host":"h","prot":80}`)
+  given = advice_for(proxy_schema, `{"host":"h","prot":80}`)
   expect given.clear_suggestions().map(each => "{each}")
     == ["add the section proxy, and move host to proxy.host, prot to proxy.port"]
 
@@ -340,7 +327,7 @@ test "it's clear if its moves bring every required key" {
 }
 
 test "a section that the document already has may lack a required key" {
-  given = advice_by(proxy_schema, `{"proxy":{},"port":80}`)
+  given = advice_for(proxy_schema, `{"proxy":{},"port":80}`)
   expect given.clear_suggestions().size == 1
   expect "{given}" == "unknown key port\n  1. move port to proxy.port"
 }
@@ -350,7 +337,7 @@ const pool_schema = `{"properties":{"db":{"required":["url","pool"],"properties"
   + `"properties":{"size":{"type":"integer"},"timeout":{"type":"integer"}}}}}}}`
 
 test "the keys of an outer section are named before those of an inner one" {
-  given = advice_by(pool_schema, `{"size":4}`)
+  given = advice_for(pool_schema, `{"size":4}`)
   expect given.clear_suggestions().is_empty()
   expect "{given}" == """
     unknown key size
@@ -359,7 +346,7 @@ test "the keys of an outer section are named before those of an inner one" {
 }
 
 fn still_needed(schema: Str, document: Str) -> List<Text> {
-  advice_by(schema, document).suggestions[0].missing_keys.map(key => "{key}")
+  advice_for(schema, document).suggestions[0].missing_keys.map(key => "{key}")
 }
 
 test "a section that's lacking is named, and nothing inside it" {
@@ -379,7 +366,7 @@ test "an incomplete suggestion keeps its rank, and is still a rival" {
   schema = `{"properties":{"proxy":{"properties":{"port":{}},"required":["host"]},`
     + `"web":{"properties":{"port":{}}}}}`
 
-  given = advice_by(schema, `{"port":80}`)
+  given = advice_for(schema, `{"port":80}`)
   expect summary(given) == "1 port>proxy.port; 1 port>web.port"
   expect given.clear_suggestions().is_empty()
 }
@@ -388,7 +375,7 @@ const cafe_schema = `{"properties":{"caf\u00e9":{"type":"integer"},"cafe":{"type
 
 test "a key with a combining accent is renamed to its composed twin" {
   document = `{"cafe\u0301":1}`
-  given = advice_by(cafe_schema, document)
+  given = advice_for(cafe_schema, document)
   expect given.suggestions.map(each => (each.rank, each.moves[0].destination.pointer()))
     == [(1, "/caf\u{e9}"), (2, "/cafe")]
 
@@ -401,7 +388,7 @@ test "each later key of a shared suggestion is told its own destinations, once e
   schema = `{"properties":{"db":{"properties":{"name":{"type":"string"},"user":{"type":"string"},`
     + "\"main\":{host},\"spare\":{host}}}}}"
 
-  given = advice_by(schema, `{"name":"n","user":"u","host":"h"}`)
+  given = advice_for(schema, `{"name":"n","user":"u","host":"h"}`)
   expect given.suggestions.size == 2
   expect given.unknown_keys.map(key => key.choices) == [[0, 1], [0, 1], [0, 1]]
   expect "{given}" == """
@@ -417,7 +404,7 @@ test "each later key of a shared suggestion is told its own destinations, once e
 }
 
 test "what a shared suggestion lacks is only said where it's spelled out" {
-  expect "{advice_by(pool_schema, `{"url":"u","size":4}`)}" == """
+  expect "{advice_for(pool_schema, `{"url":"u","size":4}`)}" == """
     unknown key url
       1. add the section db, and move url to db.url, size to db.pool.size; it still needs db.pool.timeout
     unknown key size
@@ -426,7 +413,7 @@ test "what a shared suggestion lacks is only said where it's spelled out" {
 }
 
 test "invisible characters are printed as escapes, and kept in pointers" {
-  given = advice_by(
+  given = advice_for(
     `{"properties":{"port":{"type":"integer"}}}`,
     `{"c\u009b2J":1,"a\u202eb":2,"x\udb40\udc41":3,"gr\u00f6\u00dfe":4,"port\u00a0":5}`,
   )
@@ -443,7 +430,7 @@ test "invisible characters are printed as escapes, and kept in pointers" {
 }
 
 test "a key that isn't composed can be told from its twin" {
-  expect "{advice_by(cafe_schema, `{"cafe\u0301":1}`)}" == `
+  expect "{advice_for(cafe_schema, `{"cafe\u0301":1}`)}" == `
     unknown key "cafe\u0301"
       1. rename "cafe\u0301" to "café"
       2. rename "cafe\u0301" to cafe
@@ -452,7 +439,7 @@ test "a key that isn't composed can be told from its twin" {
 
 test "errors print those escapes too" {
   source = `{"properties":{"a\u202eb":{"type":"strng"}}}`
-  expect (advised_by(source, `{}`) catch e { "{e}" })
+  expect ("{advice_for(source, `{}`)}" catch e { "{e}" })
     == `the schema is malformed at properties."a\u202eb".type`
 
   key = Location {}.member("a\u{202e}b")
@@ -465,7 +452,7 @@ const db_schema =
 
 test "an editor's $schema line is reported, and left where it is" {
   document = `{"$schema":"./app.schema.json","db":{"host":"h"}}`
-  expect "{advice_by(db_schema, document)}" == `unknown key "$schema"`
+  expect "{advice_for(db_schema, document)}" == `unknown key "$schema"`
   expect not Schema.parse(db_schema).accepts(tree(document))
 }
 
@@ -484,9 +471,9 @@ test "it doesn't go along with its neighbors" {
 
 test "it gets no obstacle, and is no rival to a key like it" {
   schema = `{"properties":{"schema":{"type":"string"}}}`
-  expect "{advice_by(schema, `{"$schema":"a.json","schema":"s"}`)}" == `unknown key "$schema"`
+  expect "{advice_for(schema, `{"$schema":"a.json","schema":"s"}`)}" == `unknown key "$schema"`
 
-  given = advice_by(schema, `{"$schema":"a.json","$Schema":"s"}`)
+  given = advice_for(schema, `{"$schema":"a.json","$Schema":"s"}`)
   expect given.clear_suggestions() == given.suggestions
   expect "{given}" == `
     unknown key "$schema"
@@ -496,10 +483,11 @@ test "it gets no obstacle, and is no rival to a key like it" {
 }
 
 test "anywhere else, or with another type of value, $schema is an ordinary key" {
-  expect "{advice_by(db_schema, `{"db":{"$schema":"public"}}`)}" == `
+  expect "{advice_for(db_schema, `{"db":{"$schema":"public"}}`)}" == `
     unknown key db."$schema"
       1. rename db."$schema" to db.schema
     `
 
-  expect advised_by(`{"properties":{"schema":{}}}`, `{"$schema":1}`) == `1 "$schema">schema`
+  expect summary(advice_for(`{"properties":{"schema":{}}}`, `{"$schema":1}`))
+    == `1 "$schema">schema`
 }

@@ -15,6 +15,14 @@ pub fn at(path: Str) -> Location {
   }
 }
 
+pub fn accepts(schema: Str, value: Str) -> Bool { Schema.parse(schema).accepts(tree(value)) }
+
+// Returns why the schema is refused.
+pub fn complaint(schema: Str) -> Text {
+  _ = Schema.parse(schema) catch e { return "{e}" }
+  "accepted"
+}
+
 const app_source: [u8] = embed "app.schema.json"
 
 // An application's settings, with sections, a list, maps and a value of any type.

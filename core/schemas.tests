@@ -1,11 +1,4 @@
-import ./samples { tree }
-
-fn accepts(schema: Str, value: Str) -> Bool { Schema.parse(schema).accepts(tree(value)) }
-
-fn complaint(schema: Str) -> Text {
-  _ = Schema.parse(schema) catch e { return "{e}" }
-  "accepted"
-}
+import ./samples { accepts, complaint, tree }
 
 test "a type accepts its own values and no others" {
   names = ["null", "boolean", "number", "string", "array", "object"]

@@ -2,6 +2,7 @@
 
 import json { Tree }
 import misplaced { Schema }
+import ./helpers/json_text { object, repeated }
 
 const count = 100_000
 
@@ -35,11 +36,7 @@ fn try_case(title: Str, schema: Schema, source: Str, expected: Int) {
   if found != expected { fail WrongCount { title, found } }
 }
 
-fn repeated(times: Size, part: fn(Int) -> Text) -> Text { List.filled_by(times, part).join(",") }
-
 fn routes(item: Str) -> Text { `"routes":[` + repeated(count, _ => item) + "]" }
-
-fn object(members: Str) -> Text { "\{{members}}" }
 
 // Every section can hold every other, so the routes between them are beyond counting.
 fn tangled_schema(size: Size) -> Text {

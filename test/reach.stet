@@ -3,17 +3,14 @@
 import json { Tree }
 import misplaced { Advice, Schema }
 import tasks
+import ./helpers/json_text { object, repeated }
 
 const item_count = 10_000
 const kind_count = 2_000
 
 data WrongAdvice { title: Text }
 
-fn repeated(times: Size, part: fn(Int) -> Text) -> Text { List.filled_by(times, part).join(",") }
-
-fn object(members: Str) -> Text { "\{{members}}" }
-
-fn advised_within(limit: Duration, schema: Schema, document: Tree) -> Advice {
+fn advice_within(limit: Duration, schema: Schema, document: Tree) -> Advice {
   tasks.isolated(limits: tasks.Limits { cpu: :total(limit) }, () => {
     misplaced.advise(schema, document)
   })
@@ -35,7 +32,7 @@ fn try_one_typo_in_each_item() {
   schema = Schema.parse(labels_source.replace("KINDS", object(kinds)))
   labels = object(repeated(10, n => "\"label{n}\":\"eu-west-1.prod.example.com\""))
   hosts = repeated(item_count, _ => object("\"lables\":{labels}"))
-  advice = advised_within(5s, schema, json.parse(object("\"hosts\":[{hosts}]")).tree())
+  advice = advice_within(5s, schema, json.parse(object("\"hosts\":[{hosts}]")).tree())
   if advice.suggestions.map(each => "{each}")
       != List.filled_by(item_count, n => "rename hosts[{n}].lables to hosts[{n}].labels") {
     fail WrongAdvice { title: "one typo in each item" }
@@ -89,7 +86,7 @@ fn try_slip(slip: Str, hiding_place: Str, jobs: Str) {
   expected = misplaced.advise(small, document)
   limit = 1s + (Clock.monotonic() - start) * 10
   Console.print("{slip} beside {hiding_place}, within {limit}")
-  if advised_within(limit, large, document) != expected { fail WrongAdvice { title: slip } }
+  if advice_within(limit, large, document) != expected { fail WrongAdvice { title: slip } }
 }
 
 fn main() {

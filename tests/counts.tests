@@ -2,10 +2,7 @@
 
 import misplaced { Advice, Schema }
 import /core/samples { tree }
-
-fn advised(schema: Str, document: Str, count: Size?) -> Advice {
-  misplaced.advise(Schema.parse(schema), tree(document), max_suggestions: count)
-}
+import ./helpers/advising { advice_for }
 
 fn left_out(advice: Advice) -> List<Size> { advice.unknown_keys.map(key => key.left_out) }
 
@@ -19,7 +16,7 @@ const ports = `
   `
 
 test "a count of 1, or of 0, leaves the best suggestion" {
-  advice = advised(ports, `{"prot": 80}`, each(1, 0))
+  advice = advice_for(ports, `{"prot": 80}`, each(1, 0))
   expect advice.suggestions.size == 1
   expect advice.clear_suggestions() == advice.suggestions
   expect left_out(advice) == [2]
@@ -31,7 +28,7 @@ test "a count of 1, or of 0, leaves the best suggestion" {
 }
 
 test "nothing is left out if the count is large enough, or there is none" {
-  advice = advised(ports, `{"prot": 80}`, each(some(3), some(100), none))
+  advice = advice_for(ports, `{"prot": 80}`, each(some(3), some(100), none))
   expect advice == misplaced.advise(Schema.parse(ports), tree(`{"prot": 80}`))
   expect left_out(advice) == [0]
   expect "{advice}" == """
@@ -44,7 +41,7 @@ test "nothing is left out if the count is large enough, or there is none" {
 
 test "each key has its own count" {
   document = `{"prot": 80, "hots": "h", "colour": 1}`
-  advice = advised(ports, document, 2)
+  advice = advice_for(ports, document, 2)
   expect advice.suggestions.size == 3
   expect left_out(advice) == [1, 0, 0]
   expect "{advice}" == """
@@ -63,7 +60,7 @@ test "each key has its own count" {
 }
 
 test "an obstacle doesn't count as a suggestion" {
-  advice = advised(ports, `{"port": 1, "prot": 80}`, 1)
+  advice = advice_for(ports, `{"port": 1, "prot": 80}`, 1)
   expect advice.clear_suggestions().is_empty()
   expect "{advice}" == """
     unknown key prot
@@ -74,7 +71,7 @@ test "an obstacle doesn't count as a suggestion" {
 }
 
 test "the best suggestions for a deep key are the nearest" {
-  expect "{advised(ports, `{"server": {"tls": {"prot": 443}}}`, 2)}" == """
+  expect "{advice_for(ports, `{"server": {"tls": {"prot": 443}}}`, 2)}" == """
     unknown key server.tls.prot
       1. rename server.tls.prot to server.tls.port
       2. move server.tls.prot to server.port
@@ -99,7 +96,7 @@ const twins = `
   `
 
 test "a tie for best isn't split, and doesn't become clear" {
-  advice = advised(twins, `{"host": "h"}`, 1)
+  advice = advice_for(twins, `{"host": "h"}`, 1)
   expect advice.clear_suggestions().is_empty()
   expect "{advice}" == """
     unknown key host
@@ -110,7 +107,7 @@ test "a tie for best isn't split, and doesn't become clear" {
 }
 
 test "nor is a lesser tie split" {
-  expect "{advised(twins, `{"prot": 80}`, 2)}" == """
+  expect "{advice_for(twins, `{"prot": 80}`, 2)}" == """
     unknown key prot
       1. rename prot to port
       2. add the section db, and move prot to db.port
@@ -128,13 +125,13 @@ const uneven = `
   `
 
 test "a shared suggestion that no key needs is left out for each" {
-  advice = advised(uneven, `{"cut": 1, "prot": 2}`, 1)
+  advice = advice_for(uneven, `{"cut": 1, "prot": 2}`, 1)
   expect advice.suggestions.size == 3
   expect left_out(advice) == [2, 1]
 }
 
 test "one that any key needs stays whole, and all of its keys show it" {
-  expect "{advised(uneven, `{"cut": 1, "prot": 2}`, 2)}" == """
+  expect "{advice_for(uneven, `{"cut": 1, "prot": 2}`, 2)}" == """
     unknown key cut
       1. rename cut to cat
       1. rename cut to cot
@@ -151,15 +148,15 @@ test "a key that's brought along keeps its own tie too, which can bring along an
     + `"db":{"properties":{"port":{},"cat":{}}},"web":{"properties":{"cat":{},"bag":{}}}}}`
 
   document = `{"bug": 1, "cut": 2, "prot": 3}`
-  expect advised(schema, document, 2) == advised(schema, document, none)
-  expect left_out(advised(schema, document, 1)) == [1, 2, 1]
+  expect advice_for(schema, document, 2) == advice_for(schema, document, none)
+  expect left_out(advice_for(schema, document, 1)) == [1, 2, 1]
 }
 
 test "alternatives that only differ in another key's move each count" {
   schema = `{"properties":{"db":{"properties":{"name":{},"names":{},`
     + `"main":{"properties":{"host":{}}},"spare":{"properties":{"host":{}}}}}}}`
 
-  expect "{advised(schema, `{"name": "n", "host": "h"}`, 2)}" == """
+  expect "{advice_for(schema, `{"name": "n", "host": "h"}`, 2)}" == """
     unknown key name
       1. add the section db, and move name to db.name, host to db.main.host
       1. add the section db, and move name to db.name, host to db.spare.host
@@ -179,7 +176,7 @@ test "but not if the order of parts could decide how many a key has" {
     + `],`
     + `"properties":{"in":{"properties":{"cut":{},"bat":{}}}}}}}`
 
-  advice = advised(schema, `{"bit": 1, "cob": 2, "xat": 3}`, 2)
+  advice = advice_for(schema, `{"bit": 1, "cob": 2, "xat": 3}`, 2)
   expect left_out(advice) == [1, 0, 0]
   expect "{advice}".ends_with("  2. add the section db, and move xat to db.in.bat")
 }
@@ -189,9 +186,9 @@ test "order can also decide which keys share one, so those alternatives are kept
     + `"db":{"properties":{"cat":{"properties":{"port":{},"host":{}}}}}}}`
 
   document = `{"cut": {}, "prot": 1, "hots": 2}`
-  expect left_out(advised(schema, document, 1)) == [1, 1, 1]
-  expect left_out(advised(schema, document, 2)) == [0, 0, 0]
+  expect left_out(advice_for(schema, document, 1)) == [1, 1, 1]
+  expect left_out(advice_for(schema, document, 2)) == [0, 0, 0]
 
   // An alternative to a suggestion that isn't shared is on its own.
-  expect left_out(advised(schema, `{"cut": {}, "prot": 1}`, 2)) == [1, 0]
+  expect left_out(advice_for(schema, `{"cut": {}, "prot": 1}`, 2)) == [1, 0]
 }

@@ -4,10 +4,11 @@ import misplaced { Advice, Schema, SchemaError }
 import random
 import tasks
 import /core/samples { tree }
+import ./helpers/advising { wordings }
 
 const memory_limit = 30_000_000
 
-fn advised_in_little_memory(schema: Str, document: Str, max_distance: Size = 4) -> Advice {
+fn advice_in_little_memory(schema: Str, document: Str, max_distance: Size = 4) -> Advice {
   tasks.isolated(limits: tasks.Limits { memory: memory_limit }, () => {
     misplaced.advise(Schema.parse(schema), tree(document), max_distance)
   })
@@ -34,8 +35,8 @@ test "a typo is found beside four levels of sixty sections that share definition
 
   top = section([("debug", "true"), ("parts", reference(1))])
   schema = schema_with([top] + levels + [section([])])
-  advice = advised_in_little_memory(schema, `{"debgu":1}`, max_distance: each(4, 5))
-  expect advice.suggestions.map(each => "{each}") == ["rename debgu to debug"]
+  advice = advice_in_little_memory(schema, `{"debgu":1}`, max_distance: each(4, 5))
+  expect wordings(advice) == ["rename debgu to debug"]
 }
 
 test "sections that no key could go to cost little, however they're linked" (seed: u32) {
@@ -50,8 +51,8 @@ test "sections that no key could go to cost little, however they're linked" (see
   })
 
   schema = schema_with([section([("debug", "true"), ("parts", reference(1))])] + linked)
-  advice = advised_in_little_memory(schema, `{"debgu":1,"level":2}`, 1 << rng.below(20))
-  expect advice.suggestions.map(each => "{each}")
+  advice = advice_in_little_memory(schema, `{"debgu":1,"level":2}`, 1 << rng.below(20))
+  expect wordings(advice)
     == ["rename debgu to debug", "add the section parts, and move level to parts.level"]
 }
 
@@ -73,7 +74,7 @@ fn misplaced_jobs(items: Size, copies: Size, size: Size) -> Text {
 
 test "a thousand keys that each have one rival, or one tie, need only two suggestions" {
   (maps, copies) = each((1, 2), (2, 1))
-  advice = advised_in_little_memory(jobs_schema(maps), misplaced_jobs(1000, copies, 1))
+  advice = advice_in_little_memory(jobs_schema(maps), misplaced_jobs(1000, copies, 1))
   expect advice.suggestions.size == 2
 }
 
@@ -96,8 +97,8 @@ fn listed(keyword: Str, items: [Text]) -> Text { object([(keyword, "[{items.join
 fn expect_cheap_to_share(definition: Text, usage: Text) {
   top = section(List.filled_by(1000, n => ("{n}", copy usage)) + [("zone", usage)])
   schema = schema_with([top, definition])
-  advice = advised_in_little_memory(schema, `{"zoen":"code 1999","znoe":"code 2000"}`)
-  expect advice.suggestions.map(each => "{each}") == ["rename zoen to zone"]
+  advice = advice_in_little_memory(schema, `{"zoen":"code 1999","znoe":"code 2000"}`)
+  expect wordings(advice) == ["rename zoen to zone"]
 }
 
 test "a long enum can be referred to many times" {
@@ -122,8 +123,8 @@ test "so can any long list of constants, however it's written and referred to" {
 test "a part that's reached in a great many ways counts once" {
   levels = List.filled_by(60, n => listed("allOf", [reference(n + 1), reference(n + 1)]))
   last = `{"minimum":0,"pattern":"a","items":{},"properties":{"debug":{}}}`
-  advice = advised_in_little_memory(schema_with(levels + [last]), `{"debgu":1}`)
-  expect advice.suggestions.map(each => "{each}") == ["rename debgu to debug"]
+  advice = advice_in_little_memory(schema_with(levels + [last]), `{"debgu":1}`)
+  expect wordings(advice) == ["rename debgu to debug"]
 }
 
 // An object's parts depend on which of the last `memory` keys on the way to it were `a`.

@@ -4,6 +4,7 @@
 
 import json { Tree }
 import random { Rng }
+import /core/samples { tree }
 import ./validator { Parts }
 
 // A schema and its values take their names from one of these. They have names that differ in case,
@@ -79,7 +80,7 @@ pub fn Inventor.crowd(edit self) -> (Tree, Tree) {
   for number, name in @names.split_off(5) { _ = document.put(name, json.from_int(number)) }
   for name in ["a", "b"] {
     if @one_in(2) {
-      _ = document.put(name, parsed(@pick(["null", `{}`, `{"a":null}`])))
+      _ = document.put(name, tree(@pick(["null", `{}`, `{"a":null}`])))
     }
   }
 
@@ -243,7 +244,7 @@ fn Inventor.union(edit self, depth: Int) -> Tree {
     }
 
     if @one_in(2) {
-      branches.append([parsed(`{"const":"a"}`), parsed(`{"enum":["é",null]}`)])
+      branches.append([tree(`{"const":"a"}`), tree(`{"enum":["é",null]}`)])
     }
   }
 
@@ -298,7 +299,7 @@ fn Inventor.number_rules(edit self) -> Tree {
 
 fn Inventor.limited(edit self, type_name: Str, keywords: [Text], limits: [Text]) -> Tree {
   var rules = @typed(type_name)
-  while @one_in(3) { _ = rules.put(@pick(keywords), parsed(@pick(limits))) }
+  while @one_in(3) { _ = rules.put(@pick(keywords), tree(@pick(limits))) }
   rules
 }
 
@@ -306,7 +307,7 @@ fn Inventor.limited(edit self, type_name: Str, keywords: [Text], limits: [Text])
 fn Inventor.typed(edit self, name: Str) -> Tree {
   match @rng.below(8) {
     0 => json.from_members([])
-    1 => json.from_members([("type", parsed("[\"null\",\"{name}\"]"))])
+    1 => json.from_members([("type", tree("[\"null\",\"{name}\"]"))])
     else => with_type(json.from_members([]), name)
   }
 }
@@ -391,18 +392,18 @@ fn Inventor.stray(edit self, root: Tree, depth: Int) -> Tree {
 fn Inventor.name(edit self) -> Text { @names[@rng.below(@names.size)] }
 
 fn Inventor.number(edit self) -> Tree {
-  if @one_in(4) { json.from_int(@rng.below(1000)) } else { parsed(@pick(numbers)) }
+  if @one_in(4) { json.from_int(@rng.below(1000)) } else { tree(@pick(numbers)) }
 }
 
 fn Inventor.string(edit self) -> Tree {
-  if @one_in(4) { json.from_text("text {@rng.below(1000)}") } else { parsed(@pick(strings)) }
+  if @one_in(4) { json.from_text("text {@rng.below(1000)}") } else { tree(@pick(strings)) }
 }
 
 fn Inventor.any_value(edit self) -> Tree {
   match @rng.below(4) {
     0 => @number()
     1 => @string()
-    else => parsed(@pick(others))
+    else => tree(@pick(others))
   }
 }
 
@@ -418,5 +419,3 @@ fn with_type(take rules: Tree, name: Str) -> Tree {
 fn all_of(take parts: List<Tree>) -> Tree { json.from_members([("allOf", :list(parts))]) }
 
 fn reference(target: Str) -> Tree { json.from_members([("$ref", json.from_text(target))]) }
-
-fn parsed(source: Str) -> Tree { Tree.read_json(source) else panic("a sample is valid JSON") }

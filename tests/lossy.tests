@@ -2,10 +2,9 @@
 
 import misplaced { Schema }
 import /core/samples { tree }
+import ./helpers/advising { advice_for, lossy_advice_for }
 
-fn report(schema: Str, document: Str) -> Text {
-  "{misplaced.advise(Schema.parse_lossy(schema), tree(document))}"
-}
+fn report(schema: Str, document: Str) -> Text { "{lossy_advice_for(schema, document)}" }
 
 fn expect_left_alone(schema: Str, document: Str) {
   expect report(schema, document) == ""
@@ -28,8 +27,7 @@ fn expect_only_server_is_open(skipped: Str) {
   schema = settings_with(skipped)
   expect_left_alone(schema, `{"server":{"port":443,"cert":"a.pem"}}`)
 
-  document = tree(`{"server":{"port":443,"cert":"a.pem"},"log":{"levle":"info"}}`)
-  advice = misplaced.advise(Schema.parse_lossy(schema), document)
+  advice = lossy_advice_for(schema, `{"server":{"port":443,"cert":"a.pem"},"log":{"levle":"info"}}`)
   expect "{advice}" == "unknown key log.levle\n  1. rename log.levle to log.level"
   expect advice.clear_suggestions().size == 1
 }
@@ -152,7 +150,7 @@ test "a section that a skipped rule opens can be created, and isn't said to lack
       2. add the section server, and move log.port to server.port
     """
 
-  expect "{misplaced.advise(Schema.parse_lossy(schema), tree(document), max_suggestions: 1)}" == """
+  expect "{lossy_advice_for(schema, document, count: 1)}" == """
     unknown key log.port
       1. move log.port to port
       and 1 more
@@ -228,8 +226,8 @@ test "an `if` opens its own object whatever it holds, but a `not` doesn't" {
 }
 
 test "a `then` with no `if`, or an empty `allOf`, needs no skipping" {
-  schema = Schema.parse(port_with(`"then":{"required":["prot"]},"allOf":[]`))
-  expect "{misplaced.advise(schema, tree(`{"prot":1}`))}" == renames_prot
+  schema = port_with(`"then":{"required":["prot"]},"allOf":[]`)
+  expect "{advice_for(schema, `{"prot":1}`)}" == renames_prot
 }
 
 test "minProperties only opens an object that has no patterns, and declares too few keys" {

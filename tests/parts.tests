@@ -1,13 +1,8 @@
 // Examples of schemas that are built from parts.
 
-import misplaced { Advice, Schema }
-import /core/samples { tree }
-
-fn advised(schema: Str, document: Str) -> Advice {
-  misplaced.advise(Schema.parse(schema), tree(document))
-}
-
-fn accepts(schema: Str, value: Str) -> Bool { Schema.parse(schema).accepts(tree(value)) }
+import misplaced { Schema }
+import /core/samples { accepts, tree }
+import ./helpers/advising { advice_for, wordings }
 
 // A test that calls this is run with the parts in each order.
 fn all_of(a: Str, b: Str) -> Text { `{"allOf":[` + each("{a},{b}", "{b},{a}") + "]}" }
@@ -31,7 +26,7 @@ test "a value has to fit every part, and the object is closed as a whole" {
 }
 
 test "keys from several parts share a section, which needs what any part requires" {
-  advice = advised(database, `{"port":5432,"usre":"u"}`)
+  advice = advice_for(database, `{"port":5432,"usre":"u"}`)
   expect advice.clear_suggestions().is_empty()
   expect "{advice}" == """
     unknown key port
@@ -45,7 +40,7 @@ const only_host = `{"properties":{"host":{"type":"string"}},"additionalPropertie
 const has_port = `{"properties":{"port":{"type":"integer"}}}`
 
 test "a part can forbid a key that another declares" {
-  expect "{advised(all_of(only_host, has_port), `{"port":1,"prot":2,"hots":"h"}`)}" == """
+  expect "{advice_for(all_of(only_host, has_port), `{"port":1,"prot":2,"hots":"h"}`)}" == """
     unknown key port
     unknown key prot
     unknown key hots
@@ -60,7 +55,7 @@ test "a key that a reference and its neighbors both declare is one destination" 
     `
 
   document = `{"level":"info","file":"f"}`
-  advice = advised(schema, document)
+  advice = advice_for(schema, document)
   expect "{advice}" == """
     unknown key level
       1. add the section log, and move level to log.level, file to log.file
@@ -80,7 +75,7 @@ test "lacking keys come from the reference, then the branches, and then the sche
                            "$ref": "#/$defs/base"}}}
     `
 
-  lacking = advised(schema, `{"port":1}`).suggestions[0].missing_keys
+  lacking = advice_for(schema, `{"port":1}`).suggestions[0].missing_keys
   expect lacking.map(key => "{key}") == ["db.c", "db.d", "db.b", "db.a"]
 }
 
@@ -106,7 +101,7 @@ test "the items of a list have parts, and a part can be a union or be recursive"
   )
 
   expect accepts(schema, `[{"path":1,"next":[{"next":null}]}]`) and not accepts(schema, "1")
-  expect advised(schema, `[{"next":[{"pth":1}]}]`).suggestions.map(each => "{each}")
+  expect wordings(advice_for(schema, `[{"next":[{"pth":1}]}]`))
     == ["rename [0].next[0].pth to [0].next[0].path", "move [0].next[0].pth to [0].path"]
 }
 
@@ -140,13 +135,12 @@ fn with_a_and_b(rules: Str) -> Text {
 test "the same parts in another order are one definition, which only the shortest way leads to" {
   far = `{"properties":{"inner":{"allOf":[` + each(a_and_b, b_and_a) + "]}}}"
   outer = `{"properties":{"near":{"allOf":[` + b_and_a + `]},"far":` + far + "}}"
-  advice = advised(with_a_and_b(`"properties":{"db":` + outer + "}"), `{"port":1}`)
-  expect advice.suggestions.map(each => "{each}")
+  advice = advice_for(with_a_and_b(`"properties":{"db":` + outer + "}"), `{"port":1}`)
+  expect wordings(advice)
     == ["add the section db, and move port to db.near.port; it still needs db.near.b, db.near.a"]
 }
 
 test "they're also one kind of object in a union" {
   union = `"anyOf":[{"allOf":[` + a_and_b + `]},{"allOf":[` + each(a_and_b, b_and_a) + "]}]"
-  expect advised(with_a_and_b(union), `{"prot":1}`).suggestions.map(each => "{each}")
-    == ["rename prot to port"]
+  expect wordings(advice_for(with_a_and_b(union), `{"prot":1}`)) == ["rename prot to port"]
 }

@@ -1,16 +1,9 @@
 // Examples of schemas that name keys by pattern.
 
 import json
-import misplaced { Advice, Schema }
-import /core/samples { tree }
-
-fn advised(schema: Str, document: Str) -> Advice {
-  misplaced.advise(Schema.parse(schema), tree(document))
-}
-
-fn suggested(schema: Str, document: Str) -> List<Text> {
-  advised(schema, document).suggestions.map(each => "{each}")
-}
+import misplaced { Schema }
+import /core/samples { accepts, complaint, tree }
+import ./helpers/advising { advice_for, lossy_advice_for, wordings }
 
 const compose = `
   {"properties": {"services": {"patternProperties": {"^[a-z0-9_-]+$": {
@@ -24,7 +17,7 @@ test "unknown keys are found inside a key that matches" {
   document = `{"services":{"web":{"imgae":"nginx","x-note":1,"restrat":"on-failure:3"},`
     + `"db":{"restrat":"sometimes"}}}`
 
-  advice = advised(compose, document)
+  advice = advice_for(compose, document)
   expect advice.clear_suggestions().size == 2
   expect "{advice}" == """
     unknown key services.web.imgae
@@ -38,7 +31,7 @@ test "unknown keys are found inside a key that matches" {
 
 test "a record becomes an entry if its own name matches" {
   document = `{"web":{"image":"nginx","x-note":1},"db":{"image":"pg"},"My App":{"image":"a"}}`
-  advice = advised(compose, document)
+  advice = advice_for(compose, document)
   expect advice.clear_suggestions().size == 1
   expect "{advice}" == """
     unknown key web
@@ -50,7 +43,7 @@ test "a record becomes an entry if its own name matches" {
 }
 
 test "a key can move into any entry, but not from one to another" {
-  advice = advised(compose, `{"services":{"web":{},"db":{},"Image":"nginx"}}`)
+  advice = advice_for(compose, `{"services":{"web":{},"db":{},"Image":"nginx"}}`)
   expect advice.clear_suggestions().is_empty()
   expect "{advice}" == """
     unknown key services.Image
@@ -58,15 +51,16 @@ test "a key can move into any entry, but not from one to another" {
       1. move services.Image to services.db.image
     """
 
-  expect suggested(compose, `{"services":{"web":{"image":"a","imgae":"b"},"db":{}}}`) == []
+  expect wordings(advice_for(compose, `{"services":{"web":{"image":"a","imgae":"b"},"db":{}}}`))
+    == []
 }
 
 test "a property has to fit the patterns that its name matches" {
   schema = `{"properties":{"port":{"type":"integer"}},"patternProperties":{"rt$":{"maximum":100}}}`
-  advice = advised(schema, `{"prot":80}`)
-  expect advice.suggestions.map(each => "{each}") == ["rename prot to port"]
+  advice = advice_for(schema, `{"prot":80}`)
+  expect wordings(advice) == ["rename prot to port"]
   expect advice.clear_suggestions() == advice.suggestions
-  expect "{advised(schema, `{"prot":8080,"start":1}`)}" == """
+  expect "{advice_for(schema, `{"prot":8080,"start":1}`)}" == """
     unknown key prot
       it looks like port, but its value doesn't fit there
     """
@@ -74,7 +68,7 @@ test "a property has to fit the patterns that its name matches" {
 
 test "the patterns that a key matches are its parts" {
   schema = `{"patternProperties":{"^a":{"properties":{"host":{}}},"z$":{"properties":{"port":{}}}}}`
-  expect suggested(schema, `{"az":{"hots":1,"prot":2},"a":{"prot":3}}`)
+  expect wordings(advice_for(schema, `{"az":{"hots":1,"prot":2},"a":{"prot":3}}`))
     == ["rename az.hots to az.host", "rename az.prot to az.port"]
 }
 
@@ -93,13 +87,12 @@ test "an entry has to be a nonempty record, and an object with only patterns isn
   )
 
   schema = `{"properties":{"jobs":` + map.replace("RULES", rules) + "}}"
-  expect suggested(schema, `{"mail":` + value + "}").size == count
+  expect wordings(advice_for(schema, `{"mail":` + value + "}")).size == count
 }
 
 test "one unsupported pattern makes the whole keyword unsupported" {
   source = `{"patternProperties":` + each(`{"(a":true}`, `{"b":false,"(a":true}`, "[]") + "}"
-  complaint = "{Schema.parse(source).accepts(:null)}" catch e { "{e}" }
-  expect complaint == "the schema's keyword at patternProperties isn't supported"
+  expect complaint(source) == "the schema's keyword at patternProperties isn't supported"
 
   schema = Schema.parse_lossy(source)
   expect misplaced.advise(schema, tree(`{"b":1}`)).unknown_keys.is_empty()
@@ -113,15 +106,14 @@ test "so do over twelve that can all match one key, but not many that can't" {
   anchor = each("", "^")
   members = List.filled_by(13, n => "\"{anchor}<{n}>\":true").join(",")
   source = `{"properties":{"a":{"patternProperties":{` + members + "}}}}"
-  complaint = "{Schema.parse(source).accepts(:null)}" catch e { "{e}" }
-  expect complaint
-    == if anchor == "^" {
-      "true"
-    } else {
-      "the schema's keyword at properties.a.patternProperties isn't supported"
-    }
+  if anchor == "^" {
+    expect accepts(source, "null")
+  } else {
+    expect complaint(source)
+      == "the schema's keyword at properties.a.patternProperties isn't supported"
+  }
 
-  advice = misplaced.advise(Schema.parse_lossy(source), tree(`{"a":{"<3>":1,"b":2},"c":3}`))
+  advice = lossy_advice_for(source, `{"a":{"<3>":1,"b":2},"c":3}`)
   expect advice.unknown_keys.map(key => "{key.location}")
     == if anchor == "^" { ["a.b", "c"] } else { ["c"] }
 }
@@ -130,7 +122,7 @@ test "a long key doesn't make a pattern hang" {
   run_as_written()
 
   key = "a".repeat(100_000) + "!"
-  advice = advised(`{"patternProperties":{"^(a+)+$":true}}`, "\{\"{key}\":1}")
+  advice = advice_for(`{"patternProperties":{"^(a+)+$":true}}`, "\{\"{key}\":1}")
   expect advice.unknown_keys.map(each => each.location.steps) == [[:key(key)]]
 }
 
@@ -151,7 +143,7 @@ test "twelve long patterns that can't overlap are read" {
   set_time_limit(120s)
 
   schema = sections_by_pattern(stages.map(name => `^[a-z0-9.-]{1,253}\.` + name + "$"), 20)
-  expect "{advised(schema, `{"web.staging":{"otp19":1}}`)}" == """
+  expect "{advice_for(schema, `{"web.staging":{"otp19":1}}`)}" == """
     unknown key "web.staging".otp19
       1. rename "web.staging".otp19 to "web.staging".opt19
     """
