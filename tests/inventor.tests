@@ -411,6 +411,28 @@ fn Inventor.one_in(edit self, count: Int) -> Bool { @rng.below(count) == 0 }
 
 fn Inventor.pick(edit self, choices: [Text]) -> Text { choices[@rng.below(choices.size)] }
 
+// Returns the schema with each `allOf` and `patternProperties` in another order.
+pub fn reordered(edit rng: Rng, rules: Tree) -> Tree {
+  if rules is :list(items) { return :list(items.map(item => reordered(edit rng, item))) }
+  :object(fields) = rules else return rules
+  var changed = json.from_members([])
+  for position, keyword in fields.names {
+    var argument = reordered(edit rng, fields.values[position])
+    if keyword == "allOf" and edit argument is :list(parts) { rng.shuffle(edit parts) }
+    if keyword == "patternProperties" {
+      var patterns = validator.names_in(argument)
+      rng.shuffle(edit patterns)
+      for pattern in patterns {
+        _ = argument.put(pattern, argument.remove(pattern) else panic("it's one of its names"))
+      }
+    }
+
+    _ = changed.put(keyword, argument)
+  }
+
+  changed
+}
+
 fn with_type(take rules: Tree, name: Str) -> Tree {
   _ = rules.put("type", json.from_text(name))
   rules

@@ -1,9 +1,11 @@
 // Checks the rules in NOTES.md on made-up schemas and documents.
 
 import json { Tree }
-import misplaced { Advice, Location, Move, Schema, Suggestion }
-import random { Rng }
-import ./model { Model, Ranked, clashes }
+import misplaced { Location, Move, Schema }
+import random
+import ./helpers/checks { expect_full_report, ranked_moves }
+import ./inventor { reordered }
+import ./model { Model, clashes }
 import ./spots
 import ./validator
 import ./worlds { World, worlds_for }
@@ -19,11 +21,6 @@ fn leaves(tree: Tree) -> List<Text> {
     :object(fields) => fields.values.flat_map(leaves).sorted()
     else => [tree.json()]
   }
-}
-
-pub fn ranked_moves(suggestion: Suggestion) -> List<Ranked> {
-  Suggestion { rank, moves, new_section, .. } = suggestion
-  moves.map(move => Ranked { move, rank, new_section })
 }
 
 fn expect_same_items<T: Key + Copy>(actual: [T], expected: [T]) {
@@ -176,28 +173,6 @@ test "a value in the way of a key's best section never goes unmentioned" (seed: 
   }
 }
 
-// Returns the schema with each `allOf` and `patternProperties` in another order.
-pub fn reordered(edit rng: Rng, rules: Tree) -> Tree {
-  if rules is :list(items) { return :list(items.map(item => reordered(edit rng, item))) }
-  :object(fields) = rules else return rules
-  var changed = json.from_members([])
-  for position, keyword in fields.names {
-    var argument = reordered(edit rng, fields.values[position])
-    if keyword == "allOf" and edit argument is :list(parts) { rng.shuffle(edit parts) }
-    if keyword == "patternProperties" {
-      var patterns = validator.names_in(argument)
-      rng.shuffle(edit patterns)
-      for pattern in patterns {
-        _ = argument.put(pattern, argument.remove(pattern) else panic("it's one of its names"))
-      }
-    }
-
-    _ = changed.put(keyword, argument)
-  }
-
-  changed
-}
-
 test "the order of parts or patterns changes no unknown key, destination or rank" (seed: u32) {
   var rng = random.new(seed)
   for World { root, document, max_distance, advice } in worlds_for(seed) {
@@ -207,30 +182,6 @@ test "the order of parts or patterns changes no unknown key, destination or rank
 
     expect Set.of(other.suggestions.flat_map(ranked_moves))
       == Set.of(advice.suggestions.flat_map(ranked_moves))
-  }
-}
-
-// Whether a line of the report sends the move's key to its destination, in either wording.
-fn shows(line: Str, rank: Int, move: Move) -> Bool {
-  clauses = line.replace(";", ",") + ","
-  line.starts_with("  {rank}. ")
-    and ["it", "{move.source}"].any(key => clauses.contains(" {key} to {move.destination},"))
-}
-
-pub fn expect_full_report(advice: Advice) {
-  paragraphs = "\n{advice}".split_text("\nunknown key ").list()[1..].map(each => each.lines())
-  expect paragraphs.map(lines => copy lines[0]) == advice.unknown_keys.map(key => "{key.location}")
-  for position, key in advice.unknown_keys {
-    var lines = copy paragraphs[position]
-    expect Set.of(lines).size == lines.size
-    if key.left_out > 0 { expect lines.pop() == "  and {key.left_out} more" }
-
-    own = advice.suggestions.flat_map(ranked_moves).filter(each => each.move.source == key.location)
-    expect own.all(each => lines.any(line => shows(line, each.rank, each.move)))
-
-    // Every other line is for an obstacle.
-    expect lines.count(line => own.any(each => shows(line, each.rank, each.move)))
-      == lines.size - 1 - key.obstacles.size
   }
 }
 

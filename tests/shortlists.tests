@@ -4,8 +4,9 @@ import json { Tree }
 import misplaced { Advice, Location, Schema, Suggestion }
 import random { Rng }
 import /core/samples { tree }
+import ./helpers/checks { expect_full_report, ranked_moves }
+import ./inventor { reordered }
 import ./model { Ranked }
-import ./rules { expect_full_report, ranked_moves, reordered }
 import ./worlds { World, worlds_for }
 
 // Each of its names is in a part of its own, so that their order can be changed.
