@@ -1,7 +1,7 @@
 // Takes advice apart, to compare it with the model and with its own report.
 
 import misplaced { Advice, Move, Suggestion }
-import /tests/model { Ranked }
+import /tests/models/advice { Ranked }
 
 pub fn ranked_moves(suggestion: Suggestion) -> List<Ranked> {
   Suggestion { rank, moves, new_section, .. } = suggestion

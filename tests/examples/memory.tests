@@ -4,7 +4,7 @@ import misplaced { Advice, Schema, SchemaError }
 import random
 import tasks
 import /core/samples { tree }
-import ./helpers/advising { wordings }
+import /tests/helpers/advising { wordings }
 
 const memory_limit = 30_000_000
 

@@ -4,10 +4,10 @@ import json { Tree }
 import misplaced { Advice, Location, Schema, Suggestion }
 import random { Rng }
 import /core/samples { tree }
-import ./helpers/checks { expect_full_report, ranked_moves }
-import ./inventor { reordered }
-import ./model { Ranked }
-import ./worlds { World, worlds_for }
+import /tests/helpers/checks { expect_full_report, ranked_moves }
+import /tests/helpers/inventor { reordered }
+import /tests/models/advice { Ranked }
+import /tests/helpers/worlds { World, worlds_for }
 
 // Each of its names is in a part of its own, so that their order can be changed.
 fn section_of_parts(edit rng: Rng, depth: Int) -> Tree {

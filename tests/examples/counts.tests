@@ -2,7 +2,7 @@
 
 import misplaced { Advice, Schema }
 import /core/samples { tree }
-import ./helpers/advising { advice_for }
+import /tests/helpers/advising { advice_for }
 
 fn left_out(advice: Advice) -> List<Size> { advice.unknown_keys.map(key => key.left_out) }
 

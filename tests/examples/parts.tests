@@ -2,7 +2,7 @@
 
 import misplaced { Schema }
 import /core/samples { accepts, tree }
-import ./helpers/advising { advice_for, wordings }
+import /tests/helpers/advising { advice_for, wordings }
 
 // A test that calls this is run with the parts in each order.
 fn all_of(a: Str, b: Str) -> Text { `{"allOf":[` + each("{a},{b}", "{b},{a}") + "]}" }

@@ -2,7 +2,7 @@
 
 import misplaced { Schema }
 import /core/samples { tree }
-import ./helpers/advising { advice_for, lossy_advice_for }
+import /tests/helpers/advising { advice_for, lossy_advice_for }
 
 fn report(schema: Str, document: Str) -> Text { "{lossy_advice_for(schema, document)}" }
 

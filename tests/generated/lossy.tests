@@ -4,9 +4,9 @@ import json { Tree }
 import misplaced { Advice, Location, Move, Schema, Step }
 import random { Rng }
 import /core/samples { tree }
-import ./inventor { Inventor }
-import ./spots
-import ./validator { Parts }
+import /tests/helpers/inventor { Inventor }
+import /tests/models/spots
+import /tests/models/validator { Parts }
 
 const each_item = `{"items":{"required":["x"],"allOf":[RULE]}}`
 

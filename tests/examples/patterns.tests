@@ -3,7 +3,7 @@
 import json
 import misplaced { Schema }
 import /core/samples { accepts, complaint, tree }
-import ./helpers/advising { advice_for, lossy_advice_for, wordings }
+import /tests/helpers/advising { advice_for, lossy_advice_for, wordings }
 
 const compose = `
   {"properties": {"services": {"patternProperties": {"^[a-z0-9_-]+$": {

@@ -2,8 +2,8 @@
 
 import json
 import misplaced { Schema, SchemaError }
-import ./inventor { Inventor }
-import ./validator
+import /tests/helpers/inventor { Inventor }
+import /tests/models/validator
 
 test "a value fits just when the validator says so" (seed: u32) {
   var maker = Inventor(seed)

@@ -5,7 +5,7 @@
 import json { Tree }
 import random { Rng }
 import /core/samples { tree }
-import ./validator { Parts }
+import /tests/models/validator { Parts }
 
 // A schema and its values take their names from one of these. They have names that differ in case,
 // in separators, in composition and by up to three typos, at the lengths where one more typo is
