@@ -1,10 +1,11 @@
 // Checks that small input with a small answer doesn't take a lot of memory.
 
-import misplaced { Advice, Schema, SchemaError }
+import misplaced { Advice, Schema }
 import random
 import tasks
 import /core/samples { tree }
 import /tests/helpers/advising { wordings }
+import /tests/helpers/schema_text { listed, object, reference, schema_with, section }
 
 const memory_limit = 30_000_000
 
@@ -12,20 +13,6 @@ fn advice_in_little_memory(schema: Str, document: Str, max_distance: Size = 4) -
   tasks.isolated(limits: tasks.Limits { memory: memory_limit }, () => {
     misplaced.advise(Schema.parse(schema), tree(document), max_distance)
   })
-}
-
-fn object(members: [(Text, Text)]) -> Text {
-  "\{" + members.map(((name, value)) => "\"{name}\":{value}").join(",") + "}"
-}
-
-fn section(properties: [(Text, Text)]) -> Text { object([("properties", object(properties))]) }
-
-fn reference(definition: Int) -> Text { object([("$ref", "\"#/$defs/{definition}\"")]) }
-
-// The first definition describes the whole document.
-fn schema_with(definitions: [Text]) -> Text {
-  numbered = List.filled_by(definitions.size, n => ("{n}", copy definitions[n]))
-  object([("$ref", `"#/$defs/0"`), ("$defs", object(numbered))])
 }
 
 test "a typo is found beside four levels of sixty sections that share definitions" {
@@ -91,8 +78,6 @@ test "more clashes that have nothing to do with each other need no more suggesti
 
 fn codes(count: Size) -> List<Text> { List.filled_by(count, n => "\"code {n}\"") }
 
-fn listed(keyword: Str, items: [Text]) -> Text { object([(keyword, "[{items.join(",")}]")]) }
-
 // `usage` refers to `definition`, which is number 1, and describes a thousand properties.
 fn expect_cheap_to_share(definition: Text, usage: Text) {
   top = section(List.filled_by(1000, n => ("{n}", copy usage)) + [("zone", usage)])
@@ -125,68 +110,4 @@ test "a part that's reached in a great many ways counts once" {
   last = `{"minimum":0,"pattern":"a","items":{},"properties":{"debug":{}}}`
   advice = advice_in_little_memory(schema_with(levels + [last]), `{"debgu":1}`)
   expect wordings(advice) == ["rename debgu to debug"]
-}
-
-// An object's parts depend on which of the last `memory` keys on the way to it were `a`.
-fn remembering_schema(memory: Size) -> Text {
-  first = section([
-    ("a", listed("allOf", [reference(0), reference(1)])),
-    ("b", reference(0)),
-    ("debug", "true"),
-  ])
-
-  later = List.filled_by(memory, n => section([("a", reference(n + 2)), ("b", reference(n + 2))]))
-  schema_with([first] + later + [section([])])
-}
-
-test "parts that combine in too many ways are refused, or left unread far down" {
-  run_as_written()
-  set_time_limit(120s)
-
-  expect Schema.parse(remembering_schema(8)) succeeds
-  source = remembering_schema(40)
-  expect Schema.parse(source) fails SchemaError.unsupported(_)
-
-  schema = Schema.parse_lossy(source)
-  for (depth, unknown) in [(3, 1), (40, 0)] {
-    document = `{"a":`.repeat(depth) + `{"debgu":1}` + "}".repeat(depth)
-    expect misplaced.advise(schema, tree(document)).unknown_keys.size == unknown
-  }
-}
-
-test "so are unions whose branches can be picked in over a thousand ways" {
-  run_as_written()
-
-  count = each(3, 4)
-  unions = List.filled_by(count, part => {
-    listed("anyOf", List.filled_by(10, n => `{"type":"string","pattern":"` + "{part}{n}\"}"))
-  })
-
-  source = listed("allOf", unions)
-  if count == 3 {
-    schema = Schema.parse(source)
-    expect schema.accepts(tree(`"05 17 29"`)) and not schema.accepts(tree(`"05 17"`))
-  } else {
-    expect Schema.parse(source) fails SchemaError.unsupported(_)
-    schema = Schema.parse_lossy(source)
-    expect schema.accepts(tree(`"05 17 29 30"`)) and not schema.accepts(tree("1"))
-  }
-}
-
-test "skipped rules that combine in too many ways open everything far down" {
-  run_as_written()
-  set_time_limit(120s)
-
-  // Every level has an `a`, a `b` and a `log`. The rules never lead to a `log`.
-  rules = remembering_schema(40).replace("#/", "#/if/")
-  levels = section([("a", reference(0)), ("b", reference(0)), ("log", section([]))])
-  schema = Schema.parse_lossy(object([
-    ("$defs", object([("0", levels)])),
-    ("$ref", `"#/$defs/0"`),
-    ("if", rules),
-  ]))
-  for (depth, unknown) in [(0, 1), (3, 1), (40, 0)] {
-    document = `{"a":`.repeat(depth) + `{"x":1,"log":{"x":1}}` + "}".repeat(depth)
-    expect misplaced.advise(schema, tree(document)).unknown_keys.size == unknown
-  }
 }
