@@ -1,7 +1,12 @@
+// Examples of the main job. tests/examples has those for other topics, and README.md says where the
+// other kinds of test are.
+
 import ./core/samples { app_schema, tree }
-import ./tests/helpers/advising { advice_for, lossy_advice_for, summary }
+import ./tests/helpers/advising { advice_for, summary }
 
 fn app_summary(document: Str) -> Text { summary(advise(app_schema(), tree(document))) }
+
+// Renaming and moving a key
 
 test "a document with no unknown keys gets no advice" {
   given = advise(app_schema(), tree(`{"name":"a","server":{"port":"not a number"}}`))
@@ -55,6 +60,8 @@ test "a key never moves from one item to another" {
   expect app_summary(`{"routes":[{"path":"/","pth":"/a"},{}]}`) == ""
 }
 
+// Weighing destinations, and the limit on distance
+
 test "spelling is weighed against distance" {
   schema =
     `{"properties":{"size":{},"a":{"properties":{"size":{},"b":{"properties":{"sizes":{}}}}}}}`
@@ -78,6 +85,18 @@ test "a section that suits the neighbors too comes first" {
     == "1 host>database.host; 1 user>database.user; 2 host>cache.host"
 }
 
+test "a section isn't favored for more keys than can go there together" {
+  // Each section has a place for pxrt, and one that porx and xort both want.
+  schema = Schema.parse(
+    `{"properties":{"a":{"properties":{"port":{},"part":{},"pert":{}}},`
+      + `"b":{"properties":{"port":{},"pert":{}}}}}`
+  )
+
+  given = advise(schema, tree(`{"porx":1,"xort":2,"pxrt":3,"a":{},"b":{}}`))
+  expect given.suggestions_for(given.unknown_keys[0]).map(each => "{each.rank} {each}")
+    == ["1 move porx to a.port", "1 move porx to b.port"]
+}
+
 test "max_distance limits how far a key moves" {
   document = tree(`{"server":{"tls":{"debug":true}}}`)
   expect summary(advise(app_schema(), document, max_distance: 1)) == ""
@@ -90,15 +109,7 @@ test "with a max_distance of 0, a key can only be renamed" {
     == "1 nmae>name; 1 server.prot>server.port"
 }
 
-test "a suggestion can be applied, but not over a value that has appeared since" {
-  document = tree(`{"nmae":"a","server":{"debug":true}}`)
-  given = advise(app_schema(), document)
-  suggestion = given.suggestions_for(given.unknown_keys[1])[0]
-  expect suggestion.applied_to(document).json() == `{"nmae":"a","server":{},"debug":true}`
-  expect suggestion.applied_to(
-    tree(`{"server":{"debug":true},"debug":false}`)
-  ) fails EditError.blocked_by(_)
-}
+// Missing sections
 
 test "a missing wrapper is created, however many levels it needs" {
   document = tree(`{"maxSize":5}`)
@@ -192,6 +203,8 @@ test "keys that want the same place are alternatives" {
     == "1 pool>database.pool; 1 max_size>database.pool.max_size"
 }
 
+// Entries of maps
+
 test "a record is recognized as an entry of a map by the keys inside it" {
   expect app_summary(`{"mail":{"command":"send"},"web":{"count":2}}`)
     == "1 mail>workers.mail web>workers.web"
@@ -215,6 +228,8 @@ test "a key that slipped into a map or a needless wrapper gets no suggestion" {
   expect "{advice_for(schema, `{"settings":{"debug":true}}`)}" == "unknown key settings"
 }
 
+// Obstacles
+
 fn obstacles(document: Str) -> Text {
   key = advise(app_schema(), tree(document)).unknown_keys[0]
   key.obstacles.map(obstacle => "{obstacle.destination} {obstacle.reason}").join("; ")
@@ -228,6 +243,49 @@ test "the likeliest place is named when it has to be ruled out" {
 }
 
 expect obstacles(`{"server":{"prot":1},"cache":{"port":2}}`) == ""
+
+test "an empty heading is named for each key that would have gone under it" {
+  schema = Schema.parse(
+    `{"properties":{"keys":{},"server":{"properties":{"tls":{"properties":{"cert":{},"key":{}}}}}}}`
+  )
+
+  expect summary(advise(schema, tree(`{"server":{},"cert":1,"key":2}`)))
+    == "1 cert>server.tls.cert key>server.tls.key; 2 key>keys"
+
+  given = advise(schema, tree(`{"server":{"tls":null},"cert":1,"key":2}`))
+  expect given.clear_suggestions().is_empty()
+  for key in given.unknown_keys {
+    expect key.obstacles.map(each => "{each.reason}") == ["blocked_by(server.tls)"]
+  }
+}
+
+// Clear suggestions, and applying one
+
+fn clear(document: Str) -> Text {
+  advise(app_schema(), tree(document)).clear_suggestions().map(each => "{each}").join("; ")
+}
+
+test "a suggestion is clear only if there's no choice to make" {
+  expect clear(`{"nmae":"n","server":{"debug":true,"prot":1}}`)
+    == "rename nmae to name; move server.debug to debug; rename server.prot to server.port"
+
+  expect clear(`{"host":"a tie"}`) == ""
+  expect clear(`{"nmae":"rivals","naem":"rivals"}`) == ""
+  expect clear(`{"databse":{"host":"one inside the other"},"user":"u"}`) == ""
+  expect clear(`{"server":{"timeout":1,"timeuot":"blocked nearer by"}}`) == ""
+}
+
+test "a suggestion can be applied, but not over a value that has appeared since" {
+  document = tree(`{"nmae":"a","server":{"debug":true}}`)
+  given = advise(app_schema(), document)
+  suggestion = given.suggestions_for(given.unknown_keys[1])[0]
+  expect suggestion.applied_to(document).json() == `{"nmae":"a","server":{},"debug":true}`
+  expect suggestion.applied_to(
+    tree(`{"server":{"debug":true},"debug":false}`)
+  ) fails EditError.blocked_by(_)
+}
+
+// The report
 
 test "advice reads as a report" {
   document =
@@ -249,140 +307,6 @@ test "advice reads as a report" {
 
 expect "{advise(app_schema(), tree(`{}`))}" == ""
 
-fn clear(document: Str) -> Text {
-  advise(app_schema(), tree(document)).clear_suggestions().map(each => "{each}").join("; ")
-}
-
-test "a suggestion is clear only if there's no choice to make" {
-  expect clear(`{"nmae":"n","server":{"debug":true,"prot":1}}`)
-    == "rename nmae to name; move server.debug to debug; rename server.prot to server.port"
-
-  expect clear(`{"host":"a tie"}`) == ""
-  expect clear(`{"nmae":"rivals","naem":"rivals"}`) == ""
-  expect clear(`{"databse":{"host":"one inside the other"},"user":"u"}`) == ""
-  expect clear(`{"server":{"timeout":1,"timeuot":"blocked nearer by"}}`) == ""
-}
-
-test "a reference in a bundled schema isn't taken for one to the outer schema" {
-  source = `{"properties":{"port":{"$ref":"#/$defs/net/properties/port"}},"$defs":{`
-    + `"value":{"type":"string"},"net":{"$id":"net.json","$defs":{"value":{"type":"integer"}},`
-    + `"properties":{"port":{"$ref":"#/$defs/value"}}}}}`
-
-  expect advice_for(source, `{"prot":"not an integer"}`) fails SchemaError.unsupported(_)
-  expect summary(lossy_advice_for(source, `{"prot":80}`)) == "1 prot>port"
-}
-
-test "a section isn't favored for more keys than can go there together" {
-  // Each section has a place for pxrt, and one that porx and xort both want.
-  schema = Schema.parse(
-    `{"properties":{"a":{"properties":{"port":{},"part":{},"pert":{}}},`
-      + `"b":{"properties":{"port":{},"pert":{}}}}}`
-  )
-
-  given = advise(schema, tree(`{"porx":1,"xort":2,"pxrt":3,"a":{},"b":{}}`))
-  expect given.suggestions_for(given.unknown_keys[0]).map(each => "{each.rank} {each}")
-    == ["1 move porx to a.port", "1 move porx to b.port"]
-}
-
-test "an empty heading is named for each key that would have gone under it" {
-  schema = Schema.parse(
-    `{"properties":{"keys":{},"server":{"properties":{"tls":{"properties":{"cert":{},"key":{}}}}}}}`
-  )
-
-  expect summary(advise(schema, tree(`{"server":{},"cert":1,"key":2}`)))
-    == "1 cert>server.tls.cert key>server.tls.key; 2 key>keys"
-
-  given = advise(schema, tree(`{"server":{"tls":null},"cert":1,"key":2}`))
-  expect given.clear_suggestions().is_empty()
-  for key in given.unknown_keys {
-    expect key.obstacles.map(each => "{each.reason}") == ["blocked_by(server.tls)"]
-  }
-}
-
-const proxy_schema = `{"properties":{"proxy":{"required":["host","port"],`
-  + `"properties":{"host":{"type":"string"},"port":{"type":"integer"}}}}}`
-
-test "a suggestion whose new section lacks a required key isn't clear, but can be applied" {
-  given = advice_for(proxy_schema, `{"port":80}`)
-  expect given.clear_suggestions().is_empty()
-  expect given.suggestions[0].missing_keys.map(key => key.pointer()) == ["/proxy/host"]
-  expect given.suggestions[0].applied_to(tree(`{"port":80}`)).json() == `{"proxy":{"port":80}}`
-  expect "{given}" == """
-    unknown key port
-      1. add the section proxy, and move port to proxy.port; it still needs proxy.host
-    """
-}
-
-test "it's clear if its moves bring every required key" {
-  given = advice_for(proxy_schema, `{"host":"h","prot":80}`)
-  expect given.clear_suggestions().map(each => "{each}")
-    == ["add the section proxy, and move host to proxy.host, prot to proxy.port"]
-
-  expect "{given}" == """
-    unknown key host
-      1. add the section proxy, and move host to proxy.host, prot to proxy.port
-    unknown key prot
-      1. move it to proxy.port, as suggested for host
-    """
-}
-
-test "a section that the document already has may lack a required key" {
-  given = advice_for(proxy_schema, `{"proxy":{},"port":80}`)
-  expect given.clear_suggestions().size == 1
-  expect "{given}" == "unknown key port\n  1. move port to proxy.port"
-}
-
-const pool_schema = `{"properties":{"db":{"required":["url","pool"],"properties":{`
-  + `"url":{"type":"string"},"pool":{"required":["size","timeout"],`
-  + `"properties":{"size":{"type":"integer"},"timeout":{"type":"integer"}}}}}}}`
-
-test "the keys of an outer section are named before those of an inner one" {
-  given = advice_for(pool_schema, `{"size":4}`)
-  expect given.clear_suggestions().is_empty()
-  expect "{given}" == """
-    unknown key size
-      1. add the section db, and move size to db.pool.size; it still needs db.url, db.pool.timeout
-    """
-}
-
-fn still_needed(schema: Str, document: Str) -> List<Text> {
-  advice_for(schema, document).suggestions[0].missing_keys.map(key => "{key}")
-}
-
-test "a section that's lacking is named, and nothing inside it" {
-  expect still_needed(pool_schema, `{"url":"u"}`) == ["db.pool"]
-  expect still_needed(pool_schema, `{"url":"u","pool":{"size":1,"timeout":2}}`) == []
-}
-
-test "sections are named in the order of the moves, and keys once each in that of `required`" {
-  schema = `{"items":{"properties":{"db":{"properties":{`
-    + `"a":{"properties":{"x":{},"y":{},"host":{}},"required":["y","x","y"]},`
-    + `"b":{"properties":{"user":{}},"required":["z"]}}}}}}`
-
-  expect still_needed(schema, `[{"user":1,"host":2}]`) == ["[0].db.b.z", "[0].db.a.y", "[0].db.a.x"]
-}
-
-test "an incomplete suggestion keeps its rank, and is still a rival" {
-  schema = `{"properties":{"proxy":{"properties":{"port":{}},"required":["host"]},`
-    + `"web":{"properties":{"port":{}}}}}`
-
-  given = advice_for(schema, `{"port":80}`)
-  expect summary(given) == "1 port>proxy.port; 1 port>web.port"
-  expect given.clear_suggestions().is_empty()
-}
-
-const cafe_schema = `{"properties":{"caf\u00e9":{"type":"integer"},"cafe":{"type":"integer"}}}`
-
-test "a key with a combining accent is renamed to its composed twin" {
-  document = `{"cafe\u0301":1}`
-  given = advice_for(cafe_schema, document)
-  expect given.suggestions.map(each => (each.rank, each.moves[0].destination.pointer()))
-    == [(1, "/caf\u{e9}"), (2, "/cafe")]
-
-  expect given.clear_suggestions() == [given.suggestions[0]]
-  expect Schema.parse(cafe_schema).accepts(given.suggestions[0].applied_to(tree(document)))
-}
-
 test "each later key of a shared suggestion is told its own destinations, once each" {
   host = `{"properties":{"host":{"type":"string"}}}`
   schema = `{"properties":{"db":{"properties":{"name":{"type":"string"},"user":{"type":"string"},`
@@ -401,93 +325,4 @@ test "each later key of a shared suggestion is told its own destinations, once e
       1. move it to db.main.host, as suggested for name
       1. move it to db.spare.host, as suggested for name
     """
-}
-
-test "what a shared suggestion lacks is only said where it's spelled out" {
-  expect "{advice_for(pool_schema, `{"url":"u","size":4}`)}" == """
-    unknown key url
-      1. add the section db, and move url to db.url, size to db.pool.size; it still needs db.pool.timeout
-    unknown key size
-      1. move it to db.pool.size, as suggested for url
-    """
-}
-
-test "invisible characters are printed as escapes, and kept in pointers" {
-  given = advice_for(
-    `{"properties":{"port":{"type":"integer"}}}`,
-    `{"c\u009b2J":1,"a\u202eb":2,"x\udb40\udc41":3,"gr\u00f6\u00dfe":4,"port\u00a0":5}`,
-  )
-
-  expect given.unknown_keys[1].location.pointer() == "/a\u{202e}b"
-  expect "{given}" == `
-    unknown key "c\u009b2J"
-    unknown key "a\u202eb"
-    unknown key "x\udb40\udc41"
-    unknown key "größe"
-    unknown key "port\u00a0"
-      1. rename "port\u00a0" to port
-    `
-}
-
-test "a key that isn't composed can be told from its twin" {
-  expect "{advice_for(cafe_schema, `{"cafe\u0301":1}`)}" == `
-    unknown key "cafe\u0301"
-      1. rename "cafe\u0301" to "café"
-      2. rename "cafe\u0301" to cafe
-    `
-}
-
-test "errors print those escapes too" {
-  source = `{"properties":{"a\u202eb":{"type":"strng"}}}`
-  expect ("{advice_for(source, `{}`)}" catch e { "{e}" })
-    == `the schema is malformed at properties."a\u202eb".type`
-
-  key = Location {}.member("a\u{202e}b")
-  expect "{EditError.nothing_to_move(key)}" == `there's no key to move at "a\u202eb"`
-  expect "{EditError.blocked_by(key)}" == `the value at "a\u202eb" is in the way`
-}
-
-const db_schema =
-  `{"properties":{"db":{"properties":{"schema":{"type":"string"},` + `"host":{"type":"string"}}}}}`
-
-test "an editor's $schema line is reported, and left where it is" {
-  document = `{"$schema":"./app.schema.json","db":{"host":"h"}}`
-  expect "{advice_for(db_schema, document)}" == `unknown key "$schema"`
-  expect not Schema.parse(db_schema).accepts(tree(document))
-}
-
-test "it doesn't go along with its neighbors" {
-  var document = tree(`{"$schema":"./app.schema.json","host":"h"}`)
-  given = advise(Schema.parse(db_schema), document)
-  expect "{given}" == `
-    unknown key "$schema"
-    unknown key host
-      1. add the section db, and move host to db.host
-    `
-
-  for suggestion in given.clear_suggestions() { document = suggestion.applied_to(document) }
-  expect document.json() == `{"$schema":"./app.schema.json","db":{"host":"h"}}`
-}
-
-test "it gets no obstacle, and is no rival to a key like it" {
-  schema = `{"properties":{"schema":{"type":"string"}}}`
-  expect "{advice_for(schema, `{"$schema":"a.json","schema":"s"}`)}" == `unknown key "$schema"`
-
-  given = advice_for(schema, `{"$schema":"a.json","$Schema":"s"}`)
-  expect given.clear_suggestions() == given.suggestions
-  expect "{given}" == `
-    unknown key "$schema"
-    unknown key "$Schema"
-      1. rename "$Schema" to schema
-    `
-}
-
-test "anywhere else, or with another type of value, $schema is an ordinary key" {
-  expect "{advice_for(db_schema, `{"db":{"$schema":"public"}}`)}" == `
-    unknown key db."$schema"
-      1. rename db."$schema" to db.schema
-    `
-
-  expect summary(advice_for(`{"properties":{"schema":{}}}`, `{"$schema":1}`))
-    == `1 "$schema">schema`
 }

@@ -1,8 +1,8 @@
 // Examples of which keys are unknown after lossy reading.
 
-import misplaced { Schema }
+import misplaced { Schema, SchemaError }
 import /core/samples { tree }
-import /tests/helpers/advising { advice_for, lossy_advice_for }
+import /tests/helpers/advising { advice_for, lossy_advice_for, summary }
 
 fn report(schema: Str, document: Str) -> Text { "{lossy_advice_for(schema, document)}" }
 
@@ -50,6 +50,15 @@ test "a reference that can't be followed might declare any key beneath it" {
     `
 
   expect_left_alone(schema, `{"server":{"port":1,"tls":true}}`)
+}
+
+test "a reference in a bundled schema isn't taken for one to the outer schema" {
+  source = `{"properties":{"port":{"$ref":"#/$defs/net/properties/port"}},"$defs":{`
+    + `"value":{"type":"string"},"net":{"$id":"net.json","$defs":{"value":{"type":"integer"}},`
+    + `"properties":{"port":{"$ref":"#/$defs/value"}}}}}`
+
+  expect advice_for(source, `{"prot":"not an integer"}`) fails SchemaError.unsupported(_)
+  expect summary(lossy_advice_for(source, `{"prot":80}`)) == "1 prot>port"
 }
 
 test "an unsupported key pattern might match any key" {

@@ -5,10 +5,10 @@ import misplaced { Location, Move, Schema }
 import random
 import /tests/helpers/checks { expect_full_report, ranked_moves }
 import /tests/helpers/inventor { reordered }
+import /tests/helpers/worlds { World, worlds_for }
 import /tests/models/advice { Model, clashes }
 import /tests/models/spots
 import /tests/models/validator
-import /tests/helpers/worlds { World, worlds_for }
 
 fn unknown_keys(root: Tree, document: Tree) -> Set<Location> {
   Set.of(spots.unknown_keys(root, document).map(steps => Location { steps }))

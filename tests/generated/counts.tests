@@ -6,8 +6,8 @@ import random { Rng }
 import /core/samples { tree }
 import /tests/helpers/checks { expect_full_report, ranked_moves }
 import /tests/helpers/inventor { reordered }
-import /tests/models/advice { Ranked }
 import /tests/helpers/worlds { World, worlds_for }
+import /tests/models/advice { Ranked }
 
 // Each of its names is in a part of its own, so that their order can be changed.
 fn section_of_parts(edit rng: Rng, depth: Int) -> Tree {
