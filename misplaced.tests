@@ -1,4 +1,4 @@
-// Examples of the main job. tests/examples has those for other topics, and README.md says where the
+// Examples of the main job. tests/examples has those for other topics, and AGENTS.md says where the
 // other kinds of test are.
 
 import ./core/samples { app_schema, tree }
