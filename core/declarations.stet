@@ -7,8 +7,7 @@ part of schemas
 // A part `is_partial` if a structural keyword was skipped in it. That opens its own object whatever
 // the keyword holds, and changes what the other parts mean, so it's needed as they're merged. The
 // objects that a skipped rule leads to can only be found after that, and a rule that's skipped
-// alone may open none. So the `skips` of forms and sections keep the rules for
-// loosening.stet.
+// alone may open none. So the `skips` of forms and sections keep the rules for loosening.stet.
 type Declaration {
   properties: Map<Text, ShapeId> = Map(),
   patterns: List<(Frozen<Pattern>, ShapeId)> = [],

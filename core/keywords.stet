@@ -3,7 +3,7 @@
 // What reading does with a keyword. Where this says that one is skipped, strict reading refuses it.
 internal type Treatment =
   | ignored
-  | plain          // It's one of the schema's own rules.
+  | plain          // It's one of the schema's own rules. A list of `items` is skipped, though.
   | pattern        // So is this, unless the pattern isn't supported, or is beside a union.
   | skipped_alone  // The keywords beside it still mean what they say.
   | structural(Structure)
@@ -14,10 +14,11 @@ internal type Structure =
   | key_patterns  // It's skipped unless each of them is supported.
   | reference     // It's skipped unless it leads into the same schema.
   | parts
-  | union  // It's skipped unless it stands alone.
+  | union  // It's skipped unless it stands alone. `read_union` checks its branches.
   | always_skipped
 
 // How a keyword might declare or require keys, once it's skipped or is inside a rule that is.
+// `Follower.read_keywords` says what each of these opens.
 internal type Bearing =
   | no_keys
   | required_keys

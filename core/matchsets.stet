@@ -11,9 +11,9 @@ part of patterns
 // The most patterns that are compared in pairs. That may list every set, of which 12 have 4,096.
 const max_paired_patterns = 12
 
-// A step of the first search is one look at one instruction. With more patterns, nothing else can
-// answer, so it gets `max_search_steps`. With fewer, it can only save listing some of their sets,
-// so it gets `steps_per_set` for each set that they could have.
+// A step of the first search is one look at one instruction. If the patterns are too many to pair,
+// nothing else can answer, so it gets `max_search_steps`. Otherwise it can only save listing some
+// of their sets, so it gets `steps_per_set` for each set that they could have.
 const max_search_steps = 10_000_000
 const steps_per_set = 1_000
 

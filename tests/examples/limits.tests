@@ -16,7 +16,7 @@ fn remembering_schema(memory: Size) -> Text {
   schema_with([first] + later + [section([])])
 }
 
-test "parts that combine in too many ways are refused, or left unread far down" {
+test "parts that combine in too many ways are refused, or skipped far down" {
   run_as_written()
   set_time_limit(120s)
 
