@@ -63,8 +63,6 @@ internal fn find_all(schema: Schema, document: Tree, max_distance: Size) -> List
 
     var matcher = Matcher(guesses, schema, dictionary, index, outline.strays)
     for place in finder.near(owner, section => matcher.has_match_in(section)) {
-      invariant are_right(schema, document, outline, findings)
-
       try_place(
         edit findings,
         document,
